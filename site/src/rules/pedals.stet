@@ -75,7 +75,17 @@ pub fn Pedals.overlaps(self, other: Pedals) -> Bool {
     or (@f and other.f)
 }
 
-pub fn Pedals.list(self) -> List<Pedal> { Pedal.all.filter(pedal => @has(pedal)) }
+pub fn Pedals.includes(self, other: Pedals) -> Bool {
+  claim result == every pedal: Pedal { @has(pedal) or not other.has(pedal) }
+
+  Pedal.all.all(pedal => @has(pedal) or not other.has(pedal))
+}
+
+pub fn Pedals.list(self) -> List<Pedal> {
+  claim every pedal: Pedal { result.has(pedal) == @has(pedal) }
+
+  Pedal.all.filter(pedal => @has(pedal))
+}
 
 // Names the set as the page does, as in "A + C".
 pub fn Pedals.label(self) -> Text { @list().map(pedal => pedal.letter).join(" + ") }
