@@ -1,0 +1,55 @@
+// One puzzle: a hidden loom, the notes about it, and the pattern of the strip that's missing.
+import ./loom { Loom, Row }
+import ./notes { Note, all_allow, thrifty_rows }
+import ./pedals { Pedal, Pedals }
+
+// `treadling` has one way to weave each row of the `pattern`. There may be others.
+pub type Puzzle {
+  pub readonly loom: Loom,
+  pub readonly pedals: Pedals,
+  pub readonly notes: List<Note>,
+  pub readonly treadling: List<Pedals>,
+  pub readonly pattern: List<Row>,
+}
+  claim is_fair(@loom, @pedals, @notes)
+
+  // The missing strip can be woven on the hidden loom, with pedals that the player can press.
+  claim @pattern.size == @treadling.size and @pattern.size > 0
+  claim every at, pressed in @treadling {
+    can_press(@pedals, pressed) and @loom.weave(pressed) == @pattern[at]
+  }
+
+pub fn can_press(pedals: Pedals, pressed: Pedals) -> Bool {
+  not pressed.is_empty() and pedals.includes(pressed)
+}
+
+// The notes are true and only name pedals that are there, each of those pedals lifts several
+// frames, and each frame has a thread.
+fn is_fair(loom: Loom, pedals: Pedals, notes: [Note]) -> Bool {
+  loom.ties.all(tied => pedals.includes(tied) and all_allow(notes, tied))
+    and notes.all(note => pedals.includes(note.pedals()))
+    and pedals.list().all(pedal => loom.ties.count(tied => tied.has(pedal)) >= 2)
+    and every frame in 0..loom.ties.size { loom.threading.has(frame) }
+}
+
+// The pattern is made by weaving it, which is why it can always be woven again.
+pub fn Puzzle.of(loom: Loom, notes: [Note], treadling: [Pedals]) -> Puzzle? {
+  pedals = Pedals.of(Pedal.all.filter(pedal => loom.ties.any(tied => tied.has(pedal))))
+  if not is_fair(loom, pedals, notes) { return none }
+  if treadling.is_empty() or not treadling.all(pressed => can_press(pedals, pressed)) {
+    return none
+  }
+
+  Puzzle { loom, pedals, notes, treadling, pattern: treadling.map(pressed => loom.weave(pressed)) }
+}
+
+// Makes a puzzle from shorthand: that of `Loom.drafted`, and a word of pedals for each row.
+pub fn Puzzle.drafted(threading: Str, ties: Str, notes: [Note], treadling: Str) -> Puzzle? {
+  rows = treadling.words().list().map(word => Pedals.named(word))
+  Puzzle.of(try Loom.drafted(threading, ties), notes, rows)
+}
+
+pub fn Puzzle.thrifty_rows(self) -> List<Pedals> { thrifty_rows(@notes, @pedals) }
+
+// How many rows of yarn the player is given to study the loom with.
+pub fn Puzzle.yarn(self) -> Size { @thrifty_rows().size }
