@@ -1,0 +1,168 @@
+// The mending of one robe, from the first row that's tried to the last stitch.
+import ./chart { Chart }
+import ./loom { Row }
+import ./notes { all_allow }
+import ./pedals { Pedal, Pedals }
+import ./puzzle { Puzzle, can_press }
+
+pub type Stage = studying | weaving | woven | sewn
+
+// What came of the latest move, for the page to tell the player.
+pub type News =
+  | nothing
+  | sampled(pressed: Pedals)
+  | sampled_before(pressed: Pedals)
+  | chart_unfinished
+  | chart_against_row(pressed: Pedals)
+  | chart_against_note
+  | chart_returned(pedal: Pedal)
+  | chart_accepted
+  | row_matched(pressed: Pedals)
+  | row_flawed(pressed: Pedals)
+
+// `sampler` and `strip` hold the pedals that were pressed for each of their rows. The strip has
+// yarn of its own, so only the sampler's rows count as spent.
+pub type Game {
+  pub readonly puzzle: Puzzle,
+  pub readonly chart: Chart,
+  pub readonly stage: Stage = :studying,
+  pub readonly sampler: List<Pedals> = [],
+  pub readonly strip: List<Pedals> = [],
+  pub readonly news: News = :nothing,
+  pub readonly was_chart_returned: Bool = false,
+  pub readonly was_row_flawed: Bool = false,
+}
+  claim @chart.width() == @puzzle.loom.width()
+
+  // Nobody pays twice for the same pedals.
+  claim every later in 0..@sampler.size {
+    every earlier in 0..later { @sampler[earlier] != @sampler[later] }
+  }
+
+  // Only a chart that fits gets the player to the strip.
+  claim if @stage == :studying { @strip.is_empty() } else { @chart.fits(@puzzle.loom) }
+
+  // Each row that's kept matches the robe, and the strip is done just when it has all of them.
+  claim @strip.size <= @puzzle.pattern.size
+  claim every at, pressed in @strip { @puzzle.loom.weave(pressed) == @puzzle.pattern[at] }
+  claim (@strip.size == @puzzle.pattern.size) == (@stage == :woven or @stage == :sewn)
+
+pub fn Game.new(take puzzle: Puzzle) -> Game {
+  chart = Chart.blank(puzzle.loom.width(), puzzle.loom.ties.size)
+  Game { puzzle, chart }
+}
+
+// The row that the hidden loom weaves with these pedals.
+pub fn Game.row(self, pressed: Pedals) -> Row { @puzzle.loom.weave(pressed) }
+
+pub fn Game.yarn_left(self) -> Int { max(@puzzle.yarn() - @sampler.size, 0) }
+
+// An empty bobbin doesn't stop the player, who borrows more.
+pub fn Game.yarn_borrowed(self) -> Int { max(@sampler.size - @puzzle.yarn(), 0) }
+
+pub fn Game.weave_sample(edit self, pressed: Pedals) {
+  spec is_paid_for = old @stage == :studying
+    and can_press(old @puzzle.pedals, pressed)
+    and not old @sampler.has(pressed)
+  claim @sampler == if is_paid_for { old @sampler + [pressed] } else { old @sampler }
+
+  if @stage != :studying or not can_press(@puzzle.pedals, pressed) { return }
+  if @sampler.has(pressed) {
+    @news = :sampled_before(pressed)
+    return
+  }
+
+  @sampler.push(pressed)
+  @news = :sampled(pressed)
+}
+
+pub fn Game.set_frame(edit self, thread: Size, frame: Size?) {
+  if @stage != :studying or thread >= @chart.width() { return }
+  if frame is some(chosen) and chosen >= @chart.ties.size { return }
+  @chart.set_frame(thread, frame)
+  @news = :nothing
+}
+
+pub fn Game.toggle_tie(edit self, frame: Size, pedal: Pedal) {
+  if @stage != :studying or frame >= @chart.ties.size or not @puzzle.pedals.has(pedal) { return }
+  @chart.toggle_tie(frame, pedal)
+  @news = :nothing
+}
+
+pub fn Game.clear_chart(edit self) {
+  if @stage != :studying { return }
+  @chart = Chart.blank(@chart.width(), @chart.ties.size)
+  @news = :nothing
+}
+
+// Tries the chart against the loom. A fault that the player could have seen is pointed out for
+// free. Any other costs a row, in which the loom shows where the chart is wrong.
+pub fn Game.present_chart(edit self) {
+  claim if old @stage == :studying { (@stage == :weaving) == old @chart.fits(old @puzzle.loom) }
+  claim identical(@chart, old @chart) and identical(@puzzle, old @puzzle)
+
+  // A row is only charged for if it proves the chart wrong.
+  claim @sampler == old @sampler or any pressed: Pedals {
+    @sampler == old @sampler + [pressed] and @chart.weave(pressed) != @row(pressed)
+  }
+
+  if @stage != :studying { return }
+  if @chart.fits(@puzzle.loom) {
+    @stage = :weaving
+    @news = :chart_accepted
+  } else if @visible_fault() is some(fault) {
+    @news = fault
+  } else if @chart.first_slip(@puzzle.loom) is some(pedal) {
+    @sampler.push(Pedals.of([pedal]))
+    @was_chart_returned = true
+    @news = :chart_returned(pedal)
+  }
+}
+
+fn Game.visible_fault(self) -> News? {
+  if not @chart.is_complete() { return :chart_unfinished }
+  if @sampler.first_where(pressed => @chart.weave(pressed) != @row(pressed)) is some(pressed) {
+    return :chart_against_row(pressed)
+  }
+
+  follows_notes = every thread in 0..@chart.width() {
+    all_allow(@puzzle.notes, @chart.raisers(thread))
+  }
+
+  if follows_notes { none } else { :chart_against_note }
+}
+
+// Any pedals will do, so long as the row comes out like the robe's. One that doesn't isn't kept.
+pub fn Game.weave_strip(edit self, pressed: Pedals) {
+  spec is_match = old @stage == :weaving
+    and can_press(old @puzzle.pedals, pressed)
+    and old (@row(pressed) == @puzzle.pattern[@strip.size])
+  claim @strip == if is_match { old @strip + [pressed] } else { old @strip }
+  claim identical(@puzzle, old @puzzle) and @sampler == old @sampler
+
+  if @stage != :weaving or not can_press(@puzzle.pedals, pressed) { return }
+  if @row(pressed) != @puzzle.pattern[@strip.size] {
+    @was_row_flawed = true
+    @news = :row_flawed(pressed)
+    return
+  }
+
+  @strip.push(pressed)
+  @news = :row_matched(pressed)
+  if @strip.size == @puzzle.pattern.size { @stage = :woven }
+}
+
+pub fn Game.sew(edit self) {
+  claim @stage == if old @stage == :woven { Stage.sewn } else { old @stage }
+
+  if @stage == :woven { @stage = :sewn }
+}
+
+// However the game has gone so far, some pedals weave the next row of the strip.
+pub proof fn never_stuck(game: Game) {
+  require game.stage == :weaving
+  claim any pressed: Pedals {
+    can_press(game.puzzle.pedals, pressed)
+      and game.row(pressed) == game.puzzle.pattern[game.strip.size]
+  }
+}

@@ -1,0 +1,72 @@
+import ./helpers { charted }
+
+// B and D are opposites, so there's yarn for three rows.
+fn new_game() -> Game {
+  Game(Puzzle.drafted("12341", "AD AB BC CD", [:opposite(:b, :d)], "A BC ABC") else panic("unfair"))
+}
+
+fn Game.fill_in(edit self, threading: Str, ties: Str) {
+  wanted = charted(threading, ties)
+  @clear_chart()
+  for thread, frame in wanted.threading { @set_frame(thread, frame) }
+  for frame, tied in wanted.ties {
+    for pedal in tied.list() { @toggle_tie(frame, pedal) }
+  }
+}
+
+fn charted_game() -> Game {
+  var game = new_game()
+  game.fill_in("43214", "CD BC AB AD")
+  game.present_chart()
+  game
+}
+
+test "each new row costs yarn, until more has to be borrowed" {
+  var game = new_game()
+  for letters in ["A", "AB", "A", "", "E"] { game.weave_sample(Pedals.named(letters)) }
+  expect (game.yarn_left(), game.yarn_borrowed()) == (1, 0)
+  for letters in ["B", "C", "D"] { game.weave_sample(Pedals.named(letters)) }
+  expect (game.yarn_left(), game.yarn_borrowed()) == (0, 2)
+}
+
+test "a fault that the player could have seen costs nothing" {
+  (threading, ties, news) = each(
+    ("1234.", "AD AB BC CD", News.chart_unfinished),
+    ("12343", "AD AB BC CD", News.chart_against_row(Pedals.named("A"))),
+    ("12341", "AD ABD BC CD", News.chart_against_note),
+  )
+  var game = new_game()
+  game.weave_sample(Pedals.named("A"))
+  game.fill_in(threading, ties)
+  game.present_chart()
+  expect game.news == news
+  expect game.stage == :studying and game.sampler.size == 1 and not game.was_chart_returned
+}
+
+test "a wrong guess costs the row that disproves it, and only once" {
+  var game = new_game()
+  game.fill_in("12341", "AD AB BC D")
+  game.present_chart()
+  expect game.news == :chart_returned(:c) and game.was_chart_returned
+  game.present_chart()
+  expect game.sampler == [Pedals.named("C")]
+}
+
+test "an accepted chart can't be changed, and costs no more yarn" {
+  var game = charted_game()
+  game.fill_in("11111", "A - - -")
+  game.weave_sample(Pedals.named("A"))
+  expect game.stage == :weaving and game.sampler.is_empty()
+  expect game.chart == charted("43214", "CD BC AB AD")
+}
+
+test "the strip keeps only rows that match, by any pedals, and is sewn when it's whole" {
+  var game = charted_game()
+  for letters in ["A", "B", "BC"] { game.weave_strip(Pedals.named(letters)) }
+  game.sew()
+  expect game.stage == :weaving and game.was_row_flawed
+  game.weave_strip(Pedals.named("BD"))
+  game.sew()
+  expect game.stage == :sewn
+  expect game.strip.map(pressed => pressed.label()) == ["A", "B + C", "B + D"]
+}
