@@ -1,0 +1,24 @@
+// Steps and readings that the page's tests share.
+import test_tabs { BrowserTab, css }
+
+// Chooses the pedals with these letters, and weaves a row.
+pub fn weave(tab: BrowserTab, letters: Str) {
+  for letter in letters.chars { tab.click("Pedal {letter}") }
+  tab.click(css("#weave"))
+}
+
+// Reads the cloth that's drawn in an element back into rows, with # where a thread is on top.
+pub fn cloth_in(tab: BrowserTab, selector: Str) -> List<Text> {
+  size = css("{selector} .cloth-shade")
+  width = number(tab.attribute(size, "width") else "")
+  var rows = List.filled(number(tab.attribute(size, "height") else ""), List.filled(width, "."))
+  path = tab.attribute(css("{selector} .floats"), "d") else ""
+  for float in path.split('M') {
+    (x, some(y)) = float.cut(' ') else continue
+    rows[number(y.cut('.').0)][number(x.cut('.').0)] = "#"
+  }
+
+  rows.map(row => row.join(""))
+}
+
+fn number(text: Str) -> Int { text.to_int() else panic("{text} isn't a number") }

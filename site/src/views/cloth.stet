@@ -1,0 +1,59 @@
+// Woven cloth, drawn in SVG with one unit to a thread and one to a row.
+import ../rules/game { Game }
+import ../rules/loom { Row }
+
+pub type Yarn = dyed | accent | borrowed
+
+// One pass of the shuttle.
+pub data Pick { row: Row, yarn: Yarn = :dyed }
+
+pub fn sampler_picks(game: Game) -> List<Pick> {
+  List.filled_by(game.sampler.size, at => Pick {
+    row: game.row(game.sampler[at]),
+    yarn: if at < game.puzzle.yarn() { :dyed } else { :borrowed },
+  })
+}
+
+// The threads are drawn, then the weft over them, and then the threads again where they rose.
+pub view Cloth(picks: [Pick]) {
+  live width = picks.first()?.row.size else 0
+  live floats = floats_path(picks)
+
+  <g class="cloth">
+    <rect class="cloth-shade" width={@width} height={picks.size}/>
+    <path class="cloth-warp" d={warp_path(@width, picks.size)}/>
+    for at, pick in picks key at {
+      <rect class="weft weft-{pick.yarn.name}" y="{at}.06" width={@width} height="0.88" rx="0.3"/>
+    }
+    <path class="float-edges" d={@floats}/>
+    <path class="floats" d={@floats}/>
+  </g>
+}
+
+fn warp_path(width: Int, height: Int) -> Text {
+  var path = ""
+  for thread in 0..width { path.add("M{thread}.5 0v{height}") }
+  path
+}
+
+// A float is a thread where it lies over the weft.
+fn floats_path(picks: [Pick]) -> Text {
+  var path = ""
+  for at, pick in picks {
+    for thread, is_up in pick.row {
+      if is_up { path.add("M{thread}.5 {at}.3v.4") }
+    }
+  }
+
+  path
+}
+
+// Says in words which threads rose, for someone who can't see the row.
+pub fn describe(row: Row) -> Text {
+  var risen = List<Text>()
+  for thread, is_up in row {
+    if is_up { risen.push("{thread + 1}") }
+  }
+
+  "threads up: {risen.join(", ")}"
+}

@@ -1,0 +1,51 @@
+// What the player works the loom with: its pedals, the shuttle and the yarn.
+import ../bench
+
+pub view Treadles() {
+  <div class="treadles" role="group" aria-label="Pedals">
+    for pedal in bench.game.puzzle.pedals.list() {
+      <button
+        class="plain treadle"
+        class.down={bench.pressed.has(pedal)}
+        aria-label="Pedal {pedal.letter}"
+        aria-pressed={bench.chosen.has(pedal)}
+        on.click={bench.choose(pedal)}
+      >
+        <span>{pedal.letter}</span>
+      </button>
+    }
+  </div>
+}
+
+pub view WeaveButton() {
+  <button
+    id="weave"
+    class="primary large"
+    aria-disabled={bench.chosen.is_empty()}
+    on.click={bench.weave()}
+  >
+    if bench.chosen.is_empty() { "Choose pedals" } else { "Weave with {bench.chosen.label()}" }
+  </button>
+}
+
+pub view Bobbins() {
+  live left = bench.game.yarn_left()
+  live borrowed = bench.game.yarn_borrowed()
+
+  <div class="yarn">
+    <div class="bobbins" aria-hidden="true">
+      for at in 0..bench.game.puzzle.yarn() {
+        <span class="bobbin" class.full={at < @left}></span>
+      }
+    </div>
+    <p>
+      if @borrowed > 0 {
+        "{@borrowed.with_noun("row", "rows")} of yarn borrowed"
+      } else if @left == 0 {
+        "No yarn left, but you can borrow"
+      } else {
+        "Yarn for {@left.with_noun("row", "rows")}"
+      }
+    </p>
+  </div>
+}
