@@ -9,7 +9,7 @@
   --gold: #f0c674;
 }
 
-body { background: #1b1722 radial-gradient(70rem 42rem at 45% 18rem, #3a2c2e, transparent) no-repeat; }
+body { min-height: 100dvh; background: #1b1722 radial-gradient(70rem 42rem at 45% 18rem, #3a2c2e, transparent) no-repeat; }
 
 /* Each robe is dyed in its own colors. The threads are always the pale ones. */
 .dye-indigo { --warp: #f4ead2; --weft: #2f4f9b; --weft-accent: #b5482f; --trim: #b5482f; }
@@ -25,7 +25,7 @@ body { background: #1b1722 radial-gradient(70rem 42rem at 45% 18rem, #3a2c2e, tr
 .masthead { display: flex; align-items: center; gap: 0.25rem; min-height: 3.75rem; }
 .masthead h1 { margin: 0 auto 0 0; font-size: 1.45rem; color: var(--gold); }
 
-.bench { display: grid; grid-template-columns: minmax(0, 25rem); justify-content: center; }
+.bench { display: grid; grid-template-columns: minmax(0, 25rem) minmax(0, 38rem); justify-content: center; align-items: start; gap: 1.5rem; }
 
 .shuttle-bar { display: flex; justify-content: space-between; align-items: center; gap: 1rem; margin-top: 0.6rem; }
 

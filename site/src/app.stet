@@ -1,6 +1,8 @@
+import widgets/dialog
 import ./bench
 import ./views/controls { Bobbins, Treadles, WeaveButton }
 import ./views/loom_view { LoomPicture }
+import ./views/paper { Paper }
 
 view Page() {
   <div class="workshop dark dye-{bench.robe.dye.name}">
@@ -8,9 +10,13 @@ view Page() {
     <main class="bench">
       <section class="loom-side" aria-label="The loom">
         <LoomPicture/>
-        <Treadles/>
-        <div class="shuttle-bar"><Bobbins/><WeaveButton/></div>
+        <div class="controls">
+          <Treadles/>
+          <div class="shuttle-bar"><Bobbins/><WeaveButton/></div>
+        </div>
       </section>
+      <Paper/>
     </main>
+    <dialog.ConfirmDialog/>
   </div>
 }

@@ -27,3 +27,19 @@ pub fn weave() {
   @game.weave_sample(pedals)
   @feet = :pressing(pedals)
 }
+
+// Marking a thread's own frame again rubs the mark out.
+pub fn mark_thread(thread: Size, frame: Size) {
+  is_marked = @game.chart.threading[thread] == frame
+  @game.set_frame(thread, if is_marked { none } else { frame })
+}
+
+pub fn mark_tie(frame: Size, pedal: Pedal) { @game.toggle_tie(frame, pedal) }
+
+pub fn clear_chart() { @game.clear_chart() }
+
+// A chart that's sent back comes with a row, so the loom is shown weaving it.
+pub fn present_chart() {
+  @game.present_chart()
+  if @game.news is :chart_returned(pedal) { @feet = :pressing(Pedals.of([pedal])) }
+}

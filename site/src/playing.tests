@@ -22,3 +22,18 @@ pub fn cloth_in(tab: BrowserTab, selector: Str) -> List<Text> {
 }
 
 fn number(text: Str) -> Int { text.to_int() else panic("{text} isn't a number") }
+
+// Marks an empty chart from the shorthand of `Loom.drafted`, where a dot leaves a thread out.
+pub fn fill_in(tab: BrowserTab, threading: Str, ties: Str) {
+  for thread, frame in threading.bytes {
+    if frame != '.' { tab.click("Thread {thread + 1} in frame {Char(frame)}") }
+  }
+
+  for frame, word in ties.words().list() {
+    for letter in word.chars {
+      if letter != '-' { tab.click("Pedal {letter} lifts frame {frame + 1}") }
+    }
+  }
+}
+
+pub fn advice(tab: BrowserTab) -> Text { tab.texts(css(".advice")).join("") }

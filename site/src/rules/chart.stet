@@ -1,5 +1,5 @@
 // The player's chart of a loom, and whether it's right.
-import ./loom { Loom, Row }
+import ./loom { Loom, Row, differences }
 import ./pedals { Pedal, Pedals }
 
 // It's like a Loom, except that a thread may not have been given a frame yet.
@@ -50,6 +50,13 @@ pub fn Chart.weave(self, pressed: Pedals) -> Row {
   }
 
   List.filled_by(@width(), thread => @raisers(thread).overlaps(pressed))
+}
+
+// The threads that the chart gets wrong in this row, leaving out those that have no frame yet.
+pub fn Chart.disagreements(self, pressed: Pedals, row: Row) -> List<Size> {
+  require row.size == @width()
+
+  differences(@weave(pressed), row).filter(thread => @threading[thread] is not none)
 }
 
 // Finds a pedal whose row the chart gets wrong. Single pedals are enough to try, since a chart that

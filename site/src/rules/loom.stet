@@ -5,6 +5,13 @@ import ./pedals { Pedal, Pedals }
 // For each thread from the left, whether it rose and so lies over the weft.
 pub type Row = List<Bool>
 
+// The threads that are up in one of these rows and down in the other.
+pub fn differences(one: Row, other: Row) -> List<Size> {
+  require one.size == other.size
+
+  List<Size>.filled_by(one.size, thread => thread).filter(thread => one[thread] != other[thread])
+}
+
 // `threading` has each thread's frame, and `ties` has the pedals that lift each frame.
 pub type Loom { pub readonly threading: List<Size>, pub readonly ties: List<Pedals> }
   // Each thread passes through one of the loom's frames.

@@ -1,6 +1,6 @@
 // Woven cloth, drawn in SVG with one unit to a thread and one to a row.
 import ../rules/game { Game }
-import ../rules/loom { Row }
+import ../rules/loom { Row, differences }
 
 pub type Yarn = dyed | accent | borrowed
 
@@ -50,10 +50,7 @@ fn floats_path(picks: [Pick]) -> Text {
 
 // Says in words which threads rose, for someone who can't see the row.
 pub fn describe(row: Row) -> Text {
-  var risen = List<Text>()
-  for thread, is_up in row {
-    if is_up { risen.push("{thread + 1}") }
-  }
-
-  "threads up: {risen.join(", ")}"
+  "threads up: {numbered(differences(row, List.filled(row.size, false)))}"
 }
+
+pub fn numbered(threads: [Size]) -> Text { threads.map(thread => "{thread + 1}").join(", ") }

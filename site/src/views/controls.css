@@ -6,6 +6,7 @@
   height: 6.2rem;
   padding: 0;
   display: grid;
+  grid-template-columns: 1fr;
   align-items: start;
   border-radius: 0.5rem;
   background: linear-gradient(#c9b48c, #c9b48c) top / 2px 2rem no-repeat;

@@ -6,7 +6,7 @@ import ./cloth { Cloth, Pick }
 
 const middle = 210.0
 const widest_warp = 272.0
-const widest_pitch = 22.0
+const widest_pitch = 24.0
 
 // The edge of the cloth, where each new row is laid.
 const fell = 290

@@ -1,0 +1,85 @@
+import test_tabs { BrowserTab, css, open_tab }
+import ./playing { advice, cloth_in, fill_in, weave }
+
+with test_tabs
+
+fn marks(tab: BrowserTab) -> Int { tab.count(css(".square[aria-pressed=true]")) }
+
+test "each row is copied to the chart, beside its pedals" {
+  tab = open_tab("/")
+  for letters in ["C", "AB"] { weave(tab, letters) }
+  expect cloth_in(tab, ".sampler li:first-child") == ["...###..."]
+  expect cloth_in(tab, ".sampler li:last-child") == ["####.####"]
+  expect tab.texts(css(".sampler li:last-child b")) == ["A", "B"]
+}
+
+test "a thread has one frame at a time, and a second click rubs its mark out" {
+  tab = open_tab("/")
+  tab.click("Thread 2 in frame 1")
+  tab.click("Thread 2 in frame 3")
+  expect marks(tab) == 1 and tab.attribute("Thread 2 in frame 3", "aria-pressed") == "true"
+  tab.click("Thread 2 in frame 3")
+  expect marks(tab) == 0
+}
+
+test "a row has crosses where the chart gets it wrong, and a tick once it's right" {
+  tab = open_tab("/")
+  weave(tab, "C")
+  fill_in(tab, "1..21....", "C")
+  expect tab.name_of(css(".sampler svg")) == "threads up: 4, 5, 6; wrong at 1, 4"
+  expect tab.attribute(css(".cross:last-child"), "transform") == "translate(3.5 .5)"
+  expect not tab.is_visible("✓")
+  fill_in(tab, "2..1.1...", "")
+  expect tab.count(css(".cross")) == 0 and tab.is_visible("✓")
+}
+
+test "an unfinished chart, or one that goes against a row, costs nothing to check" {
+  tab = open_tab("/")
+  weave(tab, "A")
+  fill_in(tab, "1111111..", "")
+  tab.click("Check my chart")
+  expect advice(tab) == "The chart isn’t finished: 2 threads have no frame yet."
+  fill_in(tab, ".......11", "")
+  tab.click("Check my chart")
+  expect advice(tab).contains("the row that A wove") and tab.count(css(".cross")) == 6
+  expect tab.is_visible("Yarn for 2 rows")
+}
+
+test "a wrong guess costs one row, however often it's checked" {
+  tab = open_tab("/")
+  fill_in(tab, "212343212", "A AB B C")
+  tab.click("Check my chart")
+  expect advice(tab).contains("a row on pedal C")
+  expect tab.name_of(css(".sampler svg")) == "threads up: 4, 5, 6; wrong at 4, 6"
+  tab.click("Check my chart")
+  expect tab.is_visible("Yarn for 2 rows")
+}
+
+test "a chart with its frames in another order is accepted, and then stays as it is" {
+  tab = open_tab("/")
+  fill_in(tab, "141232141", "AB BC C A")
+  tab.click("Check my chart")
+  expect advice(tab).starts_with("Your chart weaves just what the loom does")
+  expect tab.is_disabled("Thread 1 in frame 2")
+}
+
+test "rubbing out asks first, and keeps the rows" {
+  tab = open_tab("/")
+  weave(tab, "A")
+  fill_in(tab, "12", "A")
+  tab.click("Rub out")
+  tab.press("escape")
+  expect marks(tab) == 3
+  tab.click("Rub out")
+  tab.click("Rub it out")
+  expect marks(tab) == 0 and tab.count(css(".sampler li")) == 1
+}
+
+test "the arrow keys move about the chart, and stop at its edges" {
+  tab = open_tab("/")
+  tab.focus("Thread 1 in frame 1")
+  for key in ["left", "up", "right", "right", "down", "space"] { tab.press(key) }
+  expect tab.attribute("Thread 3 in frame 2", "aria-pressed") == "true"
+  tab.press("tab")
+  expect tab.is_focused("Pedal A lifts frame 1")
+}

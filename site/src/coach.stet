@@ -1,0 +1,45 @@
+// What the page says to the player after each move.
+import ./rules/game { Game }
+
+pub type Tone = plain | good | bad
+
+pub data Advice { text: Text, tone: Tone = :plain }
+
+pub fn advise(game: Game) -> Advice {
+  match game.news {
+    :sampled_before(pressed) =>
+      plain("You’ve already woven {pressed.label()}, so that cost no yarn.")
+    :chart_unfinished => bad(
+      "The chart isn’t finished: {game.chart.loose_threads().with_noun("thread has", "threads have")} no frame yet."
+    )
+    :chart_against_row(pressed) =>
+      bad("Your chart wouldn’t weave the row that {pressed.label()} wove. The crosses show where.")
+    :chart_against_note =>
+      bad("Your chart fits your rows, but it goes against one of the old weaver’s notes.")
+    :chart_returned(pedal) =>
+      bad("Not quite. The loom spent a row on pedal {pedal.letter} to show you where you’re wrong.")
+    :chart_accepted => good("Your chart weaves just what the loom does, so off comes the cloth!")
+    else => plain(next_in_study(game))
+  }
+}
+
+fn next_in_study(game: Game) -> Text {
+  chart = game.chart
+  if game.sampler.is_empty() {
+    "Choose one pedal or several, and weave a row. The pale threads are the ones that rose."
+  } else if game.yarn_left() > 0 and chart.loose_threads() == chart.width() {
+    "Threads in the same frame always rise together. Weave another row to tell more of them apart."
+  } else if not chart.is_complete() {
+    "Read down each thread’s column. Mark threads that always behaved alike in the same frame, whichever number you like."
+  } else if game.sampler.any(pressed => chart.weave(pressed) != game.row(pressed)) {
+    "Now mark which pedals lift each frame. A row gets a tick once your chart would weave it."
+  } else {
+    "Your chart explains every row so far. Check it when you’re sure of all the pedals."
+  }
+}
+
+fn plain(text: Str) -> Advice { Advice { text } }
+
+fn good(text: Str) -> Advice { Advice { text, tone: :good } }
+
+fn bad(text: Str) -> Advice { Advice { text, tone: :bad } }

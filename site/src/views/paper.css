@@ -1,0 +1,23 @@
+.paper {
+  --ink: #33261a;
+  --faint-ink: #75603f;
+  --rule: #cbb78f;
+  container-type: inline-size;
+  display: grid;
+  grid-template-columns: minmax(0, 1fr);
+  gap: 0.9rem;
+  padding: 1rem 1.1rem 1.2rem;
+  border-radius: 0.4rem;
+  background: #f3e8d0;
+  box-shadow: 0 0.8rem 2.5rem #0008;
+  color: var(--ink);
+}
+
+/* It keeps room for two lines, so that the chart doesn't jump under the pointer. */
+.advice { display: grid; align-items: center; min-height: 3.9rem; margin: 0; padding: 0.4rem 0.8rem; border-radius: 0.3rem; background: #e8d9b6; font: 1.05rem/1.35 var(--font-heading); }
+.tone-good { background: #d3e3bb; color: #1f4519; }
+.tone-bad { background: #f4cdb9; color: #6e1a0e; }
+@container (width < 28rem) { .advice { min-height: 5.1rem; font-size: 1rem; } }
+
+footer { display: flex; justify-content: space-between; align-items: center; gap: 1rem; }
+footer .primary { background: var(--weft); color: white; }

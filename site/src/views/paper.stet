@@ -1,0 +1,27 @@
+// The sheet of paper beside the loom, which has the chart and says what to do next.
+import widgets/dialog
+import ../bench
+import ../coach
+import ./draft { Draft, Sampler }
+
+pub view Paper() {
+  live advice = coach.advise(bench.game)
+
+  <section class="paper light" aria-label="Your chart">
+    <p class="advice tone-{@advice.tone.name}" role="status">{@advice.text}</p>
+    <Draft><Sampler/></Draft>
+    if bench.game.stage == :studying {
+      <footer>
+        <button class="ghost" on.click={await ask_to_clear()}>"Rub out"</button>
+        <button class="primary large" on.click={bench.present_chart()}>"Check my chart"</button>
+      </footer>
+    }
+  </section>
+}
+
+fn ask_to_clear() {
+  detail = "The rows that you’ve woven will stay."
+  if await dialog.confirm("Rub out the whole chart?", detail: detail, accept: "Rub it out") {
+    bench.clear_chart()
+  }
+}
