@@ -25,7 +25,7 @@ body { min-height: 100dvh; background: #1b1722 radial-gradient(70rem 42rem at 45
 .masthead { display: flex; align-items: center; gap: 0.25rem; min-height: 3.75rem; }
 .masthead h1 { margin: 0 auto 0 0; font-size: 1.45rem; color: var(--gold); }
 
-.bench { display: grid; grid-template-columns: minmax(0, 25rem) minmax(0, 38rem); justify-content: center; align-items: start; gap: 1.5rem; }
+.bench { display: grid; grid-template-columns: minmax(0, 17fr) minmax(0, 24fr) minmax(0, 37fr); justify-content: center; align-items: start; gap: 1.5rem; }
 
 .shuttle-bar { display: flex; justify-content: space-between; align-items: center; gap: 1rem; margin-top: 0.6rem; }
 

@@ -1,5 +1,6 @@
 import widgets/dialog
 import ./bench
+import ./views/commission { Commission }
 import ./views/controls { Bobbins, Treadles, WeaveButton }
 import ./views/loom_view { LoomPicture }
 import ./views/paper { Paper }
@@ -8,6 +9,7 @@ view Page() {
   <div class="workshop dark dye-{bench.robe.dye.name}">
     <header class="masthead"><h1>"The Covered Loom"</h1></header>
     <main class="bench">
+      <Commission/>
       <section class="loom-side" aria-label="The loom">
         <LoomPicture/>
         <div class="controls">

@@ -38,3 +38,10 @@ test "yarn is spent once on each choice of pedals, and then borrowed" {
   expect tab.texts(css(".yarn p")) == ["1 row of yarn borrowed"]
   expect tab.count(css(".woven .weft-borrowed")) == 1
 }
+
+test "the robe shows its pattern there and back, with a gap for the missing strip" {
+  tab = open_tab("/")
+  there: List<Text> = ["####.####", "###...###", "#.##.##.#", "...###...", "#.#####.#"]
+  expect cloth_in(tab, "#old-0") == there + [there[3], there[2], there[1]]
+  expect tab.count(css(".gap")) == 1 and tab.count(css(".mend")) == 0
+}

@@ -14,6 +14,18 @@ pub fn sampler_picks(game: Game) -> List<Pick> {
   })
 }
 
+// A robe's pattern turns back at its first and last rows, which are woven in the second color.
+pub fn pattern_pick(row: Row, at: Int, pattern_size: Int) -> Pick {
+  Pick { row, yarn: if at == 0 or at == pattern_size - 1 { :accent } else { :dyed } }
+}
+
+// One whole repeat of a pattern: its rows in order, and then back again.
+pub fn there_and_back(rows: [Row]) -> List<Pick> {
+  var picks = List.filled_by(rows.size, at => pattern_pick(rows[at], at, rows.size))
+  for at in reverse 1..rows.size - 1 { picks.push(picks[at]) }
+  picks
+}
+
 // The threads are drawn, then the weft over them, and then the threads again where they rose.
 pub view Cloth(picks: [Pick]) {
   live width = picks.first()?.row.size else 0
