@@ -27,8 +27,6 @@ body { min-height: 100dvh; background: #1b1722 radial-gradient(70rem 42rem at 45
 
 .bench { display: grid; grid-template-columns: minmax(0, 17fr) minmax(0, 24fr) minmax(0, 37fr); justify-content: center; align-items: start; gap: 1.5rem; }
 
-.shuttle-bar { display: flex; justify-content: space-between; align-items: center; gap: 1rem; margin-top: 0.6rem; }
-
 button.large { min-height: 2.9rem; padding-inline: 1.3rem; font-size: 1rem; }
 
 @media (prefers-reduced-motion: reduce) {

@@ -1,7 +1,7 @@
 import widgets/dialog
 import ./bench
 import ./views/commission { Commission }
-import ./views/controls { Bobbins, Treadles, WeaveButton }
+import ./views/controls { ShuttleBar, Treadles }
 import ./views/loom_view { LoomPicture }
 import ./views/paper { Paper }
 
@@ -14,7 +14,7 @@ view Page() {
         <LoomPicture/>
         <div class="controls">
           <Treadles/>
-          <div class="shuttle-bar"><Bobbins/><WeaveButton/></div>
+          <ShuttleBar/>
         </div>
       </section>
       <Paper/>

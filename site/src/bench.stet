@@ -24,7 +24,12 @@ pub fn choose(pedal: Pedal) {
 pub fn weave() {
   pedals = @chosen
   if pedals.is_empty() { return }
-  @game.weave_sample(pedals)
+  match @game.stage {
+    :studying => @game.weave_sample(pedals)
+    :weaving => @game.weave_strip(pedals)
+    :woven | :sewn => return
+  }
+
   @feet = :pressing(pedals)
 }
 
@@ -42,4 +47,5 @@ pub fn clear_chart() { @game.clear_chart() }
 pub fn present_chart() {
   @game.present_chart()
   if @game.news is :chart_returned(pedal) { @feet = :pressing(Pedals.of([pedal])) }
+  if @game.news is :chart_accepted { @feet = :choosing(Pedals {}) }
 }

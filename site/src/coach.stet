@@ -18,14 +18,24 @@ pub fn advise(game: Game) -> Advice {
       bad("Your chart fits your rows, but it goes against one of the old weaver’s notes.")
     :chart_returned(pedal) =>
       bad("Not quite. The loom spent a row on pedal {pedal.letter} to show you where you’re wrong.")
-    :chart_accepted => good("Your chart weaves just what the loom does, so off comes the cloth!")
-    else => plain(next_in_study(game))
+    :chart_accepted => good(
+      "Your chart weaves just what the loom does, so off comes the cloth! Now find the pedals that weave the robe’s marked row."
+    )
+    :row_flawed(pressed) => bad(
+      "{pressed.label()} doesn’t weave that row. Try other pedals, and the flawed row will be unpicked."
+    )
+    :row_matched(_) if game.stage == :weaving => plain(next_in_strip(game))
+    :row_matched(_) =>
+      good("That’s the whole pattern. Repeated there and back, it makes the length of the strip.")
+    :nothing | :sampled(_) => plain(next_in_study(game))
   }
 }
 
 fn next_in_study(game: Game) -> Text {
   chart = game.chart
-  if game.sampler.is_empty() {
+  if game.sampler.is_empty() and not game.puzzle.notes.is_empty() {
+    "There isn’t enough yarn to try each pedal by itself. Read the old weaver’s notes before you weave."
+  } else if game.sampler.is_empty() {
     "Choose one pedal or several, and weave a row. The pale threads are the ones that rose."
   } else if game.yarn_left() > 0 and chart.loose_threads() == chart.width() {
     "Threads in the same frame always rise together. Weave another row to tell more of them apart."
@@ -36,6 +46,11 @@ fn next_in_study(game: Game) -> Text {
   } else {
     "Your chart explains every row so far. Check it when you’re sure of all the pedals."
   }
+}
+
+fn next_in_strip(game: Game) -> Text {
+  left = game.puzzle.pattern.size - game.strip.size
+  "A match, and {left.with_noun("row", "rows")} to go. Which frames hold the next row’s pale threads, and which pedals lift just those?"
 }
 
 fn plain(text: Str) -> Advice { Advice { text } }

@@ -37,3 +37,9 @@ pub fn fill_in(tab: BrowserTab, threading: Str, ties: Str) {
 }
 
 pub fn advice(tab: BrowserTab) -> Text { tab.texts(css(".advice")).join("") }
+
+// Charts the first robe's loom, with its frames in another order than the loom's.
+pub fn chart_the_coat(tab: BrowserTab) {
+  fill_in(tab, "141232141", "AB BC C A")
+  tab.click("Check my chart")
+}

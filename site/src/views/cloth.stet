@@ -19,6 +19,13 @@ pub fn pattern_pick(row: Row, at: Int, pattern_size: Int) -> Pick {
   Pick { row, yarn: if at == 0 or at == pattern_size - 1 { :accent } else { :dyed } }
 }
 
+// The new strip so far. A flawed row stays at its end until the next try.
+pub fn strip_picks(game: Game) -> List<Pick> {
+  var tried = game.strip
+  if game.news is :row_flawed(pressed) { tried.push(pressed) }
+  List.filled_by(tried.size, at => pattern_pick(game.row(tried[at]), at, game.puzzle.pattern.size))
+}
+
 // One whole repeat of a pattern: its rows in order, and then back again.
 pub fn there_and_back(rows: [Row]) -> List<Pick> {
   var picks = List.filled_by(rows.size, at => pattern_pick(rows[at], at, rows.size))

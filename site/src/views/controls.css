@@ -32,6 +32,8 @@
 }
 .treadle.down span { translate: 0 1.7rem; box-shadow: 0 0.1rem 0 #3c2310; }
 
+.shuttle-bar { display: flex; justify-content: space-between; align-items: center; gap: 1rem; margin-top: 0.6rem; }
+
 .yarn p { margin: 0.3rem 0 0; font-size: 0.9rem; color: var(--muted-foreground); }
 .bobbins { display: flex; gap: 0.45rem; }
 .bobbin {

@@ -9,6 +9,7 @@ pub view Treadles() {
         class.down={bench.pressed.has(pedal)}
         aria-label="Pedal {pedal.letter}"
         aria-pressed={bench.chosen.has(pedal)}
+        disabled={bench.game.stage == :woven}
         on.click={bench.choose(pedal)}
       >
         <span>{pedal.letter}</span>
@@ -17,7 +18,20 @@ pub view Treadles() {
   </div>
 }
 
-pub view WeaveButton() {
+pub view ShuttleBar() {
+  <div class="shuttle-bar">
+    if bench.game.stage == :studying { <Bobbins/> } else { <Progress/> }
+    <WeaveButton/>
+  </div>
+}
+
+view Progress() {
+  <div class="yarn">
+    <p>"{bench.game.strip.size} of {bench.game.puzzle.pattern.size} rows woven"</p>
+  </div>
+}
+
+view WeaveButton() {
   <button
     id="weave"
     class="primary large"
@@ -28,7 +42,7 @@ pub view WeaveButton() {
   </button>
 }
 
-pub view Bobbins() {
+view Bobbins() {
   live left = bench.game.yarn_left()
   live borrowed = bench.game.yarn_borrowed()
 

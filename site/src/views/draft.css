@@ -17,7 +17,7 @@
 .cloth-rows :global(ol) { margin: 0; padding: 0; list-style: none; }
 .no-rows { margin: 0 0 0 var(--gutter); padding: 0.45rem; border: 1px dashed var(--rule); font-size: 0.85rem; text-align: center; color: var(--faint-ink); }
 
-.cloth-row { display: flex; margin: 0; }
+.cloth-row { display: flex; }
 .sampler .cloth-row + .cloth-row { margin-top: 3px; }
 .cloth-row svg { flex: none; width: calc(var(--cell) * var(--threads)); height: var(--cell); }
 .draft .gutter.tick { color: #27702f; font-size: 0.95rem; }

@@ -25,7 +25,13 @@ fn Warp.x(self, thread: Int) -> F64 { @left + (F64(thread) + 0.5) * @pitch }
 pub view LoomPicture() {
   live warp = Warp.of(bench.game.puzzle.loom.width())
   live shed = bench.game.row(bench.pressed)
-  live picks = cloth.sampler_picks(bench.game)
+  live is_covered = bench.game.stage == :studying
+  live picks = if @is_covered {
+    cloth.sampler_picks(bench.game)
+  } else {
+    cloth.strip_picks(bench.game)
+  }
+
   live label = if bench.pressed.is_empty() {
     "The loom, at rest"
   } else {

@@ -1,5 +1,6 @@
 // The sheet of paper beside the loom, which has the chart and says what to do next.
 import widgets/dialog
+import ./strip { Strip }
 import ../bench
 import ../coach
 import ./draft { Draft, Sampler }
@@ -9,7 +10,9 @@ pub view Paper() {
 
   <section class="paper light" aria-label="Your chart">
     <p class="advice tone-{@advice.tone.name}" role="status">{@advice.text}</p>
-    <Draft><Sampler/></Draft>
+    <Draft>
+      if bench.game.stage == :studying { <Sampler/> } else { <Strip/> }
+    </Draft>
     if bench.game.stage == :studying {
       <footer>
         <button class="ghost" on.click={await ask_to_clear()}>"Rub out"</button>

@@ -1,0 +1,37 @@
+import test_tabs { css, open_tab }
+import ./playing { advice, chart_the_coat, cloth_in, weave }
+
+with test_tabs
+
+test "the strip starts on an empty loom, with the robe's first row marked" {
+  tab = open_tab("/")
+  weave(tab, "A")
+  tab.click("Pedal C")
+  chart_the_coat(tab)
+  expect cloth_in(tab, ".woven").is_empty() and tab.is_visible("Choose pedals")
+  expect cloth_in(tab, ".strip [aria-current]") == ["####.####"]
+  expect tab.count(css(".wanted")) == 5 and tab.is_visible("0 of 5 rows woven")
+}
+
+test "a flawed row is shown beside the robe's, and is unpicked by the next try" {
+  tab = open_tab("/")
+  chart_the_coat(tab)
+  for letters in ["AB", "B"] { weave(tab, letters) }
+  expect cloth_in(tab, ".strip [aria-current]") == ["###...###"]
+  expect tab.name_of(css(".flawed svg")) == "threads up: 1, 3, 4, 6, 7, 9; wrong at 2, 4, 6, 8"
+  expect cloth_in(tab, ".woven") == ["#.##.##.#", "####.####"]
+  expect tab.is_visible("1 of 5 rows woven")
+
+  weave(tab, "A")
+  expect cloth_in(tab, ".woven") == ["###...###", "####.####"]
+  expect tab.count(css(".flawed")) == 0 and tab.texts(css(".kept b")) == ["A", "B", "A"]
+  expect advice(tab).starts_with("A match, and 3 rows to go.")
+}
+
+test "the strip can be woven after all the yarn has been spent" {
+  tab = open_tab("/")
+  for letters in ["A", "B", "C", "AB", "AC", "BC", "ABC"] { weave(tab, letters) }
+  chart_the_coat(tab)
+  for letters in ["AB", "A", "B", "C", "BC"] { weave(tab, letters) }
+  expect tab.is_visible("5 of 5 rows woven") and tab.is_disabled("Pedal A")
+}
