@@ -35,3 +35,16 @@ test "the strip can be woven after all the yarn has been spent" {
   for letters in ["AB", "A", "B", "C", "BC"] { weave(tab, letters) }
   expect tab.is_visible("5 of 5 rows woven") and tab.is_disabled("Pedal A")
 }
+
+test "the cloth comes off for a chart that fits, and the frames have the player's numbers" {
+  tab = open_tab("/")
+  expect tab.count(css(".frame")) == 0 and tab.count(css(".cover.lifted")) == 0
+  chart_the_coat(tab)
+  expect tab.count(css(".cover.lifted")) == 1
+  expect tab.texts(css(".frame-number")) == ["4", "1", "2", "3"]
+  expect tab.texts(css(".frame-pedals")) == ["A", "AB", "BC", "C"]
+
+  weave(tab, "C")
+  expect tab.texts(css(".raised .frame-number")) == ["2", "3"]
+  expect tab.count(css(".raised circle")) == 3
+}

@@ -23,9 +23,3 @@
 
 .advancing { animation: advance 0.3s 0.6s ease-out backwards; }
 @keyframes advance { from { transform: translateY(-1px); } }
-
-.cover-shadow { fill: black; opacity: 0.4; }
-.cover-cloth { fill: #8d3a2c; }
-.sprig { stroke: #f0cf9c; stroke-width: 2.4; stroke-linecap: round; opacity: 0.45; }
-.fold { fill: #2a0a08; opacity: 0.22; }
-.hem { fill: none; stroke: #f0cf9c; stroke-width: 2; stroke-dasharray: 7 5; opacity: 0.8; }

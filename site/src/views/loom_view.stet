@@ -3,24 +3,11 @@
 import ../bench
 import ../rules/loom { Row }
 import ./cloth { Cloth, Pick }
-
-const middle = 210.0
-const widest_warp = 272.0
-const widest_pitch = 24.0
+import ./warp { Warp }
+import ./workings { Workings }
 
 // The edge of the cloth, where each new row is laid.
 const fell = 290
-
-// Where the threads are, across the picture.
-data Warp { left: F64, pitch: F64, width: F64 }
-
-fn Warp.of(threads: Int) -> Warp {
-  pitch = min(widest_pitch, widest_warp / F64(threads))
-  width = pitch * F64(threads)
-  Warp { left: middle - width / 2.0, pitch, width }
-}
-
-fn Warp.x(self, thread: Int) -> F64 { @left + (F64(thread) + 0.5) * @pitch }
 
 pub view LoomPicture() {
   live warp = Warp.of(bench.game.puzzle.loom.width())
@@ -44,7 +31,7 @@ pub view LoomPicture() {
     <Woven warp={@warp} picks={@picks}/>
     <rect class="wood" x="4" y="410" width="412" height="28" rx="12"/>
     <path class="grain" d="M22 419h120m30 0h190M60 429h150m40 0h140"/>
-    <Cover/>
+    <Workings warp={@warp} is_covered={@is_covered}/>
   </svg>
 }
 
@@ -74,8 +61,8 @@ view Threads(warp: Warp, shed: Row, rows: Int) {
   <g>
     for thread, is_up in shed key thread {
       <g class="lift" class.up={is_up} transform="translate({warp.x(thread)})">
-        <path class="lift-shadow" d="M0 190L6 236L0 {fell}"/>
-        <path class="lift-thread" d="M0 190V{fell}"/>
+        <path class="lift-shadow" d="M0 40V190L6 236L0 {fell}"/>
+        <path class="lift-thread" d="M0 44V{fell}"/>
       </g>
     }
   </g>
@@ -90,23 +77,4 @@ view Woven(warp: Warp, picks: [Pick]) {
       </g>
     </g>
   </svg>
-}
-
-view Cover() {
-  outline =
-    "M44 10Q210 2 376 10Q386 100 392 198Q350 214 300 203T205 206T110 204T28 198Q34 100 44 10"
-
-  <g class="cover">
-    <pattern id="sprigs" width="36" height="36" patternUnits="userSpaceOnUse">
-      <path class="sprig" d="M9 4v10M4 9h10M27 27h.01M27 9h.01M9 27h.01"/>
-    </pattern>
-    <path class="cover-shadow" d={outline} transform="translate(0 9)"/>
-    <path class="cover-cloth" d={outline}/>
-    <path d={outline} fill="url(#sprigs)"/>
-    <path
-      class="fold"
-      d="M96 9Q84 120 70 207L104 205Q98 110 96 9M190 6Q186 110 168 211L206 206Q192 110 190 6M282 7Q288 110 278 199L322 207Q296 110 282 7M352 9Q362 110 362 206L392 198Q386 100 376 10"
-    />
-    <path class="hem" d="M30 186Q66 203 110 192T205 194T300 191Q350 202 390 186"/>
-  </g>
 }
