@@ -2,23 +2,28 @@ import widgets/dialog
 import ./bench
 import ./views/commission { Commission }
 import ./views/controls { ShuttleBar, Treadles }
+import ./views/finale { Finale }
 import ./views/loom_view { LoomPicture }
 import ./views/paper { Paper }
 
 view Page() {
   <div class="workshop dark dye-{bench.robe.dye.name}">
     <header class="masthead"><h1>"The Covered Loom"</h1></header>
-    <main class="bench">
-      <Commission/>
-      <section class="loom-side" aria-label="The loom">
-        <LoomPicture/>
-        <div class="controls">
-          <Treadles/>
-          <ShuttleBar/>
-        </div>
-      </section>
-      <Paper/>
-    </main>
+    if bench.game.stage == :sewn { <Finale/> } else { <Bench/> }
     <dialog.ConfirmDialog/>
   </div>
+}
+
+view Bench() {
+  <main class="bench">
+    <Commission/>
+    <section class="loom-side" aria-label="The loom">
+      <LoomPicture/>
+      <div class="controls">
+        <Treadles/>
+        <ShuttleBar/>
+      </div>
+    </section>
+    <Paper/>
+  </main>
 }

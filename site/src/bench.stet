@@ -49,3 +49,5 @@ pub fn present_chart() {
   if @game.news is :chart_returned(pedal) { @feet = :pressing(Pedals.of([pedal])) }
   if @game.news is :chart_accepted { @feet = :choosing(Pedals {}) }
 }
+
+pub fn sew() { @game.sew() }

@@ -43,3 +43,9 @@ pub fn chart_the_coat(tab: BrowserTab) {
   fill_in(tab, "141232141", "AB BC C A")
   tab.click("Check my chart")
 }
+
+// Weaves a row for each word of pedals, and sews the strip in.
+pub fn finish(tab: BrowserTab, treadling: Str) {
+  for letters in treadling.words() { weave(tab, letters) }
+  tab.click("Sew it into the robe")
+}

@@ -18,6 +18,12 @@ pub view Paper() {
         <button class="ghost" on.click={await ask_to_clear()}>"Rub out"</button>
         <button class="primary large" on.click={bench.present_chart()}>"Check my chart"</button>
       </footer>
+    } else if bench.game.stage == :woven {
+      <footer>
+        <button class="primary large end" autofocus on.click={bench.sew()}>
+          "Sew it into the robe"
+        </button>
+      </footer>
     }
   </section>
 }

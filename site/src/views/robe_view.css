@@ -8,4 +8,4 @@
 .drape { fill: black; opacity: 0.17; }
 .trim { fill: none; stroke: var(--trim); stroke-width: 16; }
 .collar { fill: var(--trim); stroke: #0005; }
-.stitches { stroke: var(--gold); stroke-width: 2.4; stroke-dasharray: 5 4; }
+.stitches { stroke: #ffb938; stroke-width: 2.6; stroke-dasharray: 6 4; filter: drop-shadow(0 0 1px black); }

@@ -1,0 +1,16 @@
+// The three seals that a mended robe can earn.
+import ./game { Game }
+
+pub table Seal | title: Str | earned_by: Str {
+  thrift       | "Thrift"   | "Borrow no yarn"
+  insight      | "Insight"  | "Have no chart proved wrong by the loom"
+  care         | "Care"     | "Unpick no row of the strip"
+}
+
+pub fn is_earned(seal: Seal, game: Game) -> Bool {
+  game.stage == :sewn and match seal {
+    :thrift => game.yarn_borrowed() == 0
+    :insight => not game.was_chart_returned
+    :care => not game.was_row_flawed
+  }
+}
