@@ -7,5 +7,5 @@
 .weft-borrowed { fill: #6b655e; }
 
 .floats, .float-edges { stroke-linecap: round; }
-.float-edges { stroke: color-mix(in srgb, var(--warp) 72%, #3a2410); stroke-width: 0.88; }
+.float-edges { stroke: color-mix(in srgb, var(--warp) 55%, #3a2410); stroke-width: 0.82; }
 .floats { stroke: var(--warp); stroke-width: 0.64; }

@@ -60,7 +60,7 @@ fn floats_path(picks: [Pick]) -> Text {
   var path = ""
   for at, pick in picks {
     for thread, is_up in pick.row {
-      if is_up { path.add("M{thread}.5 {at}.3v.4") }
+      if is_up { path.add("M{thread}.5 {at}.39v.22") }
     }
   }
 

@@ -18,8 +18,8 @@
 .no-rows { margin: 0 0 0 var(--gutter); padding: 0.45rem; border: 1px dashed var(--rule); font-size: 0.85rem; text-align: center; color: var(--faint-ink); }
 
 .cloth-row { display: flex; }
-.sampler .cloth-row + .cloth-row { margin-top: 3px; }
-.cloth-row svg { flex: none; width: calc(var(--cell) * var(--threads)); height: var(--cell); }
+.sampler .cloth-row + .cloth-row { margin-top: 5px; }
+.cloth-row svg { flex: none; width: calc(var(--cell) * var(--threads)); height: var(--cell); outline: 2px solid color-mix(in srgb, var(--weft) 45%, black); outline-offset: -1px; }
 .draft .gutter.tick { color: #27702f; font-size: 0.95rem; }
 
 .cross circle { fill: #d61f1f; stroke: white; stroke-width: 0.06; }
