@@ -1,19 +1,35 @@
 // The state of the page: which robe is on the bench, how its mending stands, and where the
 // player's feet are.
-import ./rules/game { Game }
+import json { Json }
+import storage
+import ./rules/moves { Move, replay }
 import ./rules/pedals { Pedal, Pedals }
 import ./rules/robes
 
+// `moves` has the moves that have been made on each robe, by its number.
+data Workbook { open: Int = 1, moves: Map<Int, List<Move>> = Map() }
+Workbook is Json
+
 // Pedals are chosen first, which shows nothing and costs nothing. Weaving presses them, and they
 // stay down until the player begins to choose again.
-pub type Feet = choosing(Pedals) | pressing(Pedals)
+type Feet = choosing(Pedals) | pressing(Pedals)
 
+live workbook = storage.slot("covered-loom", Workbook {}, on.outside_change: lift_feet())
+var feet = Feet.choosing(Pedals {})
+
+pub live number = @workbook.value.open
 pub live robe = robes.village[0]
-pub var game = Game(robes.village[0].puzzle)
-pub var feet = Feet.choosing(Pedals {})
+pub live game = replay(@robe.puzzle, @workbook.value.moves.get(@number) else [])
 
 pub live chosen = if @feet is :choosing(pedals) { pedals } else { Pedals {} }
 pub live pressed = if @feet is :pressing(pedals) { pedals } else { Pedals {} }
+
+fn play(move: Move) {
+  robe_number = @number
+  @workbook.change(it => it.moves.get_or_insert(robe_number, []).push(move))
+}
+
+fn lift_feet() { @feet = :choosing(Pedals {}) }
 
 pub fn choose(pedal: Pedal) {
   var pedals = @chosen
@@ -25,8 +41,8 @@ pub fn weave() {
   pedals = @chosen
   if pedals.is_empty() { return }
   match @game.stage {
-    :studying => @game.weave_sample(pedals)
-    :weaving => @game.weave_strip(pedals)
+    :studying => play(:weave_sample(pedals))
+    :weaving => play(:weave_strip(pedals))
     :woven | :sewn => return
   }
 
@@ -36,18 +52,18 @@ pub fn weave() {
 // Marking a thread's own frame again rubs the mark out.
 pub fn mark_thread(thread: Size, frame: Size) {
   is_marked = @game.chart.threading[thread] == frame
-  @game.set_frame(thread, if is_marked { none } else { frame })
+  play(:set_frame(thread, if is_marked { none } else { frame }))
 }
 
-pub fn mark_tie(frame: Size, pedal: Pedal) { @game.toggle_tie(frame, pedal) }
+pub fn mark_tie(frame: Size, pedal: Pedal) { play(:toggle_tie(frame, pedal)) }
 
-pub fn clear_chart() { @game.clear_chart() }
+pub fn clear_chart() { play(:clear_chart) }
 
 // A chart that's sent back comes with a row, so the loom is shown weaving it.
 pub fn present_chart() {
-  @game.present_chart()
+  play(:present_chart)
   if @game.news is :chart_returned(pedal) { @feet = :pressing(Pedals.of([pedal])) }
-  if @game.news is :chart_accepted { @feet = :choosing(Pedals {}) }
+  if @game.news is :chart_accepted { lift_feet() }
 }
 
-pub fn sew() { @game.sew() }
+pub fn sew() { play(:sew) }

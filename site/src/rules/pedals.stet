@@ -1,4 +1,5 @@
 // The pedals of a loom, one at a time and in sets.
+import json { Json }
 
 pub table Pedal | letter: Str {
   a             | "A"
@@ -18,6 +19,9 @@ pub data Pedals {
   e: Bool = false,
   f: Bool = false,
 }
+
+pub Pedal is Json
+pub Pedals is Json
 
 pub fn Pedals.has(self, pedal: Pedal) -> Bool {
   match pedal {

@@ -1,0 +1,50 @@
+import test_tabs { css, open_tab }
+import ./playing { chart_the_coat, cloth_in, fill_in, finish, weave }
+
+with test_tabs
+
+test "a reload keeps the rows, the chart and the yarn that was spent" {
+  tab = open_tab("/")
+  weave(tab, "C")
+  fill_in(tab, "..2", "- B")
+  tab.reload()
+  expect cloth_in(tab, ".woven") == ["...###..."] and tab.is_visible("Yarn for 2 rows")
+  expect tab.attribute("Thread 3 in frame 2", "aria-pressed") == "true"
+  expect tab.attribute("Pedal B lifts frame 2", "aria-pressed") == "true"
+}
+
+test "a reload doesn't forgive a flawed row" {
+  tab = open_tab("/")
+  chart_the_coat(tab)
+  for letters in ["C", "AB"] { weave(tab, letters) }
+  tab.reload()
+  finish(tab, "A B C BC")
+  expect tab.texts(css(".earned b")) == ["Thrift", "Insight"]
+}
+
+test "two tabs work on the same game" {
+  (first, second) = (open_tab("/"), open_tab("/"))
+  weave(first, "A")
+  weave(second, "C")
+  fill_in(first, "1", "")
+  fill_in(second, ".2", "")
+  for tab in [first, second] {
+    expect cloth_in(tab, ".woven") == ["...###...", "###...###"]
+    expect tab.count(css(".square[aria-pressed=true]")) == 2
+  }
+}
+
+test "the game can be played when its save is unreadable" {
+  tab = open_tab("/")
+  tab.store(:local, "covered-loom", "moths")
+  tab.reload()
+  weave(tab, "A")
+  expect tab.is_visible("Yarn for 2 rows")
+}
+
+test "the game can be played when nothing can be saved" {
+  tab = open_tab("/")
+  tab.set_storage_full(true)
+  for letters in ["A", "B"] { weave(tab, letters) }
+  expect tab.is_visible("Yarn for 1 row")
+}
