@@ -1,0 +1,100 @@
+// Makes up puzzles. Nothing here has to be trusted, since `Puzzle.of` turns down an unfair one.
+import random { Rng }
+import ./loom { Loom }
+import ./notes { Note, all_allow }
+import ./pedals { Pedal, Pedals }
+import ./puzzle { Puzzle }
+
+const pattern_rows = 7
+
+pub fn invent(edit rng: Rng) -> Puzzle {
+  var pedals = List<Pedal>.filled_by(rng.between(5, 6), at => Pedal.all[at])
+  rng.shuffle(edit pedals)
+  notes = invent_notes(edit rng, pedals)
+  loop {
+    if attempt(edit rng, Pedals.of(pedals), notes) is some(puzzle) { return puzzle }
+  }
+}
+
+// Splits five or six pedals into two groups, with a note about each.
+fn invent_notes(edit rng: Rng, pedals: [Pedal]) -> List<Note> {
+  sizes = if pedals.size == 5 { (3, 2) } else { [(3, 3), (3, 3), (4, 2), (3, 2)][rng.below(4)] }
+  (first, second) = sizes
+  [invent_note(edit rng, pedals[..first]), invent_note(edit rng, pedals[first..first + second])]
+}
+
+fn invent_note(edit rng: Rng, group: [Pedal]) -> Note {
+  match group.sorted_by(pedal => Int(pedal))[..] {
+    [p, q] => :opposite(p, q)
+    [p, q, r] => match rng.below(4) {
+      0 => :overlap(p, q, r)
+      1 => :difference(p, q, r)
+      else => :apart(p, q, r)
+    }
+    [p, q, r, s] => :shared_out(p, q, r, s)
+    else => panic("no note is about {group.size} pedals")
+  }
+}
+
+fn attempt(edit rng: Rng, pedals: Pedals, notes: [Note]) -> Puzzle? {
+  allowed = subsets(pedals).filter(tied => all_allow(notes, tied))
+  frames = rng.between(6, 8)
+  ties = alike_together(rng.sample(allowed, frames))
+  loom = try Loom.of(mirrored_threading(edit rng, ties.size), ties)
+  puzzle = try Puzzle.of(loom, notes, try invent_treadling(edit rng, loom, pedals))
+  if puzzle.pedals == pedals { puzzle } else { none }
+}
+
+// Every way to choose one or more of these pedals.
+fn subsets(pedals: Pedals) -> List<Pedals> {
+  var found: List<Pedals> = [Pedals {}]
+  for pedal in pedals.list() {
+    found.append(found.map(subset => Pedals.of(subset.list() + [pedal])))
+  }
+
+  found.filter(subset => not subset.is_empty())
+}
+
+// Orders the frames so that neighbors tend to rise together, which makes shapes and not speckles.
+fn alike_together(take ties: List<Pedals>) -> List<Pedals> {
+  for at in 1..ties.size {
+    before = ties[at - 1]
+    ties[at..].sort_by(tied => Pedal.all.count(pedal => tied.has(pedal) != before.has(pedal)))
+  }
+
+  ties
+}
+
+// Runs through the frames to the middle thread, bouncing off the first and the last, and then back.
+fn mirrored_threading(edit rng: Rng, frames: Int) -> List<Size> {
+  half_width = rng.between(8, 9)
+  lead_in = rng.between(0, half_width - frames)
+  half =
+    List<Size>.filled_by(half_width, at => frames - 1 - (frames - 1 - (at - lead_in).abs()).abs())
+  half + half.reversed()[1..]
+}
+
+// Picks different rows that are neither too bare nor too full, and orders them so that the raised
+// frames drift from one end to the other. That draws diamonds.
+fn invent_treadling(edit rng: Rng, loom: Loom, pedals: Pedals) -> List<Pedals>? {
+  var choices = subsets(pedals).filter(pressed => pressed.list().size <= 3)
+  rng.shuffle(edit choices)
+  choices.sort_by(pressed => pressed.list().size / 3)
+  var treadling = List<Pedals>()
+  for pressed in choices {
+    row = loom.weave(pressed)
+    is_balanced = row.size <= 6 * row.count(is_up => is_up) <= 4 * row.size
+    if is_balanced and not treadling.any(other => loom.weave(other) == row) {
+      treadling.push(pressed)
+    }
+  }
+
+  if treadling.size < pattern_rows { return none }
+  treadling[..pattern_rows].sorted_by(pressed => middle_of_raised(loom, pressed))
+}
+
+// The average of the raised frames' numbers, in hundredths.
+fn middle_of_raised(loom: Loom, pressed: Pedals) -> Int {
+  raised = loom.threading.filter(frame => loom.ties[frame].overlaps(pressed))
+  100 * raised.sum(frame => Int(frame)) / raised.size
+}
