@@ -22,8 +22,9 @@ body { min-height: 100dvh; background: #1b1722 radial-gradient(70rem 42rem at 45
 
 .workshop { max-width: 90rem; margin-inline: auto; padding: 0 1.25rem 2rem; background: none; }
 
-.masthead { display: flex; align-items: center; gap: 0.25rem; min-height: 3.75rem; }
-.masthead h1 { margin: 0 auto 0 0; font-size: 1.45rem; color: var(--gold); }
+dialog { background: #27202b; }
+dialog h2 { margin: 0; font: 700 1.5rem var(--font-heading); }
+dialog > header { display: flex; justify-content: space-between; align-items: center; margin-bottom: 0.75rem; }
 
 .bench { display: grid; grid-template-columns: minmax(0, 17fr) minmax(0, 24fr) minmax(0, 37fr); justify-content: center; align-items: start; gap: 1.5rem; }
 

@@ -4,12 +4,13 @@ import ./views/commission { Commission }
 import ./views/controls { ShuttleBar, Treadles }
 import ./views/finale { Finale }
 import ./views/loom_view { LoomPicture }
+import ./views/masthead { Masthead }
 import ./views/paper { Paper }
 
 view Page() {
   <div class="workshop dark dye-{bench.robe.dye.name}">
-    <header class="masthead"><h1>"The Covered Loom"</h1></header>
-    if bench.game.stage == :sewn { <Finale/> } else { <Bench/> }
+    <Masthead/>
+    if bench.game.stage == :sewn { <Finale/> } else { <Bench key={bench.number}/> }
     <dialog.ConfirmDialog/>
   </div>
 }

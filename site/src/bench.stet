@@ -2,12 +2,13 @@
 // player's feet are.
 import json { Json }
 import storage
+import ./rules/game { Game }
+import ./rules/market { RobeNumber, robe_numbered }
 import ./rules/moves { Move, replay }
 import ./rules/pedals { Pedal, Pedals }
-import ./rules/robes
 
 // `moves` has the moves that have been made on each robe, by its number.
-data Workbook { open: Int = 1, moves: Map<Int, List<Move>> = Map() }
+data Workbook { open: RobeNumber = 1, moves: Map<RobeNumber, List<Move>> = Map() }
 Workbook is Json
 
 // Pedals are chosen first, which shows nothing and costs nothing. Weaving presses them, and they
@@ -18,11 +19,37 @@ live workbook = storage.slot("covered-loom", Workbook {}, on.outside_change: lif
 var feet = Feet.choosing(Pedals {})
 
 pub live number = @workbook.value.open
-pub live robe = robes.village[0]
-pub live game = replay(@robe.puzzle, @workbook.value.moves.get(@number) else [])
+pub live robe = robe_numbered(@number)
+pub live game = replay(@robe.puzzle, moves_on(@number))
+pub live begun = @workbook.value.moves.keys()
 
 pub live chosen = if @feet is :choosing(pedals) { pedals } else { Pedals {} }
 pub live pressed = if @feet is :pressing(pedals) { pedals } else { Pedals {} }
+
+fn moves_on(robe_number: RobeNumber) -> List<Move> {
+  @workbook.value.moves.get(robe_number) else []
+}
+
+pub fn game_on(robe_number: RobeNumber) -> Game {
+  replay(robe_numbered(robe_number).puzzle, moves_on(robe_number))
+}
+
+pub fn open(robe_number: RobeNumber) {
+  @workbook.change(it => it.open = robe_number)
+  lift_feet()
+}
+
+// Goes on to the first later robe that hasn't been mended.
+pub fn open_next() {
+  var next = @number + 1
+  while game_on(next).stage == :sewn { next += 1 }
+  open(next)
+}
+
+pub fn start_over(robe_number: RobeNumber) {
+  @workbook.change(it => it.moves.retain((key, _) => key != robe_number))
+  lift_feet()
+}
 
 fn play(move: Move) {
   robe_number = @number

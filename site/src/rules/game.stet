@@ -55,6 +55,14 @@ pub fn Game.new(take puzzle: Puzzle) -> Game {
 // The row that the hidden loom weaves with these pedals.
 pub fn Game.row(self, pressed: Pedals) -> Row { @puzzle.loom.weave(pressed) }
 
+// The new strip, as the loom weaves it from the pedals that the player pressed.
+pub fn Game.strip_rows(self) -> List<Row> {
+  // What's sewn into the robe matches its neighbors.
+  claim if @stage == :sewn { result == @puzzle.pattern }
+
+  @strip.map(pressed => @row(pressed))
+}
+
 pub fn Game.yarn_left(self) -> Int { max(@puzzle.yarn() - @sampler.size, 0) }
 
 // An empty bobbin doesn't stop the player, who borrows more.

@@ -41,5 +41,18 @@ pub fn robe_numbered(number: RobeNumber) -> Robe {
   }
 }
 
+// The robes to offer: the village's, any others that are in hand, and one new one from the market.
+pub fn on_offer(in_hand: [RobeNumber]) -> List<RobeNumber> {
+  var numbers = List<RobeNumber>.filled_by(village.size, at => at + 1)
+  for number in in_hand {
+    if not numbers.has(number) { numbers.push(number) }
+  }
+
+  var fresh = village.size + 1
+  while numbers.has(fresh) { fresh += 1 }
+  numbers.push(fresh)
+  numbers.sorted()
+}
+
 // The lists have different lengths, so it's long before a combination comes round again.
 fn in_turn<T: Copy>(choices: [T], number: RobeNumber) -> T { choices[number % choices.size] }

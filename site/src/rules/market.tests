@@ -16,3 +16,6 @@ test "any number has a robe, and always the same one" (number: RobeNumber) {
 
 expect robe_numbered(7).title == "The Old Weaver’s Own"
 expect robe_numbered(8).title == "The Glassblower’s Gown"
+
+expect on_offer([]) == [1, 2, 3, 4, 5, 6, 7, 8]
+expect on_offer([11, 2, 8, 8]) == [1, 2, 3, 4, 5, 6, 7, 8, 9, 11]

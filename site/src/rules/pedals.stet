@@ -91,6 +91,9 @@ pub fn Pedals.list(self) -> List<Pedal> {
   Pedal.all.filter(pedal => @has(pedal))
 }
 
+// Spells the set as `named` reads it.
+pub fn Pedals.letters(self) -> Text { @list().map(pedal => pedal.letter).join("") }
+
 // Names the set as the page does, as in "A + C".
 pub fn Pedals.label(self) -> Text { @list().map(pedal => pedal.letter).join(" + ") }
 

@@ -1,6 +1,6 @@
 .commission { display: grid; gap: 0.8rem; }
 
-h2 { margin: 0; font: 700 1.45rem/1.15 var(--font-heading); }
+h2 { margin: 0; outline: none; font: 700 1.45rem/1.15 var(--font-heading); }
 hgroup p { margin: 0.35rem 0 0; font: italic 1rem/1.35 var(--font-heading); color: #d5c7b4; }
 
 .notes { display: grid; gap: 0.5rem; }

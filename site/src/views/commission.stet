@@ -17,7 +17,7 @@ pub view Commission() {
       />
     </div>
     <hgroup>
-      <h2>{@robe.title}</h2>
+      <h2 id="robe-title" tabindex="-1">{@robe.title}</h2>
       <p>{@robe.story}</p>
     </hgroup>
     if not @robe.puzzle.notes.is_empty() {

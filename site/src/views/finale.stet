@@ -8,9 +8,7 @@ import ./robe_view { RobePicture }
 
 pub view Finale() {
   live game = bench.game
-
-  // The new strip is drawn from the pedals that the player pressed, and not copied from the robe.
-  live mend = @game.strip.map(pressed => @game.row(pressed))
+  live mend = @game.strip_rows()
 
   <main class="finale">
     <div class="mended">
@@ -41,8 +39,14 @@ pub view Finale() {
           </li>
         }
       </ul>
+      <button class="primary large" on.click={go_on()}>"Next robe"</button>
     </div>
   </main>
+}
+
+fn go_on() {
+  bench.open_next()
+  Window.focus("robe-title")
 }
 
 view CloseUp(pattern: [Row], mend: [Row]) {

@@ -19,7 +19,7 @@ view Frames(warp: Warp) {
       <g class="frame" class.raised={tied.overlaps(bench.pressed)}>
         <rect x="40" y="-6.5" width="340" height="13" rx="4"/>
         <text class="frame-number" x="54">"{charted_number(bench.game, frame)}"</text>
-        <text class="frame-pedals" x="363">{tied.list().map(pedal => pedal.letter).join("")}</text>
+        <text class="frame-pedals" x="363">{tied.letters()}</text>
         for thread, its_frame in @loom.threading key thread {
           if its_frame == frame { <circle cx={warp.x(thread)} r="4.5"/> }
         }

@@ -1,0 +1,36 @@
+// The page's title, and the buttons that aren't part of the loom.
+import icons { Icon }
+import widgets/dialog
+import ../bench
+import ./wardrobe { Wardrobe }
+
+pub view Masthead() {
+  var shows_robes = false
+
+  <header class="masthead">
+    <h1>"The Covered Loom"</h1>
+    <button class="ghost" on.click={@shows_robes = true}>
+      <Icon name={icons.shirt}/><span>"Robes"</span>
+    </button>
+    <button
+      class="ghost"
+      disabled={not bench.begun.has(bench.number)}
+      on.click={await ask_to_start_over()}
+    >
+      <Icon name={icons.rotate_ccw}/><span>"Start over"</span>
+    </button>
+  </header>
+  if @shows_robes { <Wardrobe on.close={@shows_robes = false}/> }
+}
+
+fn ask_to_start_over() {
+  // Another tab may open another robe while the question is showing.
+  number = bench.number
+  is_sure = await dialog.confirm(
+    "Start {bench.robe.title} over?",
+    detail: "Its rows, its chart and its seals will be lost.",
+    accept: "Yes, start over",
+    is_destructive: true,
+  )
+  if is_sure { bench.start_over(number) }
+}

@@ -1,0 +1,90 @@
+import test_tabs { BrowserTab, css, open_tab }
+import ./playing { chart_the_coat, cloth_in, fill_in, finish, weave }
+import ./rules/market
+
+with test_tabs
+
+fn open_robe(tab: BrowserTab, number: Int) {
+  tab.click("Robes")
+  tab.click(css(".wardrobe li:nth-child({number}) button"))
+}
+
+test "each robe keeps its own work, and the wardrobe says how each stands" {
+  tab = open_tab("/")
+  chart_the_coat(tab)
+  finish(tab, "C AB A B C BC")
+  tab.click("Next robe")
+  expect tab.is_focused(css("h2", text: "The Baker’s Wrap"))
+  expect tab.texts(css(".note p")) == [
+    "C lifts just the frames that A leaves down.",
+    "D lifts just the frames that B leaves down.",
+  ]
+  weave(tab, "A")
+  tab.click("Pedal D")
+  open_robe(tab, 4)
+  expect tab.is_visible("Choose pedals") and tab.is_visible("Yarn for 3 rows")
+
+  tab.reload()
+  tab.click("Robes")
+  expect tab.texts(css(".hanger[aria-current=true] b")) == ["4. The Midwife’s Gown"]
+  states = tab.texts(css(".hanger small"))
+  expect states[..3] == ["Mended, with 2 of 3 seals", "Begun", "4 pedals, 6 frames"]
+  expect states[7..] == ["New from the market"] and tab.count(css(".hanger .mend")) == 1
+  tab.click("Close")
+  open_robe(tab, 2)
+  expect cloth_in(tab, ".woven") == [".###..#..###."]
+}
+
+test "starting over asks first, and touches only the robe that's open" {
+  tab = open_tab("/")
+  expect tab.is_disabled("Start over")
+  weave(tab, "A")
+  open_robe(tab, 2)
+  weave(tab, "B")
+  tab.click("Start over")
+  tab.press("escape")
+  expect tab.is_visible("Yarn for 1 row")
+  tab.click("Start over")
+  tab.click("Yes, start over")
+  expect tab.is_visible("Yarn for 2 rows") and tab.count(css(".lift.up")) == 0
+  open_robe(tab, 1)
+  expect tab.count(css(".sampler li")) == 1
+}
+
+test "the next robe is never one that's already mended" {
+  tab = open_tab("/")
+  open_robe(tab, 2)
+  fill_in(tab, "3212341432123", "AD AB BC CD")
+  tab.click("Check my chart")
+  finish(tab, "A B C D AD B")
+  open_robe(tab, 1)
+  chart_the_coat(tab)
+  finish(tab, "AB A B C BC")
+  tab.click("Next robe")
+  expect tab.is_visible("The Goatherd’s Mantle")
+}
+
+test "the village's robes and the first from the market can be mended with every seal" {
+  set_time_limit(120s)
+  number = each(1..=8)
+  puzzle = market.robe_numbered(number).puzzle
+  tab = open_tab("/")
+  open_robe(tab, number)
+  for pressed in puzzle.thrifty_rows() { weave(tab, pressed.letters()) }
+  expect tab.is_visible("No yarn left, but you can borrow")
+
+  // The chart numbers the frames from the other end.
+  threading = puzzle.loom.threading.map(frame => "{puzzle.loom.ties.size - frame}").join("")
+  ties = puzzle.loom.ties.reversed().map(tied => tied.letters()).join(" ")
+  fill_in(tab, threading, ties)
+  tab.click("Check my chart")
+  finish(tab, puzzle.treadling.map(pressed => pressed.letters()).join(" "))
+  expect tab.count(css(".earned")) == 3
+  expect cloth_in(tab, ".mend") == cloth_in(tab, "#old-0")
+}
+
+test "nothing that's done at random breaks the page" {
+  set_time_limit(120s)
+  tab = open_tab("/")
+  tab.run_random_steps(150)
+}
