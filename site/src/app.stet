@@ -1,5 +1,6 @@
 import widgets/dialog
 import ./bench
+import ./keys
 import ./views/commission { Commission }
 import ./views/controls { ShuttleBar, Treadles }
 import ./views/finale { Finale }
@@ -8,7 +9,7 @@ import ./views/masthead { Masthead }
 import ./views/paper { Paper }
 
 view Page() {
-  <div class="workshop dark dye-{bench.robe.dye.name}">
+  <div class="workshop dark dye-{bench.robe.dye.name}" on.keydown={keys.press(event)}>
     <Masthead/>
     if bench.game.stage == :sewn { <Finale/> } else { <Bench key={bench.number}/> }
     <dialog.ConfirmDialog/>

@@ -45,3 +45,27 @@ test "the robe shows its pattern there and back, with a gap for the missing stri
   expect cloth_in(tab, "#old-0") == there + [there[3], there[2], there[1]]
   expect tab.count(css(".gap")) == 1 and tab.count(css(".mend")) == 0
 }
+
+test "letters choose pedals and W weaves, but not for a pedal that isn't there" {
+  tab = open_tab("/")
+  for key in ["a", "d", "b", "c", "c", "w", "w"] { tab.press(key) }
+  expect cloth_in(tab, ".woven") == ["####.####"] and tab.is_visible("Yarn for 2 rows")
+}
+
+test "holding a key chooses its pedal once" {
+  tab = open_tab("/")
+  tab.key_down("a")
+  tab.key_repeat("a")
+  tab.key_up("a")
+  expect tab.is_visible("Weave with A")
+}
+
+test "the keys don't reach the loom from behind the help" {
+  tab = open_tab("/")
+  tab.click("Pedal A")
+  tab.click("How to play")
+  expect tab.has_text(css(".help"), "Choose pedal C")
+  tab.press("w")
+  tab.press("escape")
+  expect tab.is_visible("Yarn for 3 rows") and tab.is_visible("Weave with A")
+}

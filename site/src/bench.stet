@@ -21,6 +21,7 @@ var feet = Feet.choosing(Pedals {})
 pub live number = @workbook.value.open
 pub live robe = robe_numbered(@number)
 pub live game = replay(@robe.puzzle, moves_on(@number))
+pub live can_weave = @game.stage == :studying or @game.stage == :weaving
 pub live begun = @workbook.value.moves.keys()
 
 pub live chosen = if @feet is :choosing(pedals) { pedals } else { Pedals {} }

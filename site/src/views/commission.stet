@@ -1,6 +1,7 @@
 // The job in hand: the torn robe, its story, and what the old weaver wrote about its loom.
 import ../bench
 import ../note_words
+import ./help { Premise }
 import ./robe_view { RobePicture }
 
 pub view Commission() {
@@ -20,9 +21,11 @@ pub view Commission() {
       <h2 id="robe-title" tabindex="-1">{@robe.title}</h2>
       <p>{@robe.story}</p>
     </hgroup>
-    if not @robe.puzzle.notes.is_empty() {
-      <div class="notes">
-        <h3>"The old weaver’s notes"</h3>
+    <div class="notes">
+      <h3>"The old weaver’s notes"</h3>
+      if @robe.puzzle.notes.is_empty() {
+        <div class="note"><p><Premise/></p></div>
+      } else {
         for at, note in @robe.puzzle.notes key at {
           <div class="note">
             <p>{note_words.wording(note)}</p>
@@ -32,7 +35,7 @@ pub view Commission() {
             </details>
           </div>
         }
-      </div>
-    }
+      }
+    </div>
   </section>
 }

@@ -9,7 +9,7 @@ pub view Treadles() {
         class.down={bench.pressed.has(pedal)}
         aria-label="Pedal {pedal.letter}"
         aria-pressed={bench.chosen.has(pedal)}
-        disabled={bench.game.stage == :woven}
+        disabled={not bench.can_weave}
         on.click={bench.choose(pedal)}
       >
         <span>{pedal.letter}</span>

@@ -2,10 +2,12 @@
 import icons { Icon }
 import widgets/dialog
 import ../bench
+import ./help { Help }
 import ./wardrobe { Wardrobe }
 
 pub view Masthead() {
   var shows_robes = false
+  var shows_help = false
 
   <header class="masthead">
     <h1>"The Covered Loom"</h1>
@@ -19,7 +21,12 @@ pub view Masthead() {
     >
       <Icon name={icons.rotate_ccw}/><span>"Start over"</span>
     </button>
+    <button class="ghost" on.click={@shows_help = true}>
+      <Icon name={icons.book_open}/>
+      <span>"How to play"</span>
+    </button>
   </header>
+  if @shows_help { <Help on.close={@shows_help = false}/> }
   if @shows_robes { <Wardrobe on.close={@shows_robes = false}/> }
 }
 
