@@ -20,15 +20,14 @@ body { min-height: 100dvh; background: #1b1722 radial-gradient(70rem 42rem at 45
 .dye-walnut { --warp: #f3d08a; --weft: #64381f; --weft-accent: #a72c2c; --trim: #a72c2c; }
 .dye-midnight { --warp: #f6cd68; --weft: #2c2f78; --weft-accent: #962c52; --trim: #962c52; }
 
-.workshop { max-width: 90rem; margin-inline: auto; padding: 0 1.25rem 2rem; background: none; }
-
 dialog { background: #27202b; }
 dialog h2 { margin: 0; font: 700 1.5rem var(--font-heading); }
 dialog > header { display: flex; justify-content: space-between; align-items: center; margin-bottom: 0.75rem; }
 
-.bench { display: grid; grid-template-columns: minmax(0, 17fr) minmax(0, 24fr) minmax(0, 37fr); justify-content: center; align-items: start; gap: 1.5rem; }
-
 button.large { min-height: 2.9rem; padding-inline: 1.3rem; font-size: 1rem; }
+
+/* Whatever takes the focus on a phone is scrolled clear of the advice and the pedals. */
+@media (width < 48rem) { html { scroll-padding-block: 5rem 9rem; } }
 
 @media (prefers-reduced-motion: reduce) {
   *, ::before, ::after { animation: none !important; transition: none !important; }

@@ -88,3 +88,20 @@ test "nothing that's done at random breaks the page" {
   tab = open_tab("/")
   tab.run_random_steps(150)
 }
+
+test "the widest loom fits a phone, a tablet and a laptop, with its pedals on the screen" {
+  set_time_limit(120s)
+  (width, height) = each((360, 740), (800, 1100), (1280, 720))
+  tab = open_tab("/")
+  tab.resize(width, height)
+  open_robe(tab, 7)
+  weave(tab, "ABCDEF")
+  expect not tab.overflows_horizontally(css("html"))
+    and not tab.overflows_horizontally(css(".paper"))
+  button = tab.bounding_box(css("#weave"))
+  expect button.y + button.height <= F64(height)
+
+  // The last thread's squares stand over its place in the row.
+  (square, row) = (tab.bounding_box("Thread 17 in frame 1"), tab.bounding_box(css(".sampler svg")))
+  expect (square.x + square.width - (row.x + row.width)).abs() < 1.0
+}

@@ -10,3 +10,13 @@ h3 { margin: 0; font: 600 0.72rem var(--font-sans); letter-spacing: 0.04em; text
 .note p { margin: 0; font: 600 1rem/1.3 var(--font-heading); }
 details { margin: 0.2rem 0 0; padding: 0; border: 0; font-size: 0.85rem; line-height: 1.35; }
 summary { min-height: 0; padding: 0.15rem 0; font-size: 0.8rem; font-weight: 400; color: #654e26; }
+
+@media (width < 72rem) {
+  .commission { grid-template-columns: 10rem 1fr 1.4fr; align-items: center; gap: 1.25rem; }
+}
+
+@media (width < 48rem) {
+  .commission { grid-template-columns: 7.5rem 1fr; gap: 0.75rem; padding-inline: 0.25rem; }
+  .notes { grid-column: 1 / -1; }
+  h2 { font-size: 1.25rem; }
+}

@@ -46,3 +46,13 @@
 .bobbin.full {
   background: repeating-linear-gradient(170deg, var(--weft) 0 3px, color-mix(in srgb, var(--weft) 55%, white) 3px 4px) center / 84% 100% no-repeat;
 }
+
+@media (width < 48rem) {
+  .treadles { padding: 0; }
+  .treadle { height: 4rem; background-size: 2px 1.2rem; }
+  .treadle span { height: 2.75rem; translate: 0 0.4rem; font-size: 1.25rem; }
+  .treadle.down span { translate: 0 1rem; }
+  .shuttle-bar { margin-top: 0.2rem; }
+  .bobbin { width: 1rem; height: 1.3rem; }
+  .yarn p { margin-top: 0.1rem; font-size: 0.8rem; }
+}

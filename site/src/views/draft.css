@@ -20,7 +20,7 @@
 .cloth-row { display: flex; }
 .sampler .cloth-row + .cloth-row { margin-top: 5px; }
 .cloth-row svg { flex: none; width: calc(var(--cell) * var(--threads)); height: var(--cell); outline: 2px solid color-mix(in srgb, var(--weft) 45%, black); outline-offset: -1px; }
-.draft .gutter.tick { color: #27702f; font-size: 0.95rem; }
+.draft .gutter.tick { color: #27702f; font-size: 0.95rem; line-height: 1; }
 
 .cross circle { fill: #d61f1f; stroke: white; stroke-width: 0.06; }
 .cross path { stroke: white; stroke-width: 0.08; stroke-linecap: round; }

@@ -22,4 +22,4 @@ figcaption b { color: var(--gold); }
 .earned .wax { border: 3px double #7d5618; background: radial-gradient(circle at 35% 30%, #fbe3a4, #d19a34); color: #4a2f08; animation: stamp 0.4s 1s ease-out backwards; }
 @keyframes stamp { from { scale: 1.8; opacity: 0; } }
 
-@media (width < 52rem) { .finale { grid-template-columns: minmax(0, 30rem); } }
+@media (width < 52rem) { .finale { grid-template-columns: minmax(0, 30rem); padding: 0 0.5rem 1.5rem; } }

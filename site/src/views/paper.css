@@ -13,11 +13,17 @@
   color: var(--ink);
 }
 
-/* It keeps room for two lines, so that the chart doesn't jump under the pointer. */
+/* It keeps room for its longest sentence, so that the chart doesn't jump under the pointer. */
 .advice { display: grid; align-items: center; min-height: 3.9rem; margin: 0; padding: 0.4rem 0.8rem; border-radius: 0.3rem; background: #e8d9b6; font: 1.05rem/1.35 var(--font-heading); }
 .tone-good { background: #d3e3bb; color: #1f4519; }
 .tone-bad { background: #f4cdb9; color: #6e1a0e; }
-@container (width < 28rem) { .advice { min-height: 5.1rem; font-size: 1rem; } }
+@container (width < 31rem) { .advice { min-height: 4.8rem; font-size: 0.97rem; } }
 
 footer { display: flex; justify-content: space-between; align-items: center; gap: 1rem; }
 footer .primary { background: var(--weft); color: white; }
+
+/* The paper is taller than a phone, so its advice stays in sight from the button at its foot. */
+@media (width < 48rem) {
+  .paper { padding: 0.6rem 0.6rem 0.9rem; }
+  .advice { position: sticky; top: 0; z-index: 1; }
+}
