@@ -1,5 +1,5 @@
 import test_tabs { BrowserTab, css, open_tab }
-import ./playing { advice, cloth_in, fill_in, weave }
+import ./playing { advice, cloth_in, fill_in, open_robe, weave }
 
 with test_tabs
 
@@ -59,7 +59,7 @@ test "a chart with its frames in another order is accepted, and then stays as it
   tab = open_tab("/")
   fill_in(tab, "141232141", "AB BC C A")
   tab.click("Check my chart")
-  expect advice(tab).starts_with("Your chart weaves just what the loom does")
+  expect advice(tab).starts_with("Your chart is right")
   expect tab.is_disabled("Thread 1 in frame 2")
 }
 
@@ -82,4 +82,23 @@ test "the arrow keys move about the chart, and stop at its edges" {
   expect tab.attribute("Thread 3 in frame 2", "aria-pressed") == "true"
   tab.press("tab")
   expect tab.is_focused("Pedal A lifts frame 1")
+}
+
+test "the advice leads through a loom with notes, and names a frame that goes against one" {
+  tab = open_tab("/")
+  open_robe(tab, 2)
+  expect advice(tab).ends_with("Read the notes before you weave.")
+  weave(tab, "A")
+  expect advice(tab).contains("Weave another row")
+  weave(tab, "B")
+  expect advice(tab).starts_with("Read down each thread’s column.")
+  fill_in(tab, "3212341432123", "")
+  expect advice(tab).starts_with("Now mark which pedals")
+  fill_in(tab, "", "AD AB B CD")
+  expect advice(tab).contains("use the notes")
+  tab.click("Check my chart")
+  expect advice(tab) == "Frame 3 goes against a note: “C lifts just the frames that A leaves down.”"
+  expect tab.count(css(".sampler li")) == 2
+  tab.click("Pedal C lifts frame 3")
+  expect advice(tab).contains("Check it when you’re sure")
 }

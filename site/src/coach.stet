@@ -1,4 +1,5 @@
 // What the page says to the player after each move.
+import ./note_words
 import ./rules/game { Game }
 
 pub type Tone = plain | good | bad
@@ -9,21 +10,21 @@ pub fn advise(game: Game) -> Advice {
   match game.news {
     :sampled_before(pressed) =>
       plain("You’ve already woven {pressed.label()}, so that cost no yarn.")
-    :chart_unfinished => bad(
-      "The chart isn’t finished: {game.chart.loose_threads().with_noun("thread has", "threads have")} no frame yet."
-    )
+    :chart_unfinished => {
+      threads_have = game.chart.loose_threads().with_noun("thread has", "threads have")
+      bad("The chart isn’t finished: {threads_have} no frame yet.")
+    }
     :chart_against_row(pressed) =>
       bad("Your chart wouldn’t weave the row that {pressed.label()} wove. The crosses show where.")
-    :chart_against_note =>
-      bad("Your chart fits your rows, but it goes against one of the old weaver’s notes.")
+    :chart_against_note(note, frame) =>
+      bad("Frame {frame + 1} goes against a note: “{note_words.wording(note)}”")
     :chart_returned(pedal) =>
       bad("Not quite. The loom spent a row on pedal {pedal.letter} to show you where you’re wrong.")
     :chart_accepted => good(
-      "Your chart weaves just what the loom does, so off comes the cloth! Now find the pedals that weave the robe’s marked row."
+      "Your chart is right, and off comes the cloth! Now find pedals for the robe’s marked row."
     )
-    :row_flawed(pressed) => bad(
-      "{pressed.label()} doesn’t weave that row. Try other pedals, and the flawed row will be unpicked."
-    )
+    :row_flawed(pressed) =>
+      bad("{pressed.label()} doesn’t weave that row. Try other pedals, and it will be unpicked.")
     :row_matched(_) if game.stage == :weaving => plain(next_in_strip(game))
     :row_matched(_) =>
       good("That’s the whole pattern. Repeated there and back, it makes the length of the strip.")
@@ -34,23 +35,25 @@ pub fn advise(game: Game) -> Advice {
 fn next_in_study(game: Game) -> Text {
   chart = game.chart
   if game.sampler.is_empty() and not game.puzzle.notes.is_empty() {
-    "There isn’t enough yarn to try each pedal by itself. Read the old weaver’s notes before you weave."
+    "There isn’t enough yarn to try each pedal alone. Read the notes before you weave."
   } else if game.sampler.is_empty() {
     "Choose one pedal or several, and weave a row. The pale threads are the ones that rose."
   } else if game.yarn_left() > 0 and chart.loose_threads() == chart.width() {
     "Threads in the same frame always rise together. Weave another row to tell more of them apart."
   } else if not chart.is_complete() {
-    "Read down each thread’s column. Mark threads that always behaved alike in the same frame, whichever number you like."
+    "Read down each thread’s column. Threads that always behave alike share a frame. Any number will do."
   } else if game.sampler.any(pressed => chart.weave(pressed) != game.row(pressed)) {
     "Now mark which pedals lift each frame. A row gets a tick once your chart would weave it."
+  } else if game.broken_note() is not none {
+    "Your chart explains every row so far. Now use the notes to settle the rest of the pedals."
   } else {
     "Your chart explains every row so far. Check it when you’re sure of all the pedals."
   }
 }
 
 fn next_in_strip(game: Game) -> Text {
-  left = game.puzzle.pattern.size - game.strip.size
-  "A match, and {left.with_noun("row", "rows")} to go. Which frames hold the next row’s pale threads, and which pedals lift just those?"
+  left = (game.puzzle.pattern.size - game.strip.size).with_noun("row", "rows")
+  "A match, and {left} to go. Which pedals raise just the next row’s pale threads?"
 }
 
 fn plain(text: Str) -> Advice { Advice { text } }

@@ -49,3 +49,8 @@ pub fn finish(tab: BrowserTab, treadling: Str) {
   for letters in treadling.words() { weave(tab, letters) }
   tab.click("Sew it into the robe")
 }
+
+pub fn open_robe(tab: BrowserTab, number: Int) {
+  tab.click("Robes")
+  tab.click(css(".wardrobe li:nth-child({number}) button"))
+}

@@ -1,13 +1,8 @@
-import test_tabs { BrowserTab, css, open_tab }
-import ./playing { chart_the_coat, cloth_in, fill_in, finish, weave }
+import test_tabs { css, open_tab }
+import ./playing { chart_the_coat, cloth_in, fill_in, finish, open_robe, weave }
 import ./rules/market
 
 with test_tabs
-
-fn open_robe(tab: BrowserTab, number: Int) {
-  tab.click("Robes")
-  tab.click(css(".wardrobe li:nth-child({number}) button"))
-}
 
 test "each robe keeps its own work, and the wardrobe says how each stands" {
   tab = open_tab("/")

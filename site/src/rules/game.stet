@@ -1,7 +1,7 @@
 // The mending of one robe, from the first row that's tried to the last stitch.
 import ./chart { Chart }
 import ./loom { Row }
-import ./notes { all_allow }
+import ./notes { Note }
 import ./pedals { Pedal, Pedals }
 import ./puzzle { Puzzle, can_press }
 
@@ -14,7 +14,7 @@ pub type News =
   | sampled_before(pressed: Pedals)
   | chart_unfinished
   | chart_against_row(pressed: Pedals)
-  | chart_against_note
+  | chart_against_note(note: Note, frame: Size)
   | chart_returned(pedal: Pedal)
   | chart_accepted
   | row_matched(pressed: Pedals)
@@ -133,11 +133,20 @@ fn Game.visible_fault(self) -> News? {
     return :chart_against_row(pressed)
   }
 
-  follows_notes = every thread in 0..@chart.width() {
-    all_allow(@puzzle.notes, @chart.raisers(thread))
+  (note, frame) = try @broken_note()
+  :chart_against_note(note, frame)
+}
+
+// The first note that the chart goes against, and where. A frame with no threads doesn't count.
+pub fn Game.broken_note(self) -> (Note, Size)? {
+  for frame, tied in @chart.ties {
+    if not @chart.threading.has(frame) { continue }
+    if @puzzle.notes.first_where(note => not note.allows(tied)) is some(note) {
+      return (note, frame)
+    }
   }
 
-  if follows_notes { none } else { :chart_against_note }
+  none
 }
 
 // Any pedals will do, so long as the row comes out like the robe's. One that doesn't isn't kept.

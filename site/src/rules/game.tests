@@ -33,7 +33,7 @@ test "a fault that the player could have seen costs nothing" {
   (threading, ties, news) = each(
     ("1234.", "AD AB BC CD", News.chart_unfinished),
     ("12343", "AD AB BC CD", News.chart_against_row(Pedals.named("A"))),
-    ("12341", "AD ABD BC CD", News.chart_against_note),
+    ("12341", "AD ABD BC CD", News.chart_against_note(:opposite(:b, :d), 1)),
   )
   var game = new_game()
   game.weave_sample(Pedals.named("A"))
