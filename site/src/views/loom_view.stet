@@ -70,9 +70,12 @@ view Threads(warp: Warp, shed: Row, rows: Int) {
 
 // The newest row is at the top, and pushes the others toward the weaver.
 view Woven(warp: Warp, picks: [Pick]) {
+  // The cloth only moves when there's a new row, which may be in place of a flawed one.
+  live newest = "{picks.size} {cloth.describe(picks.last()?.row else [])}"
+
   <svg class="woven" x={warp.left} y={fell} width={warp.width} height="124">
     <g transform="scale({warp.pitch})">
-      <g key={picks.size} class.advancing={not bench.pressed.is_empty()}>
+      <g key={@newest} class="advancing">
         <Cloth picks={picks.reversed()}/>
       </g>
     </g>
