@@ -1,12 +1,15 @@
 import widgets/dialog
 import ./bench
 import ./keys
+import ./sound { Speaker, WebAudio }
 import ./views/commission { Commission }
 import ./views/controls { ShuttleBar, Treadles }
 import ./views/finale { Finale }
 import ./views/loom_view { LoomPicture }
 import ./views/masthead { Masthead }
 import ./views/paper { Paper }
+
+with Speaker = WebAudio {}
 
 view Page() {
   <div class="workshop dark dye-{bench.robe.dye.name}" on.keydown={keys.press(event)}>

@@ -1,7 +1,7 @@
 import test_tabs { BrowserTab, css, open_tab }
-import ./playing { cloth_in, weave }
+import ./playing { Silence, cloth_in, weave }
 
-with test_tabs
+with test_tabs, Speaker = Silence {}
 
 // Reads which threads are standing up on the loom.
 fn shed(tab: BrowserTab) -> Text {

@@ -2,6 +2,8 @@
 // player's feet are.
 import json { Json }
 import storage
+import ./sound
+import ./tunes
 import ./rules/game { Game }
 import ./rules/market { RobeNumber, robe_numbered }
 import ./rules/moves { Move, replay }
@@ -74,7 +76,12 @@ pub fn weave() {
     :woven | :sewn => return
   }
 
+  press(pedals)
+}
+
+fn press(pedals: Pedals) {
   @feet = :pressing(pedals)
+  sound.play(tunes.of_row(@game.row(pedals)))
 }
 
 // Marking a thread's own frame again rubs the mark out.
@@ -90,8 +97,17 @@ pub fn clear_chart() { play(:clear_chart) }
 // A chart that's sent back comes with a row, so the loom is shown weaving it.
 pub fn present_chart() {
   play(:present_chart)
-  if @game.news is :chart_returned(pedal) { @feet = :pressing(Pedals.of([pedal])) }
-  if @game.news is :chart_accepted { lift_feet() }
+  match @game.news {
+    :chart_returned(pedal) => press(Pedals.of([pedal]))
+    :chart_accepted => {
+      lift_feet()
+      sound.play(tunes.acceptance)
+    }
+    else => sound.play(tunes.refusal)
+  }
 }
 
-pub fn sew() { play(:sew) }
+pub fn sew() {
+  play(:sew)
+  sound.play(tunes.sewing)
+}

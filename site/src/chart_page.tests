@@ -1,7 +1,8 @@
 import test_tabs { BrowserTab, css, open_tab }
-import ./playing { advice, cloth_in, fill_in, open_robe, weave }
+import ./sound { Speaker }
+import ./playing { Silence, advice, cloth_in, fill_in, open_robe, weave }
 
-with test_tabs
+with test_tabs, Speaker = Silence {}
 
 fn marks(tab: BrowserTab) -> Int { tab.count(css(".square[aria-pressed=true]")) }
 

@@ -1,7 +1,8 @@
 import test_tabs { css, open_tab }
-import ./playing { chart_the_coat, cloth_in, fill_in, finish, weave }
+import ./sound { Speaker }
+import ./playing { Silence, chart_the_coat, cloth_in, fill_in, finish, weave }
 
-with test_tabs
+with test_tabs, Speaker = Silence {}
 
 const coat = "AB A B C BC"
 

@@ -1,5 +1,13 @@
 // Steps and readings that the page's tests share.
 import test_tabs { BrowserTab, css }
+import ./sound { Speaker }
+import ./tunes { Pluck }
+
+pub data Silence {}
+
+pub Silence is Speaker {
+  fn sound(self, _tune: [Pluck]) {}
+}
 
 // Chooses the pedals with these letters, and weaves a row.
 pub fn weave(tab: BrowserTab, letters: Str) {

@@ -1,7 +1,8 @@
 import test_tabs { css, open_tab }
-import ./playing { advice, chart_the_coat, cloth_in, weave }
+import ./sound { Speaker }
+import ./playing { Silence, advice, chart_the_coat, cloth_in, weave }
 
-with test_tabs
+with test_tabs, Speaker = Silence {}
 
 test "the strip starts on an empty loom, with the robe's first row marked" {
   tab = open_tab("/")

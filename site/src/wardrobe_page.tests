@@ -1,8 +1,9 @@
 import test_tabs { css, open_tab }
-import ./playing { chart_the_coat, cloth_in, fill_in, finish, open_robe, weave }
+import ./sound { Speaker }
+import ./playing { Silence, chart_the_coat, cloth_in, fill_in, finish, open_robe, weave }
 import ./rules/market
 
-with test_tabs
+with test_tabs, Speaker = Silence {}
 
 test "each robe keeps its own work, and the wardrobe says how each stands" {
   tab = open_tab("/")

@@ -2,6 +2,7 @@
 import icons { Icon }
 import widgets/dialog
 import ../bench
+import ../sound
 import ./help { Help }
 import ./wardrobe { Wardrobe }
 
@@ -24,6 +25,14 @@ pub view Masthead() {
     <button class="ghost" on.click={@shows_help = true}>
       <Icon name={icons.book_open}/>
       <span>"How to play"</span>
+    </button>
+    <button
+      class="ghost icon"
+      aria-label="Sound"
+      aria-pressed={sound.is_on}
+      on.click={sound.toggle()}
+    >
+      <Icon name={if sound.is_on { icons.volume_2 } else { icons.volume_x }}/>
     </button>
   </header>
   if @shows_help { <Help on.close={@shows_help = false}/> }

@@ -1,0 +1,22 @@
+import test_tabs { css, open_tab }
+import ./playing { Silence, chart_the_coat, finish, weave }
+import ./sound { Speaker }
+
+test "a row plays its raised threads, until the sound is turned off"
+    with test_tabs, Speaker = Silence {} {
+  tab = open_tab("/")
+  weave(tab, "C")
+  expect Speaker.sound.calls[0].args.tune.map(pluck => pluck.pitch) == [7, 9, 7]
+  tab.click("Sound")
+  tab.reload()
+  weave(tab, "A")
+  expect tab.attribute("Sound", "aria-pressed") == "false" and Speaker.sound.calls.size == 1
+}
+
+test "a robe can be mended with the browser's own sound" with test_tabs {
+  set_time_limit(120s)
+  tab = open_tab("/")
+  chart_the_coat(tab)
+  finish(tab, "AB A B C BC")
+  expect tab.count(css(".earned")) == 3
+}
