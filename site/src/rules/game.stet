@@ -32,7 +32,7 @@ pub type Game {
   pub readonly was_chart_returned: Bool = false,
   pub readonly was_row_flawed: Bool = false,
 }
-  claim @chart.width() == @puzzle.loom.width()
+  claim @chart.width() == @puzzle.loom.width() and @chart.ties.size == @puzzle.loom.ties.size
 
   // Nobody pays twice for the same pedals.
   claim every later in 0..@sampler.size {

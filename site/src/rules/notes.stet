@@ -32,6 +32,8 @@ pub fn Note.pedals(self) -> Pedals {
 
 // Rows from which all of the note's pedals can be worked out.
 pub fn Note.telling_rows(self) -> List<Pedals> {
+  claim every pressed in result { not pressed.is_empty() and @pedals().includes(pressed) }
+
   match self {
     :opposite(p, _) => [Pedals.of([p])]
     :overlap(p, q, _) | :difference(p, q, _) => [Pedals.of([p]), Pedals.of([q])]
@@ -44,6 +46,10 @@ pub fn all_allow(notes: [Note], tied: Pedals) -> Bool { notes.all(note => note.a
 // The rows that a thrifty weaver would try: those for each note, and one for each of the loom's
 // pedals that no note mentions.
 pub fn thrifty_rows(notes: [Note], pedals: Pedals) -> List<Pedals> {
+  claim if notes.all(note => pedals.includes(note.pedals())) {
+    every pressed in result { not pressed.is_empty() and pedals.includes(pressed) }
+  }
+
   unmentioned = pedals.list().filter(pedal => not notes.any(note => note.pedals().has(pedal)))
   notes.flat_map(note => note.telling_rows()) + unmentioned.map(pedal => Pedals.of([pedal]))
 }

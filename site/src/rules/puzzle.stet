@@ -1,6 +1,7 @@
 // One puzzle: a hidden loom, the notes about it, and the pattern of the strip that's missing.
+import ./chart { Chart }
 import ./loom { Loom, Row }
-import ./notes { Note, all_allow, thrifty_rows }
+import ./notes { Note, all_allow, thrifty_rows, thrifty_rows_are_enough }
 import ./pedals { Pedal, Pedals }
 
 // `treadling` has one way to weave each row of the `pattern`. There may be others.
@@ -53,3 +54,22 @@ pub fn Puzzle.thrifty_rows(self) -> List<Pedals> { thrifty_rows(@notes, @pedals)
 
 // How many rows of yarn the player is given to study the loom with.
 pub fn Puzzle.yarn(self) -> Size { @thrifty_rows().size }
+
+// No puzzle needs luck or borrowed yarn. There are rows that can be pressed and paid for, such that
+// a finished chart is accepted if it gets them right and follows the notes.
+pub proof fn yarn_is_enough(puzzle: Puzzle, chart: Chart) {
+  require chart.width() == puzzle.loom.width() and chart.is_complete()
+  require every thread in 0..chart.width() {
+    puzzle.pedals.includes(chart.raisers(thread)) and all_allow(puzzle.notes, chart.raisers(thread))
+  }
+
+  require every pressed in puzzle.thrifty_rows() {
+    chart.weave(pressed) == puzzle.loom.weave(pressed)
+  }
+
+  claim puzzle.thrifty_rows().size <= puzzle.yarn()
+  claim every pressed in puzzle.thrifty_rows() { can_press(puzzle.pedals, pressed) }
+  claim chart.fits(puzzle.loom)
+
+  thrifty_rows_are_enough(puzzle.notes, puzzle.pedals, puzzle.loom, chart)
+}
