@@ -1,6 +1,6 @@
 import test_tabs { css, open_tab }
 import ./sound { Speaker }
-import ./playing { Silence, chart_the_coat, cloth_in, fill_in, finish, weave }
+import ./playing { Silence, chart_the_coat, cloth_in, fill_in, finish, open_robe, weave }
 
 with test_tabs, Speaker = Silence {}
 
@@ -48,4 +48,15 @@ test "the game can be played when nothing can be saved" {
   tab.set_storage_full(true)
   for letters in ["A", "B"] { weave(tab, letters) }
   expect tab.is_visible("Yarn for 1 row")
+}
+
+test "a question that's left open can't wipe a robe that another tab has opened since" {
+  (ask, agree) = each(("Rub out", "Rub it out"), ("Start over", "Yes, start over"))
+  (first, second) = (open_tab("/"), open_tab("/"))
+  weave(first, "A")
+  first.click(ask)
+  open_robe(second, 2)
+  fill_in(second, "1", "")
+  first.click(agree)
+  expect second.count(css(".square[aria-pressed=true]")) == 1
 }
