@@ -39,12 +39,14 @@ pub view Finale() {
           </li>
         }
       </ul>
-      <button class="primary large" on.click={go_on()}>"Next robe"</button>
+      <button class="primary large" on.click={go_on(event)}>"Next robe"</button>
     </div>
   </main>
 }
 
-fn go_on() {
+fn go_on(event: PointerEvent) {
+  // This button appears about where the one for sewing was, so a double click would skip the robe.
+  if event.click_count > 1 { return }
   bench.open_next()
   Window.focus("robe-title")
 }
