@@ -24,10 +24,10 @@ pub view Commission() {
     <div class="notes">
       <h3>"The old weaver’s notes"</h3>
       if @robe.puzzle.notes.is_empty() {
-        <div class="note"><p><Premise/></p></div>
+        <div class="note light"><p><Premise/></p></div>
       } else {
         for at, note in @robe.puzzle.notes key at {
-          <div class="note">
+          <div class="note light">
             <p>{note_words.wording(note)}</p>
             <details>
               <summary>"How does that help?"</summary>

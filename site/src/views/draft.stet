@@ -14,7 +14,7 @@ pub view Draft(children: view()) {
   <div class="draft" style.--threads={@chart.width()} style.--pedals={@pedals.size}>
     <Grid
       id="threading"
-      title="Each thread’s frame"
+      title="Threads across, frames down"
       headings={List.filled_by(@chart.width(), thread => "{thread + 1}")}
       rows={threading_squares(@chart)}
       is_locked={@is_locked}
