@@ -17,8 +17,9 @@ test "choosing pedals gives nothing away, and weaving raises their threads" {
   tab = open_tab("/")
   tab.click("Pedal A")
   expect shed(tab) == "........."
+  expect tab.texts(css(".treadle.down")).is_empty()
   tab.click("Weave with A")
-  expect shed(tab) == "###...###"
+  expect shed(tab) == "###...###" and tab.texts(css(".treadle.down")) == ["A"]
   tab.click("Pedal C")
   expect shed(tab) == "........."
   tab.click("Pedal B")

@@ -50,7 +50,7 @@ test "a wrong guess costs one row, however often it's checked" {
   tab = open_tab("/")
   fill_in(tab, "212343212", "A AB B C")
   tab.click("Check my chart")
-  expect advice(tab).contains("a row on pedal C")
+  expect advice(tab).contains("a row on pedal C") and tab.texts(css(".treadle.down")) == ["C"]
   expect tab.name_of(css(".sampler svg")) == "threads up: 4, 5, 6; wrong at 4, 6"
   tab.click("Check my chart")
   expect tab.is_visible("Yarn for 2 rows")

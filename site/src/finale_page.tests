@@ -12,7 +12,7 @@ test "the new strip is sewn in, and matches its neighbors" {
   chart_the_coat(tab)
   finish(tab, coat)
   expected = "####.#### ###...### #.##.##.# ...###... #.#####.# ...###... #.##.##.# ###...###"
-  for drawing in [".new-strip", ".left-neighbor", ".mend", "#old-0"] {
+  for drawing in [".new-strip", ".left-neighbor", ".right-neighbor", ".mend", "#old-0"] {
     expect cloth_in(tab, drawing).join(" ") == expected
   }
 

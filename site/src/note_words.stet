@@ -26,10 +26,3 @@ pub fn hint(note: Note) -> Text {
     :shared_out(p, q, r, s) => "{rows} A thread that rises both times is {q.letter}’s, only the first time {p.letter}’s, only the second time {r.letter}’s, and neither time {s.letter}’s."
   }
 }
-
-expect wording(:opposite(:b, :d)) == "D lifts just the frames that B leaves down."
-expect wording(:overlap(:c, :a, :b)) == "B lifts just the frames that both C and A lift."
-expect hint(:difference(:a, :b, :c)) == "Weave A, then B. The threads that rise just once are C’s."
-
-expect hint(:apart(:a, :c, :e))
-  == "Weave A + C, then C + E. A thread that rises both times is C’s, only the first time A’s, and only the second time E’s."

@@ -48,4 +48,7 @@ test "the cloth comes off for a chart that fits, and the frames have the player'
   weave(tab, "C")
   expect tab.texts(css(".raised .frame-number")) == ["2", "3"]
   expect tab.count(css(".raised circle")) == 3
+
+  // The last frame has only the middle thread, so its eye is in the middle of the picture.
+  expect tab.attribute(css(".frame circle:only-of-type"), "cx")?.to_float() == 210.0
 }

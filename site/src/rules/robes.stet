@@ -1,4 +1,4 @@
-// The robes that are brought in to be mended. Each of the village's seven adds one idea.
+// The village's seven robes, which bring in the kinds of note one at a time.
 import ./notes { Note }
 import ./puzzle { Puzzle }
 

@@ -63,7 +63,7 @@ view CloseUp(pattern: [Row], mend: [Row]) {
       aria-label="Your strip between its neighbors"
     >
       <g class="left-neighbor"><Cloth picks={@old_picks}/></g>
-      <g transform="translate({2 * @width})"><Cloth picks={@old_picks}/></g>
+      <g class="right-neighbor" transform="translate({2 * @width})"><Cloth picks={@old_picks}/></g>
       <g transform="translate({@width})">
         <g class="new-strip"><Cloth picks={cloth.there_and_back(mend)}/></g>
       </g>
