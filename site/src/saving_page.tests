@@ -4,6 +4,24 @@ import ./playing { Silence, chart_the_coat, cloth_in, fill_in, finish, open_robe
 
 with test_tabs, Speaker = Silence {}
 
+// The first version of the page saved this. It has every kind of move.
+const first_save: Str = embed "golden/first_save.json"
+
+test "a game that the first version saved comes back as it was left" {
+  tab = open_tab("/")
+  tab.store(:local, "covered-loom", first_save)
+  tab.reload()
+  expect tab.texts(css("h2")) == ["The Glassblower’s Gown, mended"]
+  expect tab.texts(css(".earned b")) == ["Thrift", "Care"]
+
+  open_robe(tab, 2)
+  expect cloth_in(tab, ".woven") == [".###.###.###."] and tab.is_visible("Yarn for 1 row")
+  expect tab.count(css(".square[aria-pressed=true]")) == 3
+  for square in ["Thread 1 in frame 3", "Thread 3 in frame 1", "Pedal B lifts frame 2"] {
+    expect tab.attribute(square, "aria-pressed") == "true"
+  }
+}
+
 test "a reload keeps the rows, the chart and the yarn that was spent" {
   tab = open_tab("/")
   weave(tab, "C")

@@ -1,3 +1,7 @@
+import crc
+import ./notes { Note }
+import ./puzzle { Puzzle }
+
 test "every robe from the market fits the page, and has less yarn than pedals" {
   set_time_limit(120s)
   puzzle = robe_numbered(each(8..300)).puzzle
@@ -19,3 +23,41 @@ expect robe_numbered(8).title == "The Glassblower’s Gown"
 
 expect on_offer([]) == [1, 2, 3, 4, 5, 6, 7, 8]
 expect on_offer([11, 2, 8, 8]) == [1, 2, 3, 4, 5, 6, 7, 8, 9, 11]
+
+// A save holds only a robe's number and the moves that were made on it. So if a number gets another
+// puzzle, a robe that was mended comes back torn. Don't update the answers below to suit a change:
+// give new puzzles numbers of their own.
+
+// Writes out all of a puzzle, in the shorthand of `Puzzle.drafted`.
+fn shorthand(puzzle: Puzzle) -> Text {
+  threading = puzzle.loom.threading.map(frame => "{frame + 1}").join("")
+  ties = puzzle.loom.ties.map(tied => tied.letters()).join(" ")
+  treadling = puzzle.treadling.map(pressed => pressed.letters()).join(" ")
+  "{threading} | {ties} | {puzzle.notes.map(note_shorthand).join(", ")} | {treadling}"
+}
+
+fn note_shorthand(note: Note) -> Text {
+  match note {
+    :opposite(p, q) => "opposite {p.letter}{q.letter}"
+    :overlap(p, q, r) => "overlap {p.letter}{q.letter}{r.letter}"
+    :difference(p, q, r) => "difference {p.letter}{q.letter}{r.letter}"
+    :apart(p, q, r) => "apart {p.letter}{q.letter}{r.letter}"
+    :shared_out(p, q, r, s) => "shared out {p.letter}{q.letter}{r.letter}{s.letter}"
+  }
+}
+
+fn puzzle_numbered(number: RobeNumber) -> Text { shorthand(robe_numbered(number).puzzle) }
+
+test puzzle_numbered {
+  1       => "212343212 | A AB BC C |  | AB A B C BC"
+  7       => "12341567876514321 | AE AF BF BE CE CF DF DE | shared out ABCD, opposite EF | A AB BC CD D F AC DE"
+  8       => "21234567876543212 | BD D A AF AC BC CE EF | apart ABE, apart CDF | BD DE A BC BE CE E"
+  9       => "12345678787654321 | AD A AC AE BE B BC BD | apart CDE, opposite AB | A AD D CE BD BC BE"
+  1000000 => "321234565432123 | BCF F BCD BCE ABE ABD | apart DEF, difference ABC | F C AF DE AD E AE"
+}
+
+test "the first 300 robes have the puzzles that their saved games were played on" {
+  set_time_limit(120s)
+  puzzles = List.filled_by(300, at => puzzle_numbered(at + 1))
+  expect crc.crc32(0, puzzles.join("\n")) == 2405710496
+}
