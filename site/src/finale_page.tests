@@ -1,6 +1,6 @@
-import test_tabs { css, open_tab }
+import test_tabs { css, open_tab, wait }
 import ./sound { Speaker }
-import ./playing { Silence, chart_the_coat, cloth_in, fill_in, finish, weave }
+import ./playing { Silence, chart_the_coat, cloth_in, fill_in, finish, open_robe, weave }
 
 with test_tabs, Speaker = Silence {}
 
@@ -44,4 +44,39 @@ test "a flawed row loses only the seal for care, and isn't in the robe" {
   finish(tab, "C {coat}")
   expect tab.texts(css(".earned b")) == ["Thrift", "Insight"]
   expect cloth_in(tab, ".mend") == cloth_in(tab, "#old-0")
+}
+
+// On this robe and in this window, "Next robe" appears right where the button for sewing was.
+test "a double click on Sew doesn't skip the mended robe" {
+  set_time_limit(120s)
+  tab = open_tab("/")
+  tab.resize(1200, 1000)
+  open_robe(tab, 3)
+  fill_in(tab, "2123456543212", "AD A ABC ABCD BD B")
+  tab.click("Check my chart")
+  for letters in "D A C B CD BD".words() { weave(tab, letters) }
+  sew = tab.bounding_box("Sew it into the robe")
+  tab.double_click("Sew it into the robe")
+  expect tab.texts(css("h2")) == ["The Goatherd’s Mantle, mended"]
+
+  // If the layout moves and the second click misses, find another robe or window where it doesn't.
+  next = tab.bounding_box("Next robe")
+  expect next.x < sew.x + sew.width / 2.0 < next.x + next.width
+  expect next.y < sew.y + sew.height / 2.0 < next.y + next.height
+
+  tab.click("Next robe")
+  expect tab.texts(css("h2")) == ["The Midwife’s Gown"]
+}
+
+// Stet itself drops a second click for half a second, which is what the test above meets. But a
+// person can set their double click to be slower, and a click's `detail` then still counts it.
+test "a slow double click on Sew doesn't skip it either" {
+  tab = open_tab("/")
+  chart_the_coat(tab)
+  finish(tab, coat)
+  wait(900ms)
+  tab.fire_event("Next robe", "click", detail: "2")
+  expect tab.texts(css("h2")) == ["The Ferryman’s Coat, mended"]
+  tab.fire_event("Next robe", "click", detail: "1")
+  expect tab.texts(css("h2")) == ["The Baker’s Wrap"]
 }

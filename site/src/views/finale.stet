@@ -46,6 +46,7 @@ pub view Finale() {
 
 fn go_on(event: PointerEvent) {
   // This button appears about where the one for sewing was, so a double click would skip the robe.
+  // Stet drops a second click only for half a second, and some people's come later than that.
   if event.click_count > 1 { return }
   bench.open_next()
   Window.focus("robe-title")
