@@ -9,9 +9,13 @@ pub type Chart { pub readonly threading: List<Size?>, pub readonly ties: List<Pe
   }
 
 pub fn Chart.blank(threads: Size, frames: Size) -> Chart {
-  claim result.threading.size == threads and result.ties.size == frames
+  claim result.threading.size == threads and result.ties.size == frames and result.is_blank()
 
   Chart { threading: List.filled(threads, none), ties: List.filled(frames, Pedals {}) }
+}
+
+pub spec fn Chart.is_blank(self) -> Bool {
+  @threading.all(entry => entry is none) and @ties.all(tied => tied == Pedals {})
 }
 
 pub fn Chart.width(self) -> Size { @threading.size }

@@ -34,6 +34,11 @@ pub type Game {
 }
   claim @chart.width() == @puzzle.loom.width() and @chart.ties.size == @puzzle.loom.ties.size
 
+  // The chart and the rows use only pedals that the loom has.
+  claim every tied in @chart.ties { @puzzle.pedals.includes(tied) }
+  claim every pressed in @sampler { can_press(@puzzle.pedals, pressed) }
+  claim every pressed in @strip { can_press(@puzzle.pedals, pressed) }
+
   // Nobody pays twice for the same pedals.
   claim every later in 0..@sampler.size {
     every earlier in 0..later { @sampler[earlier] != @sampler[later] }
@@ -47,7 +52,28 @@ pub type Game {
   claim every at, pressed in @strip { @puzzle.loom.weave(pressed) == @puzzle.pattern[at] }
   claim (@strip.size == @puzzle.pattern.size) == (@stage == :woven or @stage == :sewn)
 
+  // No move changes the puzzle.
+  claim every method { identical(@puzzle, old @puzzle) }
+
+  // No move takes back a row, a stage, or a slip that has lost a seal.
+  claim every method {
+    @sampler.starts_with(old @sampler)
+      and @strip.starts_with(old @strip)
+      and Int(@stage) >= Int(old @stage)
+      and (@was_chart_returned or not old @was_chart_returned)
+      and (@was_row_flawed or not old @was_row_flawed)
+  }
+
+  // Once the cloth is off, the chart stays as it was accepted, and nothing more is charged.
+  claim every method {
+    if old @stage != :studying { identical(@chart, old @chart) and @sampler == old @sampler }
+  }
+
 pub fn Game.new(take puzzle: Puzzle) -> Game {
+  claim identical(result.puzzle, puzzle)
+  claim result.stage == :studying and result.sampler.is_empty() and result.chart.is_blank()
+  claim not result.was_chart_returned and not result.was_row_flawed
+
   chart = Chart.blank(puzzle.loom.width(), puzzle.loom.ties.size)
   Game { puzzle, chart }
 }
@@ -107,7 +133,7 @@ pub fn Game.clear_chart(edit self) {
 // free. Any other costs a row, in which the loom shows where the chart is wrong.
 pub fn Game.present_chart(edit self) {
   claim if old @stage == :studying { (@stage == :weaving) == old @chart.fits(old @puzzle.loom) }
-  claim identical(@chart, old @chart) and identical(@puzzle, old @puzzle)
+  claim identical(@chart, old @chart)
 
   // A row is only charged for if it proves the chart wrong.
   claim @sampler == old @sampler or any pressed: Pedals {
@@ -155,7 +181,7 @@ pub fn Game.weave_strip(edit self, pressed: Pedals) {
     and can_press(old @puzzle.pedals, pressed)
     and old (@row(pressed) == @puzzle.pattern[@strip.size])
   claim @strip == if is_match { old @strip + [pressed] } else { old @strip }
-  claim identical(@puzzle, old @puzzle) and @sampler == old @sampler
+  claim @sampler == old @sampler
 
   if @stage != :weaving or not can_press(@puzzle.pedals, pressed) { return }
   if @row(pressed) != @puzzle.pattern[@strip.size] {

@@ -17,6 +17,8 @@ pub type Move =
 pub Move is Json
 
 pub fn replay(puzzle: Puzzle, moves: [Move]) -> Game {
+  claim identical(result.puzzle, puzzle)
+
   var game = Game(puzzle)
   for move in moves {
     match move {
