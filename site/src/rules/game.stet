@@ -1,7 +1,7 @@
 // The mending of one robe, from the first row that's tried to the last stitch.
 import ./chart { Chart }
 import ./loom { Row }
-import ./notes { Note }
+import ./notes { Note, all_allow }
 import ./pedals { Pedal, Pedals }
 import ./puzzle { Puzzle, can_press }
 
@@ -134,6 +134,14 @@ pub fn Game.clear_chart(edit self) {
 pub fn Game.present_chart(edit self) {
   claim if old @stage == :studying { (@stage == :weaving) == old @chart.fits(old @puzzle.loom) }
   claim identical(@chart, old @chart)
+  claim if old @stage != :studying { identical(self, old self) }
+
+  // A wrong chart costs a row and the seal for insight, unless its fault could have been seen.
+  spec is_charged =
+    old (@stage == :studying and not @chart.fits(@puzzle.loom) and not @shows_fault())
+  claim @sampler.size == old @sampler.size + if is_charged { 1 } else { 0 }
+  claim @was_chart_returned == (old @was_chart_returned or is_charged)
+  claim if old @stage == :studying { (@news is :chart_returned(_)) == is_charged }
 
   // A row is only charged for if it proves the chart wrong.
   claim @sampler == old @sampler or any pressed: Pedals {
@@ -153,7 +161,19 @@ pub fn Game.present_chart(edit self) {
   }
 }
 
+// Whether the player could tell that the chart is wrong without weaving any more: a thread has no
+// frame, a row that they've woven would come out otherwise, or a thread's pedals go against a note.
+pub spec fn Game.shows_fault(self) -> Bool {
+  @chart.threading.has(none)
+    or (any pressed in @sampler { @chart.weave(pressed) != @puzzle.loom.weave(pressed) })
+    or any thread in 0..@chart.width() {
+      any note in @puzzle.notes { not note.allows(@chart.raisers(thread)) }
+    }
+}
+
 fn Game.visible_fault(self) -> News? {
+  claim (result is not none) == @shows_fault()
+
   if not @chart.is_complete() { return :chart_unfinished }
   if @sampler.first_where(pressed => @chart.weave(pressed) != @row(pressed)) is some(pressed) {
     return :chart_against_row(pressed)
@@ -165,6 +185,14 @@ fn Game.visible_fault(self) -> News? {
 
 // The first note that the chart goes against, and where. A frame with no threads doesn't count.
 pub fn Game.broken_note(self) -> (Note, Size)? {
+  claim if result is some((note, frame)) {
+    @puzzle.notes.has(note) and @chart.threading.has(frame) and not note.allows(@chart.ties[frame])
+  } else {
+    every entry in @chart.threading {
+      if entry is some(frame) { all_allow(@puzzle.notes, @chart.ties[frame]) }
+    }
+  }
+
   for frame, tied in @chart.ties {
     if not @chart.threading.has(frame) { continue }
     if @puzzle.notes.first_where(note => not note.allows(tied)) is some(note) {

@@ -70,3 +70,19 @@ test "the strip keeps only rows that match, by any pedals, and is sewn when it's
   expect game.stage == :sewn
   expect game.strip.map(pressed => pressed.label()) == ["A", "B + C", "B + D"]
 }
+
+// With no pedals at all, the fourth frame would break the note that B and D are opposites.
+test "a frame with no threads goes against no note" {
+  var game = new_game()
+  game.fill_in("12331", "AD AB BC -")
+  expect game.broken_note() is none
+  game.present_chart()
+  expect game.news == :chart_returned(:b) and game.sampler == [Pedals.named("B")]
+}
+
+test "the frame that's blamed is one with threads, even if an empty one comes first" {
+  var game = new_game()
+  game.fill_in("22342", "- AB BC C")
+  game.present_chart()
+  expect game.news == :chart_against_note(:opposite(:b, :d), 3) and game.sampler.is_empty()
+}
