@@ -52,6 +52,24 @@ pub type Game {
   claim every at, pressed in @strip { @puzzle.loom.weave(pressed) == @puzzle.pattern[at] }
   claim (@strip.size == @puzzle.pattern.size) == (@stage == :woven or @stage == :sewn)
 
+  // What the player is told about their latest move is true.
+  claim match @news {
+    :nothing => @stage == :studying
+    :sampled(pressed) | :sampled_before(pressed) => @stage == :studying and @sampler.has(pressed)
+    :chart_unfinished => @chart.threading.has(none)
+    :chart_against_row(pressed) =>
+      @sampler.has(pressed) and @chart.weave(pressed) != @puzzle.loom.weave(pressed)
+    :chart_against_note(note, frame) => @puzzle.notes.has(note)
+      and @chart.threading.has(frame)
+      and not note.allows(@chart.ties[frame])
+    :chart_returned(pedal) => @sampler.last() == Pedals.of([pedal])
+      and @chart.weave(Pedals.of([pedal])) != @puzzle.loom.weave(Pedals.of([pedal]))
+    :chart_accepted => @stage == :weaving and @strip.is_empty()
+    :row_matched(pressed) => @strip.last() == pressed
+    :row_flawed(pressed) =>
+      @stage == :weaving and @puzzle.loom.weave(pressed) != @puzzle.pattern[@strip.size]
+  }
+
   // No move changes the puzzle.
   claim every method { identical(@puzzle, old @puzzle) }
 
@@ -99,6 +117,8 @@ pub fn Game.weave_sample(edit self, pressed: Pedals) {
     and can_press(old @puzzle.pedals, pressed)
     and not old @sampler.has(pressed)
   claim @sampler == if is_paid_for { old @sampler + [pressed] } else { old @sampler }
+  claim if is_paid_for { @news == :sampled(pressed) }
+  claim identical(self, Game { ..old self, sampler: @sampler, news: @news })
 
   if @stage != :studying or not can_press(@puzzle.pedals, pressed) { return }
   if @sampler.has(pressed) {
@@ -111,6 +131,21 @@ pub fn Game.weave_sample(edit self, pressed: Pedals) {
 }
 
 pub fn Game.set_frame(edit self, thread: Size, frame: Size?) {
+  spec is_on_chart = thread < old @chart.width()
+    and if frame is some(chosen) { chosen < old @chart.ties.size }
+  claim if old @stage == :studying and is_on_chart {
+    @chart.threading[thread] == frame
+  } else {
+    identical(self, old self)
+  }
+
+  claim every other in 0..@chart.width() {
+    other == thread or @chart.threading[other] == (old @chart).threading[other]
+  }
+
+  claim @chart.ties == old @chart.ties
+  claim identical(self, Game { ..old self, chart: @chart, news: @news })
+
   if @stage != :studying or thread >= @chart.width() { return }
   if frame is some(chosen) and chosen >= @chart.ties.size { return }
   @chart.set_frame(thread, frame)
@@ -118,12 +153,26 @@ pub fn Game.set_frame(edit self, thread: Size, frame: Size?) {
 }
 
 pub fn Game.toggle_tie(edit self, frame: Size, pedal: Pedal) {
+  spec is_allowed = old (@stage == :studying and @puzzle.pedals.has(pedal))
+  claim every at, tied in @chart.ties {
+    every other: Pedal {
+      is_toggled = is_allowed and at == frame and other == pedal
+      tied.has(other) == ((old @chart).ties[at].has(other) != is_toggled)
+    }
+  }
+
+  claim @chart.threading == old @chart.threading
+  claim identical(self, Game { ..old self, chart: @chart, news: @news })
+
   if @stage != :studying or frame >= @chart.ties.size or not @puzzle.pedals.has(pedal) { return }
   @chart.toggle_tie(frame, pedal)
   @news = :nothing
 }
 
 pub fn Game.clear_chart(edit self) {
+  claim if @stage == :studying { @chart.is_blank() }
+  claim identical(self, Game { ..old self, chart: @chart, news: @news })
+
   if @stage != :studying { return }
   @chart = Chart.blank(@chart.width(), @chart.ties.size)
   @news = :nothing
@@ -133,7 +182,7 @@ pub fn Game.clear_chart(edit self) {
 // free. Any other costs a row, in which the loom shows where the chart is wrong.
 pub fn Game.present_chart(edit self) {
   claim if old @stage == :studying { (@stage == :weaving) == old @chart.fits(old @puzzle.loom) }
-  claim identical(@chart, old @chart)
+  claim identical(@chart, old @chart) and @was_row_flawed == old @was_row_flawed
   claim if old @stage != :studying { identical(self, old self) }
 
   // A wrong chart costs a row and the seal for insight, unless its fault could have been seen.
@@ -205,11 +254,15 @@ pub fn Game.broken_note(self) -> (Note, Size)? {
 
 // Any pedals will do, so long as the row comes out like the robe's. One that doesn't isn't kept.
 pub fn Game.weave_strip(edit self, pressed: Pedals) {
-  spec is_match = old @stage == :weaving
-    and can_press(old @puzzle.pedals, pressed)
-    and old (@row(pressed) == @puzzle.pattern[@strip.size])
+  spec is_tried = old @stage == :weaving and can_press(old @puzzle.pedals, pressed)
+  spec is_match = is_tried and old (@row(pressed) == @puzzle.pattern[@strip.size])
   claim @strip == if is_match { old @strip + [pressed] } else { old @strip }
-  claim @sampler == old @sampler
+  claim @sampler == old @sampler and @was_chart_returned == old @was_chart_returned
+  claim if not is_tried { identical(self, old self) }
+
+  // Only a row that doesn't match loses the seal for care, and only the player sews the strip in.
+  claim @was_row_flawed == (old @was_row_flawed or (is_tried and not is_match))
+  claim if is_tried { @stage != :sewn }
 
   if @stage != :weaving or not can_press(@puzzle.pedals, pressed) { return }
   if @row(pressed) != @puzzle.pattern[@strip.size] {
@@ -225,6 +278,7 @@ pub fn Game.weave_strip(edit self, pressed: Pedals) {
 
 pub fn Game.sew(edit self) {
   claim @stage == if old @stage == :woven { Stage.sewn } else { old @stage }
+  claim identical(self, Game { ..old self, stage: @stage })
 
   if @stage == :woven { @stage = :sewn }
 }
