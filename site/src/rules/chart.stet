@@ -37,7 +37,11 @@ pub fn Chart.toggle_tie(edit self, frame: Size, pedal: Pedal) {
 // How many threads have no frame yet.
 pub fn Chart.loose_threads(self) -> Size { @threading.count(entry => entry is none) }
 
-pub fn Chart.is_complete(self) -> Bool { @threading.all(entry => entry is not none) }
+pub fn Chart.is_complete(self) -> Bool {
+  claim result == not @threading.has(none)
+
+  @threading.all(entry => entry is not none)
+}
 
 // The pedals that would raise this thread, if the chart were true.
 pub fn Chart.raisers(self, thread: Size) -> Pedals {
@@ -59,6 +63,12 @@ pub fn Chart.weave(self, pressed: Pedals) -> Row {
 // The threads that the chart gets wrong in this row, leaving out those that have no frame yet.
 pub fn Chart.disagreements(self, pressed: Pedals, row: Row) -> List<Size> {
   require row.size == @width()
+  claim every thread: Size {
+    result.has(thread)
+      == (thread < @width()
+        and @threading[thread] is not none
+        and @weave(pressed)[thread] != row[thread])
+  }
 
   differences(@weave(pressed), row).filter(thread => @threading[thread] is not none)
 }

@@ -107,7 +107,13 @@ pub fn Game.strip_rows(self) -> List<Row> {
   @strip.map(pressed => @row(pressed))
 }
 
-pub fn Game.yarn_left(self) -> Int { max(@puzzle.yarn() - @sampler.size, 0) }
+pub fn Game.yarn_left(self) -> Int {
+  // Each row of the sampler is paid for once, and nothing is borrowed while there's yarn left.
+  claim @sampler.size + result == @puzzle.yarn() + @yarn_borrowed()
+  claim min(result, @yarn_borrowed()) == 0
+
+  max(@puzzle.yarn() - @sampler.size, 0)
+}
 
 // An empty bobbin doesn't stop the player, who borrows more.
 pub fn Game.yarn_borrowed(self) -> Int { max(@sampler.size - @puzzle.yarn(), 0) }

@@ -8,6 +8,9 @@ pub type Row = List<Bool>
 // The threads that are up in one of these rows and down in the other.
 pub fn differences(one: Row, other: Row) -> List<Size> {
   require one.size == other.size
+  claim every thread: Size {
+    result.has(thread) == (thread < one.size and one[thread] != other[thread])
+  }
 
   List<Size>.filled_by(one.size, thread => thread).filter(thread => one[thread] != other[thread])
 }

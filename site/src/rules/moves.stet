@@ -18,6 +18,8 @@ pub Move is Json
 
 pub fn replay(puzzle: Puzzle, moves: [Move]) -> Game {
   claim identical(result.puzzle, puzzle)
+  claim never panics
+  claim terminates
 
   var game = Game(puzzle)
   for move in moves {

@@ -66,7 +66,11 @@ pub fn Pedals.named(letters: Str) -> Pedals {
   Pedals.of(Pedal.all.filter(pedal => letters.contains(pedal.letter)))
 }
 
-pub fn Pedals.is_empty(self) -> Bool { self == Pedals {} }
+pub fn Pedals.is_empty(self) -> Bool {
+  claim result == every pedal: Pedal { not @has(pedal) }
+
+  self == Pedals {}
+}
 
 pub fn Pedals.overlaps(self, other: Pedals) -> Bool {
   claim result == any pedal: Pedal { @has(pedal) and other.has(pedal) }

@@ -14,6 +14,15 @@ pub type Puzzle {
 }
   claim is_fair(@loom, @pedals, @notes)
 
+  // What that has to mean for the player: no note is false, and each pedal lifts several frames.
+  claim every note in @notes {
+    every tied in @loom.ties { note.allows(tied) }
+  }
+  claim every pedal: Pedal {
+    lifted = @loom.ties.count(tied => tied.has(pedal))
+    if @pedals.has(pedal) { lifted >= 2 } else { lifted == 0 }
+  }
+
   // The missing strip can be woven on the hidden loom, with pedals that the player can press.
   claim @pattern.size == @treadling.size and @pattern.size > 0
   claim every at, pressed in @treadling {
@@ -21,6 +30,10 @@ pub type Puzzle {
   }
 
 pub fn can_press(pedals: Pedals, pressed: Pedals) -> Bool {
+  claim result
+    == ((any pedal: Pedal { pressed.has(pedal) })
+      and every pedal: Pedal { pedals.has(pedal) or not pressed.has(pedal) })
+
   not pressed.is_empty() and pedals.includes(pressed)
 }
 
@@ -35,6 +48,10 @@ fn is_fair(loom: Loom, pedals: Pedals, notes: [Note]) -> Bool {
 
 // The pattern is made by weaving it, which is why it can always be woven again.
 pub fn Puzzle.of(loom: Loom, notes: [Note], treadling: [Pedals]) -> Puzzle? {
+  claim if result is some(puzzle) {
+    identical(puzzle.loom, loom) and puzzle.notes == notes and puzzle.treadling == treadling
+  }
+
   pedals = Pedals.of(Pedal.all.filter(pedal => loom.ties.any(tied => tied.has(pedal))))
   if not is_fair(loom, pedals, notes) { return none }
   if treadling.is_empty() or not treadling.all(pressed => can_press(pedals, pressed)) {

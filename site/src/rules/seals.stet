@@ -8,6 +8,15 @@ pub table Seal | title: Str | earned_by: Str {
 }
 
 pub fn is_earned(seal: Seal, game: Game) -> Bool {
+  claim if result { game.stage == :sewn }
+  claim if game.stage == :sewn {
+    result == match seal {
+      :thrift => game.sampler.size <= game.puzzle.yarn()
+      :insight => not game.was_chart_returned
+      :care => not game.was_row_flawed
+    }
+  }
+
   game.stage == :sewn and match seal {
     :thrift => game.yarn_borrowed() == 0
     :insight => not game.was_chart_returned
