@@ -3,7 +3,7 @@ import ./chart { Chart }
 import ./loom { Row }
 import ./notes { Note, all_allow }
 import ./pedals { Pedal, Pedals }
-import ./puzzle { Puzzle, can_press }
+import ./puzzle { Puzzle, can_press, yarn_is_enough }
 
 pub type Stage = studying | weaving | woven | sewn
 
@@ -295,5 +295,23 @@ pub proof fn never_stuck(game: Game) {
   claim any pressed: Pedals {
     can_press(game.puzzle.pedals, pressed)
       and game.row(pressed) == game.puzzle.pattern[game.strip.size]
+  }
+}
+
+// Once the thrifty rows are woven, a wrong chart always shows its fault, so checking it is free.
+pub proof fn thrifty_rows_show_every_fault(game: Game) {
+  spec are_woven = every pressed in game.puzzle.thrifty_rows() { game.sampler.has(pressed) }
+  claim if are_woven { game.chart.fits(game.puzzle.loom) or game.shows_fault() }
+
+  if are_woven and not game.shows_fault() { yarn_is_enough(game.puzzle, game.chart) }
+}
+
+// A player who weaves no other rows borrows no yarn.
+pub proof fn thrifty_rows_are_paid_for(game: Game) {
+  spec are_thrifty = every pressed in game.sampler { game.puzzle.thrifty_rows().has(pressed) }
+  claim if are_thrifty { game.yarn_borrowed() == 0 }
+
+  if are_thrifty {
+    pigeonhole(game.sampler, pressed => pressed, game.puzzle.thrifty_rows())
   }
 }

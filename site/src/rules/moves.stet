@@ -1,7 +1,7 @@
 // A game is saved as the moves that were made in it, and loaded by making them again. So whatever
 // is in the browser's storage, the game that comes out of it keeps the rules.
 import json { Json }
-import ./game { Game }
+import ./game { Game, thrifty_rows_are_paid_for, thrifty_rows_show_every_fault }
 import ./pedals { Pedal, Pedals }
 import ./puzzle { Puzzle }
 
@@ -16,13 +16,42 @@ pub type Move =
 
 pub Move is Json
 
+// Whether the player weaves only these rows, and all of them before checking the chart. They may
+// repeat them, take them in any order, and mark and check the chart as wildly as they like.
+spec fn keeps_to(rows: [Pedals], moves: [Move]) -> Bool {
+  every at, move in moves {
+    match move {
+      :weave_sample(pressed) => rows.has(pressed)
+      :present_chart => every pressed in rows { moves[..at].has(:weave_sample(pressed)) }
+      else => true
+    }
+  }
+}
+
 pub fn replay(puzzle: Puzzle, moves: [Move]) -> Game {
   claim identical(result.puzzle, puzzle)
   claim never panics
   claim terminates
 
+  // A thrifty player borrows no yarn, and never has a chart proved wrong by the loom.
+  spec thrifty = puzzle.thrifty_rows()
+  claim if keeps_to(thrifty, moves) {
+    result.yarn_borrowed() == 0 and not result.was_chart_returned
+  }
+
   var game = Game(puzzle)
-  for move in moves {
+  for at, move in moves {
+    invariant if keeps_to(thrifty, moves) {
+      not game.was_chart_returned and every pressed in game.sampler { thrifty.has(pressed) }
+    }
+
+    invariant every pressed in thrifty {
+      if game.stage == :studying and moves[..at].has(:weave_sample(pressed)) {
+        game.sampler.has(pressed)
+      }
+    }
+
+    proof thrifty_rows_show_every_fault(game)
     match move {
       :weave_sample(pressed) => game.weave_sample(pressed)
       :set_frame(thread, frame) => game.set_frame(thread, frame)
@@ -34,5 +63,6 @@ pub fn replay(puzzle: Puzzle, moves: [Move]) -> Game {
     }
   }
 
+  proof thrifty_rows_are_paid_for(game)
   game
 }
