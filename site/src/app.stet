@@ -11,6 +11,10 @@ import ./views/paper { Paper }
 
 with Speaker = WebAudio {}
 
+// No screen throws a player's work away without asking them first.
+claim before bench.start_over(_) { dialog.confirm returned true }
+claim before bench.clear_chart() { dialog.confirm returned true }
+
 view Page() {
   <div class="workshop dark dye-{bench.robe.dye.name}" on.keydown={keys.press(event)}>
     <Masthead/>
