@@ -1,0 +1,44 @@
+// The puzzle is spoiled if the page shows a row that hasn't been paid for, or which pedals to
+// press.
+import test_tabs { css, open_tab }
+import ./sound { Speaker }
+import ./playing { Silence, chart_the_coat, fill_in, open_robe, weave }
+
+with test_tabs, Speaker = Silence {}
+
+test "a screen reader hears which threads rose only once the row is woven" {
+  tab = open_tab("/")
+  tab.click("Pedal C")
+  expect tab.texts(css(".treadle[aria-pressed=true]")) == ["C"]
+  expect tab.name_of(css("svg.loom")) == "The loom, at rest"
+  tab.click("Weave with C")
+  expect tab.name_of(css("svg.loom")) == "The loom, with C pressed, threads up: 4, 5, 6"
+  expect Speaker.sound.calls.size == 1
+
+  tab.click("Pedal A")
+  expect tab.name_of(css("svg.loom")) == "The loom, at rest" and Speaker.sound.calls.size == 1
+}
+
+test "pedals that are down don't stay down on a loom that another tab opens" {
+  (first, second) = (open_tab("/"), open_tab("/"))
+  weave(first, "A")
+  expect first.count(css(".lift.up")) == 6
+  open_robe(second, 2)
+  expect first.texts(css("h2")) == ["The Baker’s Wrap"] and first.count(css(".lift.up")) == 0
+}
+
+test "a chart that's turned down leaves the cloth on" {
+  tab = open_tab("/")
+  fill_in(tab, "212343212", "A AB B C")
+  tab.click("Check my chart")
+  expect tab.count(css(".frame")) == 0 and tab.count(css(".cover:not(.lifted)")) == 1
+}
+
+test "the strip's rows show no pedals but those that the player chose" {
+  tab = open_tab("/")
+  chart_the_coat(tab)
+  expect tab.count(css(".wanted b")) == 0
+  tab.click("Pedal C")
+  expect tab.texts(css(".wanted b")) == ["C"] and tab.texts(css(".wanted[aria-current] b")) == ["C"]
+  expect tab.count(css(".frame.raised")) == 0
+}
