@@ -119,11 +119,13 @@ pub fn Game.yarn_left(self) -> Int {
 pub fn Game.yarn_borrowed(self) -> Int { max(@sampler.size - @puzzle.yarn(), 0) }
 
 pub fn Game.weave_sample(edit self, pressed: Pedals) {
-  spec is_paid_for = old @stage == :studying
-    and can_press(old @puzzle.pedals, pressed)
-    and not old @sampler.has(pressed)
+  spec is_tried = old @stage == :studying and can_press(old @puzzle.pedals, pressed)
+  spec is_paid_for = is_tried and not old @sampler.has(pressed)
   claim @sampler == if is_paid_for { old @sampler + [pressed] } else { old @sampler }
-  claim if is_paid_for { @news == :sampled(pressed) }
+  claim if is_tried {
+    @news == if is_paid_for { News.sampled(pressed) } else { :sampled_before(pressed) }
+  }
+
   claim identical(self, Game { ..old self, sampler: @sampler, news: @news })
 
   if @stage != :studying or not can_press(@puzzle.pedals, pressed) { return }

@@ -1,25 +1,4 @@
-import ./helpers { charted }
-
-// B and D are opposites, so there's yarn for three rows.
-fn new_game() -> Game {
-  Game(Puzzle.drafted("12341", "AD AB BC CD", [:opposite(:b, :d)], "A BC ABC") else panic("unfair"))
-}
-
-fn Game.fill_in(edit self, threading: Str, ties: Str) {
-  wanted = charted(threading, ties)
-  @clear_chart()
-  for thread, frame in wanted.threading { @set_frame(thread, frame) }
-  for frame, tied in wanted.ties {
-    for pedal in tied.list() { @toggle_tie(frame, pedal) }
-  }
-}
-
-fn charted_game() -> Game {
-  var game = new_game()
-  game.fill_in("43214", "CD BC AB AD")
-  game.present_chart()
-  game
-}
+import ./helpers { charted, charted_game, mark_chart, new_game }
 
 test "each new row costs yarn, until more has to be borrowed" {
   var game = new_game()
@@ -37,7 +16,7 @@ test "a fault that the player could have seen costs nothing" {
   )
   var game = new_game()
   game.weave_sample(Pedals.named("A"))
-  game.fill_in(threading, ties)
+  mark_chart(edit game, threading, ties)
   game.present_chart()
   expect game.news == news
   expect game.stage == :studying and game.sampler.size == 1 and not game.was_chart_returned
@@ -45,7 +24,7 @@ test "a fault that the player could have seen costs nothing" {
 
 test "a wrong guess costs the row that disproves it, and only once" {
   var game = new_game()
-  game.fill_in("12341", "AD AB BC D")
+  mark_chart(edit game, "12341", "AD AB BC D")
   game.present_chart()
   expect game.news == :chart_returned(:c) and game.was_chart_returned
   game.present_chart()
@@ -54,7 +33,7 @@ test "a wrong guess costs the row that disproves it, and only once" {
 
 test "an accepted chart can't be changed, and costs no more yarn" {
   var game = charted_game()
-  game.fill_in("11111", "A - - -")
+  mark_chart(edit game, "11111", "A - - -")
   game.weave_sample(Pedals.named("A"))
   expect game.stage == :weaving and game.sampler.is_empty()
   expect game.chart == charted("43214", "CD BC AB AD")
@@ -74,7 +53,7 @@ test "the strip keeps only rows that match, by any pedals, and is sewn when it's
 // With no pedals at all, the fourth frame would break the note that B and D are opposites.
 test "a frame with no threads goes against no note" {
   var game = new_game()
-  game.fill_in("12331", "AD AB BC -")
+  mark_chart(edit game, "12331", "AD AB BC -")
   expect game.broken_note() is none
   game.present_chart()
   expect game.news == :chart_returned(:b) and game.sampler == [Pedals.named("B")]
@@ -82,7 +61,7 @@ test "a frame with no threads goes against no note" {
 
 test "the frame that's blamed is one with threads, even if an empty one comes first" {
   var game = new_game()
-  game.fill_in("22342", "- AB BC C")
+  mark_chart(edit game, "22342", "- AB BC C")
   game.present_chart()
   expect game.news == :chart_against_note(:opposite(:b, :d), 3) and game.sampler.is_empty()
 }

@@ -1,6 +1,8 @@
 import ./chart { Chart }
+import ./game { Game }
 import ./loom { Loom, Row }
 import ./pedals { Pedals }
+import ./puzzle { Puzzle }
 
 pub fn strung(threading: Str, ties: Str) -> Loom {
   Loom.drafted(threading, ties) else panic("a thread has no frame")
@@ -21,4 +23,26 @@ pub fn charted(threading: Str, ties: Str) -> Chart {
   }
 
   chart
+}
+
+// B and D are opposites, so there's yarn for three rows.
+pub fn new_game() -> Game {
+  Game(Puzzle.drafted("12341", "AD AB BC CD", [:opposite(:b, :d)], "A BC ABC") else panic("unfair"))
+}
+
+// Rubs the chart out, and marks it afresh by the moves that a player has.
+pub fn mark_chart(edit game: Game, threading: Str, ties: Str) {
+  wanted = charted(threading, ties)
+  game.clear_chart()
+  for thread, frame in wanted.threading { game.set_frame(thread, frame) }
+  for frame, tied in wanted.ties {
+    for pedal in tied.list() { game.toggle_tie(frame, pedal) }
+  }
+}
+
+pub fn charted_game() -> Game {
+  var game = new_game()
+  mark_chart(edit game, "43214", "CD BC AB AD")
+  game.present_chart()
+  game
 }
