@@ -6,6 +6,31 @@ with test_tabs, Speaker = Silence {}
 
 fn marks(tab: BrowserTab) -> Int { tab.count(css(".square[aria-pressed=true]")) }
 
+test "the chart's headings number its threads and frames as its squares and the advice do" {
+  tab = open_tab("/")
+  expect tab.texts(css("#threading .headings span:not(.gutter)")).join("") == "123456789"
+  expect tab.texts(css("#ties .headings span:not(.gutter)")) == ["A", "B", "C"]
+  expect tab.texts(css("#ties .line:not(.headings) .gutter")) == ["1", "2", "3", "4"]
+  expect tab.name_of(css("#threading .line:last-child button:last-child")) == "Thread 9 in frame 4"
+  expect tab.name_of(css("#ties .line:last-child button:last-child")) == "Pedal C lifts frame 4"
+}
+
+test "no thread is crossed until a pedal is charted" {
+  tab = open_tab("/")
+  weave(tab, "C")
+  fill_in(tab, "...111...", "")
+  expect tab.count(css(".cross")) == 0
+  fill_in(tab, "", "A")
+  expect tab.count(css(".cross")) == 3
+}
+
+test "a note's hint says which rows to weave" {
+  tab = open_tab("/")
+  open_robe(tab, 3)
+  tab.click(css(".note summary"))
+  expect tab.has_text(css(".note"), "Weave A, then B. The threads that rise both times are C’s.")
+}
+
 test "each row is copied to the chart, beside its pedals" {
   tab = open_tab("/")
   for letters in ["C", "AB"] { weave(tab, letters) }
@@ -61,7 +86,7 @@ test "a chart with its frames in another order is accepted, and then stays as it
   fill_in(tab, "141232141", "AB BC C A")
   tab.click("Check my chart")
   expect advice(tab).starts_with("Your chart is right")
-  expect tab.is_disabled("Thread 1 in frame 2")
+  expect tab.is_disabled("Thread 1 in frame 2") and tab.is_disabled("Pedal A lifts frame 2")
 }
 
 test "rubbing out asks first, and keeps the rows" {

@@ -20,6 +20,32 @@ test "the new strip is sewn in, and matches its neighbors" {
   expect tab.texts(css(".earned b")) == ["Thrift", "Insight", "Care"]
 }
 
+test "the new strip fills the gap, with the colors of its neighbors" {
+  tab = open_tab("/")
+  chart_the_coat(tab)
+  finish(tab, coat)
+  expect tab.attribute(css(".mend > rect"), "fill") == "url(#new-0)"
+  for name in ["x", "width", "height"] {
+    expect tab.attribute(css(".mend > rect"), name) == tab.attribute(css(".gap"), name)
+  }
+
+  // The pattern has five rows, and its first and last are in the second color.
+  for drawing in ["#new-0", "#old-0"] {
+    for at in 0..8 {
+      yarn = if at == 0 or at == 4 { "accent" } else { "dyed" }
+      expect tab.count(css("{drawing} .weft-{yarn}[y='{at}.06']")) == 1
+    }
+  }
+}
+
+test "the owner gives thanks, and each seal says whether it was earned" {
+  tab = open_tab("/")
+  chart_the_coat(tab)
+  finish(tab, "C {coat}")
+  expect tab.has_text(css("blockquote"), "Thirty years I’ve worn it")
+  expect tab.texts(css(".seals .sr-only")) == [", earned:", ", earned:", ", missed:"]
+}
+
 test "borrowing yarn loses only the seal for thrift" {
   tab = open_tab("/")
   for letters in ["A", "B", "C", "AB"] { weave(tab, letters) }

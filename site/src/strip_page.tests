@@ -52,3 +52,21 @@ test "the cloth comes off for a chart that fits, and the frames have the player'
   // The last frame has only the middle thread, so its eye is in the middle of the picture.
   expect tab.attribute(css(".frame circle:only-of-type"), "cx")?.to_float() == 210.0
 }
+
+test "the strip shows each of the robe's rows in its place, woven or not" {
+  tab = open_tab("/")
+  chart_the_coat(tab)
+  for letters in ["AB", "A"] { weave(tab, letters) }
+  rows = List.filled_by(5, at => cloth_in(tab, ".strip li:nth-child({at + 1})").join(""))
+  expect rows == ["####.####", "###...###", "#.##.##.#", "...###...", "#.#####.#"]
+  expect tab.count(css(".kept")) == 2 and tab.count(css(".wanted")) == 3
+}
+
+test "a whole strip stays on the open loom, which takes no more keys" {
+  tab = open_tab("/")
+  chart_the_coat(tab)
+  for letters in ["AB", "A", "B", "C", "BC"] { weave(tab, letters) }
+  tab.press("a")
+  expect tab.is_visible("Choose pedals") and tab.count(css(".frame")) == 4
+  expect cloth_in(tab, ".woven").reversed() == cloth_in(tab, "#old-0")[..5]
+}
