@@ -110,6 +110,14 @@ test "the arrow keys move about the chart, and stop at its edges" {
   expect tab.is_focused("Pedal A lifts frame 1")
 }
 
+test "the Tab key still reaches the chart after a wider robe's last square was used" {
+  tab = open_tab("/")
+  open_robe(tab, 2)
+  tab.focus("Thread 13 in frame 4")
+  open_robe(tab, 1)
+  expect tab.count(css("#threading .square[tabindex='0']")) == 1
+}
+
 test "the advice leads through a loom with notes, and names a frame that goes against one" {
   tab = open_tab("/")
   open_robe(tab, 2)

@@ -1,6 +1,7 @@
 import test_tabs { css, open_tab }
 import ./playing { Silence, chart_the_coat, finish, weave }
 import ./sound { Speaker }
+import ./tunes
 
 test "a row plays its raised threads, until the sound is turned off"
     with test_tabs, Speaker = Silence {} {
@@ -11,6 +12,20 @@ test "a row plays its raised threads, until the sound is turned off"
   tab.reload()
   weave(tab, "A")
   expect tab.attribute("Sound", "aria-pressed") == "false" and Speaker.sound.calls.size == 1
+}
+
+test "a refusal, an acceptance and the sewing each have their tune, and no pedals have none"
+    with test_tabs, Speaker = Silence {} {
+  tab = open_tab("/")
+  weave(tab, "")
+  tab.click("Check my chart")
+  chart_the_coat(tab)
+  finish(tab, "AB A B C BC")
+  heard = Speaker.sound.calls.map(call => call.args.tune.map(pluck => pluck.pitch))
+  expect heard.size == 8
+  for (at, tune) in [(0, tunes.refusal), (1, tunes.acceptance), (7, tunes.sewing)] {
+    expect heard[at] == tune.map(pluck => pluck.pitch)
+  }
 }
 
 test "a robe can be mended with the browser's own sound" with test_tabs {

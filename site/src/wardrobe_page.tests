@@ -1,9 +1,19 @@
-import test_tabs { css, open_tab }
+import test_tabs { BrowserTab, css, open_tab }
 import ./sound { Speaker }
 import ./playing { Silence, chart_the_coat, cloth_in, fill_in, finish, open_robe, weave }
-import ./rules/market
+import ./rules/market { RobeNumber }
 
 with test_tabs, Speaker = Silence {}
+
+// Opens a robe and weaves its whole strip, which is then ready to sew.
+fn weave_strip_of(tab: BrowserTab, number: RobeNumber) {
+  puzzle = market.robe_numbered(number).puzzle
+  open_robe(tab, number)
+  threading = puzzle.loom.threading.map(frame => "{frame + 1}").join("")
+  fill_in(tab, threading, puzzle.loom.ties.map(tied => tied.letters()).join(" "))
+  tab.click("Check my chart")
+  for pressed in puzzle.treadling { weave(tab, pressed.letters()) }
+}
 
 test "each robe keeps its own work, and the wardrobe says how each stands" {
   tab = open_tab("/")
@@ -58,6 +68,39 @@ test "the next robe is never one that's already mended" {
   finish(tab, "AB A B C BC")
   tab.click("Next robe")
   expect tab.is_visible("The Goatherd’s Mantle")
+}
+
+test "the next robe skips all that are mended, but not one that's still to be sewn" {
+  set_time_limit(120s)
+  tab = open_tab("/")
+  weave_strip_of(tab, 4)
+  for number in [3, 2, 1] {
+    weave_strip_of(tab, number)
+    tab.click("Sew it into the robe")
+  }
+
+  tab.click("Next robe")
+  expect tab.texts(css("h2")) == ["The Midwife’s Gown"] and tab.is_visible("Sew it into the robe")
+  tab.click("Robes")
+  expect tab.texts(css(".hanger small"))[2..4] == ["Mended, with 3 of 3 seals", "Begun"]
+  expect tab.count(css(".hanger .mend")) == 3
+}
+
+test "the wardrobe keeps a market robe that's open or begun, and offers one more" {
+  tab = open_tab("/")
+  open_robe(tab, 8)
+  weave(tab, "A")
+  open_robe(tab, 9)
+  tab.click("Robes")
+  expect tab.texts(css(".hanger small"))[7..]
+    == ["Begun", "New from the market", "New from the market"]
+  tab.click("Close")
+  open_robe(tab, 1)
+  tab.click("Robes")
+  expect tab.texts(css(".hanger small"))[7..] == ["Begun", "New from the market"]
+
+  // Each hanger has its own robe's pattern. This is the first row of the baker's.
+  expect cloth_in(tab, "#old-2")[0] == ".###..#..###."
 }
 
 test "the village's robes and the first from the market can be mended with every seal" {
