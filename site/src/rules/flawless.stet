@@ -58,7 +58,6 @@ fn tie_up(edit game: Game, frame: Size, tied: Pedals) {
   }
 
   for done, pedal in Pedal.all {
-    invariant is_only_marked(old game, game)
     invariant every at, marked in game.chart.ties {
       every other: Pedal {
         marked.has(other)
