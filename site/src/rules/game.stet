@@ -198,7 +198,17 @@ pub fn Game.present_chart(edit self) {
     old (@stage == :studying and not @chart.fits(@puzzle.loom) and not @shows_fault())
   claim @sampler.size == old @sampler.size + if is_charged { 1 } else { 0 }
   claim @was_chart_returned == (old @was_chart_returned or is_charged)
-  claim if old @stage == :studying { (@news is :chart_returned(_)) == is_charged }
+
+  // The player is told which it was, and a chart that fits is never told of a fault.
+  claim if old @stage == :studying {
+    match @news {
+      :chart_accepted => @stage == :weaving
+      :chart_returned(_) => is_charged
+      :chart_unfinished | :chart_against_row(_) | :chart_against_note(_, _) =>
+        @stage == :studying and not is_charged
+      else => false
+    }
+  }
 
   // A row is only charged for if it proves the chart wrong.
   claim @sampler == old @sampler or any pressed: Pedals {
@@ -267,6 +277,9 @@ pub fn Game.weave_strip(edit self, pressed: Pedals) {
   claim @strip == if is_match { old @strip + [pressed] } else { old @strip }
   claim @sampler == old @sampler and @was_chart_returned == old @was_chart_returned
   claim if not is_tried { identical(self, old self) }
+  claim if is_tried {
+    @news == if is_match { News.row_matched(pressed) } else { :row_flawed(pressed) }
+  }
 
   // Only a row that doesn't match loses the seal for care, and only the player sews the strip in.
   claim @was_row_flawed == (old @was_row_flawed or (is_tried and not is_match))

@@ -14,10 +14,12 @@ pub type Puzzle {
 }
   claim is_fair(@loom, @pedals, @notes)
 
-  // What that has to mean for the player: no note is false, and each pedal lifts several frames.
+  // What that has to mean for the player: no note is false, each frame has a thread, and each pedal
+  // lifts several frames.
   claim every note in @notes {
     every tied in @loom.ties { note.allows(tied) }
   }
+  claim every frame in 0..@loom.ties.size { @loom.threading.has(frame) }
   claim every pedal: Pedal {
     lifted = @loom.ties.count(tied => tied.has(pedal))
     if @pedals.has(pedal) { lifted >= 2 } else { lifted == 0 }
