@@ -28,19 +28,35 @@ These are proved for every loom, chart and game, in site/src/rules.
 | A thread rises exactly when a pressed pedal lifts its frame. | `Loom.weave` |
 | A chart is accepted exactly when each thread has a frame, and it weaves the loom's row for every combination of pedals. | `Chart.fits`, `Game.present_chart` |
 | So the loom's own chart is accepted however its frames are numbered. | `any_numbering_fits` |
-| The missing strip can always be woven: whatever has happened so far, some of the loom's pedals weave its next row. | `Puzzle`, `never_stuck` |
+| The missing strip can always be woven: once the chart is accepted, and whatever has been tried since, some of the loom's pedals weave its next row. | `Puzzle`, `never_stuck` |
 | The strip keeps a row exactly when it matches the robe's, and the strip that's sewn in equals the robe's pattern. | `Game.weave_strip`, `Game.strip_rows` |
-| The yarn is enough, without luck. It pays for rows such that any finished chart that gets them right, follows the notes and uses only the loom's pedals is accepted. | `yarn_is_enough` |
-| Nobody pays twice for the same pedals, and checking a chart only ever costs a row that proves it wrong. | `Game`, `Game.present_chart` |
+| Every robe can be mended, with all three seals. | `mend_flawlessly` |
+| No move changes the puzzle, or takes back a row or a lost seal. An accepted chart stays as it is. | `Game`, `replay` |
+| The chart and the rows use only pedals that the loom has. | `Game` |
+| Marking the chart changes just that mark, and rubbing it out leaves it blank. Neither costs anything. | `Game.set_frame`, `Game.toggle_tie`, `Game.clear_chart` |
+| Each new row in the study costs one row of yarn. Nobody pays twice for the same pedals, or borrows while they have yarn left. | `Game`, `Game.weave_sample`, `Game.yarn_left` |
+| Checking a wrong chart is free, and loses no seal, exactly when its fault could have been seen. Otherwise it costs one row, which proves it wrong, and the seal for insight. | `Game.present_chart`, `Game.shows_fault` |
+| A fault that's pointed out is really there, and a frame with no threads is never said to go against a note. | `Game`, `Game.broken_note` |
+| The yarn is enough, without luck. It pays for the *thrifty rows*, which are those in the notes' hints and one for each pedal that no note mentions. Any finished chart that gets them right and follows the notes is accepted. | `yarn_is_enough`, `thrifty_rows_show_every_fault` |
+| A player who weaves just the thrifty rows, and all of them before checking, borrows no yarn and keeps the seal for insight, however they mark the chart. | `replay` |
+| A mended robe has each seal unless the player made the slip that it names. | `is_earned`, and the claims on each move |
+| Replaying saved moves never panics or hangs, whatever they are. | `replay` |
+
+On the page, it's proved that `bench.start_over` and `bench.clear_chart` are only called after a yes in a dialog (app.stet). That rests on Stet's experimental model of pages. It doesn't say what the dialog asked, or cover a new function in bench.stet that wipes a save by itself.
 
 That the notes are true, that each pedal lifts at least two frames and that each frame has a thread are checked whenever a puzzle is made. It's proved that no puzzle gets round that check.
 
+The proofs start from a puzzle and a list of moves, and stop at the `Game`. They take a note to mean what `Note.allows` says.
+
 ## What's only tested
-- All that the page shows and says. Page tests read back the cloth, the robe, the chart, the yarn and the seals, and mend the first eight robes from start to finish.
+- **That a robe's number always gives the same puzzle.** A save holds only numbers and moves, so with another loom a mended robe would come back torn. That rules out changing a village puzzle, adding an eighth, or changing what rules/invent.stet draws. Tests pin robes 1 to 300, and load a save from the first version.
+- That each click makes the right move, and that `replay` hands each move to the right rule.
+- All that the page shows and says. Page tests read back the cloth, the robe, the chart, the advice, the yarn and the seals, and mend the first eight robes from start to finish.
+- That the page shows no row before it's woven, and no frame before the chart is accepted.
 - That each note's words, and its hint, say what its rule does.
-- Marking the chart, which of its faults are free to check, the count of yarn left, and the seals.
-- That the market finds a puzzle for a number. Robes 8 to 300 are tried, and others at random.
-- Saving, two tabs at once, the keys, and fitting a phone.
+- That the market finds a puzzle for a number, and that after the first robe there's less yarn than pedals. Robes up to 300 are tried for both, and others at random for the first.
+- That a double click on "Sew it into the robe" doesn't land on "Next robe".
+- Saving, two tabs at once, the keys, which tune is played, and fitting a phone.
 
 No test listens to the sound or watches the animation. The hidden loom is in the page's script, so someone who wants to cheat can.
 
