@@ -81,6 +81,16 @@ test "a wrong guess costs one row, however often it's checked" {
   expect tab.is_visible("Yarn for 2 rows")
 }
 
+test "a row that the loom spends has its crosses, even if no pedal is charted" {
+  tab = open_tab("/")
+  fill_in(tab, "212343212", "")
+  tab.click("Check my chart")
+  expect advice(tab).ends_with("a row on pedal A to show you where you’re wrong.")
+  expect tab.name_of(css(".sampler svg"))
+    == "threads up: 1, 2, 3, 7, 8, 9; wrong at 1, 2, 3, 7, 8, 9"
+  expect tab.count(css(".cross")) == 6
+}
+
 test "a chart with its frames in another order is accepted, and then stays as it is" {
   tab = open_tab("/")
   fill_in(tab, "141232141", "AB BC C A")
