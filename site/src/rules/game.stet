@@ -70,6 +70,9 @@ pub type Game {
       @stage == :weaving and @puzzle.loom.weave(pressed) != @puzzle.pattern[@strip.size]
   }
 
+  // A row is only held against a chart that's finished.
+  claim if @news is :chart_against_row(_) | :chart_returned(_) { @chart.is_complete() }
+
   // No move changes the puzzle.
   claim every method { identical(@puzzle, old @puzzle) }
 

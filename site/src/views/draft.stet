@@ -2,6 +2,7 @@
 // wove it, with its pedals under theirs, so that a column can be read straight down.
 import ../bench
 import ../rules/chart { Chart }
+import ../rules/crosses { crossed_threads }
 import ../rules/pedals { Pedal, Pedals }
 import ./cloth { Cloth, Pick }
 import ./grid { Grid, Square }
@@ -81,10 +82,6 @@ pub view ClothRow(pick: Pick, pressed: Pedals, crossed: [Size], is_ticked: Bool,
 pub view Sampler() {
   live game = bench.game
 
-  // Until a pedal is charted every raised thread would be crossed, which would only discourage.
-  live is_compared =
-    @game.chart.ties.any(tied => not tied.is_empty()) or @game.news is :chart_against_row(_)
-
   <h3>"Rows you’ve woven"</h3>
   if @game.sampler.is_empty() {
     <p class="no-rows">"None yet. Each row will be copied here."</p>
@@ -92,7 +89,7 @@ pub view Sampler() {
   <ol class="sampler">
     for at, pick in cloth.sampler_picks(@game) key at {
       pressed = @game.sampler[at]
-      crossed = if @is_compared { @game.chart.disagreements(pressed, pick.row) } else { [] }
+      crossed = crossed_threads(@game, pressed)
       is_ticked = @game.chart.weave(pressed) == pick.row
       <ClothRow pick={pick} pressed={pressed} crossed={crossed} is_ticked={is_ticked}/>
     }
