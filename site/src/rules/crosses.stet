@@ -16,8 +16,9 @@ pub fn crossed_threads(game: Game, pressed: Pedals) -> List<Size> {
     else => true
   }
 
-  // Until a pedal is charted every raised thread would be crossed, which would only discourage.
-  is_compared =
-    game.chart.ties.any(tied => not tied.is_empty()) or game.news is :chart_against_row(_)
+  // Until a pedal is charted every raised thread would be crossed, which would only discourage a
+  // player who hasn't asked.
+  is_compared = game.chart.ties.any(tied => not tied.is_empty())
+    or game.news is :chart_against_row(_) | :chart_returned(_)
   if is_compared { game.chart.disagreements(pressed, game.row(pressed)) } else { [] }
 }
