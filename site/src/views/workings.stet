@@ -19,13 +19,22 @@ view Frames(warp: Warp) {
       <g class="frame" class.raised={tied.overlaps(bench.pressed)}>
         <rect x="40" y="-6.5" width="340" height="13" rx="4"/>
         <text class="frame-number" x="54">"{charted_number(bench.game, frame)}"</text>
-        <text class="frame-pedals" x="363">{tied.letters()}</text>
+        <FramePedals letters={tied.letters()}/>
         for thread, its_frame in @loom.threading key thread {
           if its_frame == frame { <circle cx={warp.x(thread)} r="4.5"/> }
         }
       </g>
     </g>
   }
+}
+
+// The letters are squeezed, whatever the font, between the widest warp and the frame's end.
+view FramePedals(letters: Str) {
+  width = min(7.5 * F64(letters.size), 33.0)
+
+  <text class="frame-pedals" x="362" textLength={width} lengthAdjust="spacingAndGlyphs">
+    {letters}
+  </text>
 }
 
 // The number that the chart gives to one of the loom's frames, counting from 1.
