@@ -11,13 +11,16 @@ import ./puzzle { Puzzle }
 const pattern_rows = 7
 
 pub fn invent(edit rng: Rng) -> Puzzle {
-  var pedals = List<Pedal>.filled_by(rng.between(5, 6), at => Pedal.all[at])
+  var pedals = List<Pedal>.filled_by(between(edit rng, 5, 6), at => Pedal.all[at])
   rng.shuffle(edit pedals)
   notes = invent_notes(edit rng, pedals)
   loop {
     if attempt(edit rng, Pedals.of(pedals), notes) is some(puzzle) { return puzzle }
   }
 }
+
+// Stet promises that `Rng.below` draws the same numbers in every release, but not `Rng.between`.
+fn between(edit rng: Rng, low: Int, high: Int) -> Int { low + rng.below(high - low + 1) }
 
 // Splits five or six pedals into two groups, with a note about each.
 fn invent_notes(edit rng: Rng, pedals: [Pedal]) -> List<Note> {
@@ -41,7 +44,7 @@ fn invent_note(edit rng: Rng, group: [Pedal]) -> Note {
 
 fn attempt(edit rng: Rng, pedals: Pedals, notes: [Note]) -> Puzzle? {
   allowed = subsets(pedals).filter(tied => all_allow(notes, tied))
-  frames = rng.between(6, 8)
+  frames = between(edit rng, 6, 8)
   ties = alike_together(rng.sample(allowed, frames))
   loom = try Loom.of(mirrored_threading(edit rng, ties.size), ties)
   puzzle = try Puzzle.of(loom, notes, try invent_treadling(edit rng, loom, pedals))
@@ -70,8 +73,8 @@ fn alike_together(take ties: List<Pedals>) -> List<Pedals> {
 
 // Runs through the frames to the middle thread, bouncing off the first and the last, and then back.
 fn mirrored_threading(edit rng: Rng, frames: Int) -> List<Size> {
-  half_width = rng.between(8, 9)
-  lead_in = rng.between(0, half_width - frames)
+  half_width = between(edit rng, 8, 9)
+  lead_in = between(edit rng, 0, half_width - frames)
   half =
     List<Size>.filled_by(half_width, at => frames - 1 - (frames - 1 - (at - lead_in).abs()).abs())
   half + half.reversed()[1..]
