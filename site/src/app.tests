@@ -28,6 +28,17 @@ test "choosing pedals gives nothing away, and weaving raises their threads" {
   expect cloth_in(tab, ".woven") == ["#.#####.#", "###...###"]
 }
 
+test "each raised thread is drawn over its own place in the warp" {
+  tab = open_tab("/")
+  weave(tab, "C")
+
+  // Nine threads lie 24 apart, with the fifth in the middle of a picture that's 420 wide.
+  for (thread, x) in [(4, 186), (5, 210), (6, 234)] {
+    expect tab.attribute(css(".lift.up:nth-of-type({thread})"), "transform") == "translate({x})"
+    expect tab.count(css(".thread[d^='M{x} ']")) == 1
+  }
+}
+
 test "yarn is spent once on each choice of pedals, and then borrowed" {
   tab = open_tab("/")
   expect tab.texts(css(".yarn p")) == ["Yarn for 3 rows"]

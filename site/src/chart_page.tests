@@ -31,6 +31,13 @@ test "a note's hint says which rows to weave" {
   expect tab.has_text(css(".note"), "Weave A, then B. The threads that rise both times are C’s.")
 }
 
+test "each note has its own hint" {
+  tab = open_tab("/")
+  open_robe(tab, 2)
+  tab.click(css(".note + .note summary"))
+  expect tab.has_text(css(".note + .note"), "Weave B. The threads that stay down are D’s.")
+}
+
 test "each row is copied to the chart, beside its pedals" {
   tab = open_tab("/")
   for letters in ["C", "AB"] { weave(tab, letters) }
@@ -57,6 +64,14 @@ test "a row has crosses where the chart gets it wrong, and a tick once it's righ
   expect not tab.is_visible("✓")
   fill_in(tab, "2..1.1...", "")
   expect tab.count(css(".cross")) == 0 and tab.is_visible("✓")
+}
+
+test "each row is ticked or crossed by itself" {
+  tab = open_tab("/")
+  for letters in ["A", "B", "C"] { weave(tab, letters) }
+  fill_in(tab, "212343212", "A AB C C")
+  expect tab.texts(css(".sampler .tick")) == ["✓", "", "✓"]
+  expect tab.count(css(".cross")) == 2 and tab.count(css(".sampler li:nth-child(2) .cross")) == 2
 }
 
 test "an unfinished chart, or one that goes against a row, costs nothing to check" {

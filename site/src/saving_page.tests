@@ -78,3 +78,31 @@ test "a question that's left open can't wipe a robe that another tab has opened 
   first.click(agree)
   expect second.count(css(".square[aria-pressed=true]")) == 1
 }
+
+test "going from robe to robe leaves every robe's moves in the save" {
+  moves = `"moves":[[2,["clear_chart"]],[9,["present_chart"]],[300,["clear_chart"]]`
+  tab = open_tab("/")
+  tab.store(:local, "covered-loom", "\{\"open\":300,{moves}]}")
+  tab.reload()
+  for place in [2, 9, 1] { open_robe(tab, place) }
+  chart_the_coat(tab)
+  finish(tab, "AB A B C BC")
+  tab.click("Next robe")
+  expect (tab.stored(:local, "covered-loom") else "").starts_with("\{\"open\":2,{moves},[1,[")
+}
+
+test "a question says what a yes will throw away" {
+  (ask, question, detail) = each(
+    ("Rub out", "Rub out the whole chart?", "The rows that you’ve woven will stay."),
+    (
+      "Start over",
+      "Start The Baker’s Wrap over?",
+      "Its rows, its chart and its seals will be lost.",
+    ),
+  )
+  tab = open_tab("/")
+  open_robe(tab, 2)
+  weave(tab, "A")
+  tab.click(ask)
+  expect tab.is_visible(question) and tab.is_visible(detail)
+}

@@ -2,7 +2,7 @@
 // press.
 import test_tabs { css, open_tab }
 import ./sound { Speaker }
-import ./playing { Silence, chart_the_coat, fill_in, open_robe, weave }
+import ./playing { Silence, chart_the_coat, fill_in, finish, open_robe, weave }
 
 with test_tabs, Speaker = Silence {}
 
@@ -27,6 +27,14 @@ test "pedals that are down don't stay down on a loom that another tab opens" {
   expect first.texts(css("h2")) == ["The Baker’s Wrap"] and first.count(css(".lift.up")) == 0
 }
 
+test "the strip's last pedals don't stay down on the next robe's loom" {
+  tab = open_tab("/")
+  chart_the_coat(tab)
+  finish(tab, "AB A B C BC")
+  tab.click("Next robe")
+  expect tab.name_of(css("svg.loom")) == "The loom, at rest" and tab.count(css(".lift.up")) == 0
+}
+
 test "a chart that's turned down leaves the cloth on" {
   tab = open_tab("/")
   fill_in(tab, "212343212", "A AB B C")
@@ -41,4 +49,11 @@ test "the strip's rows show no pedals but those that the player chose" {
   tab.click("Pedal C")
   expect tab.texts(css(".wanted b")) == ["C"] and tab.texts(css(".wanted[aria-current] b")) == ["C"]
   expect tab.count(css(".frame.raised")) == 0
+}
+
+test "a flawed row shows the pedals that wove it, and not those that would have matched" {
+  tab = open_tab("/")
+  chart_the_coat(tab)
+  weave(tab, "C")
+  expect tab.texts(css(".strip b")) == ["C"] and tab.texts(css(".flawed b")) == ["C"]
 }

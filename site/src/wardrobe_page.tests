@@ -41,6 +41,12 @@ test "each robe keeps its own work, and the wardrobe says how each stands" {
   expect cloth_in(tab, ".woven") == [".###..#..###."]
 }
 
+test "each robe hangs in its own dye" {
+  tab = open_tab("/")
+  tab.click("Robes")
+  expect tab.texts(css(".hanger.dye-moss b")) == ["3. The Goatherd’s Mantle"]
+}
+
 test "starting over asks first, and touches only the robe that's open" {
   tab = open_tab("/")
   expect tab.is_disabled("Start over")
