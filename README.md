@@ -15,9 +15,14 @@ There are seven robes from the village, which bring in five kinds of note, and t
 
 It's written in Stet, and needs Node 22.15 or later. Stet's pages are experimental, and this one has been tried only in Chromium.
 
+## Questions for the owner
+- **Should it be free to check a chart in which a pedal lifts one frame, or none?** The first robe shows "each pedal lifts several frames" under "The old weaver's notes", but the check doesn't count that as a note. So such a chart can cost a row and the seal for insight. Making it free would take those rows out of saved games.
+- **Should "Start over" give another try at the seals?** It does, on the same loom, so a player who remembers the chart earns all three without weaving a row in the study. It also wipes the seals that they had.
+- **Should the page say when it can't read a save?** It opens the first robe without a word, and the next move sets the old save aside under the key "covered-loom.unread". Only a save from a later version, or one edited by hand, is unreadable.
+
 ## What the brief left open
 - **Running out of yarn doesn't end the game.** You borrow more, and lose the seal for thrift. Repeating a row is free, and the strip has yarn of its own.
-- **Checking a chart is free if you could have seen its fault:** a thread with no frame, or a row or a note that it goes against. Any other wrong chart costs the row that disproves it, and the seal for insight.
+- **Checking a chart is free if you could have seen its fault,** which means just these: a thread has no frame, or the chart goes against a row that you've woven or a note that names pedals. Any other wrong chart costs the row that disproves it, and the seal for insight.
 - **A wrong row of the strip** is unpicked by the next try, and loses the seal for care. You weave the pattern once, and it's repeated there and back for the robe's length.
 
 ## The rules, and what's proved
@@ -30,28 +35,29 @@ These are proved for every loom, chart and game, in site/src/rules.
 | So the loom's own chart is accepted however its frames are numbered. | `any_numbering_fits` |
 | The missing strip can always be woven: once the chart is accepted, and whatever has been tried since, some of the loom's pedals weave its next row. | `Puzzle`, `never_stuck` |
 | The strip keeps a row exactly when it matches the robe's, and the strip that's sewn in equals the robe's pattern. | `Game.weave_strip`, `Game.strip_rows` |
-| Every robe can be mended, with all three seals. | `mend_flawlessly` |
-| No move changes the puzzle, or takes back a row or a lost seal. An accepted chart stays as it is. | `Game`, `replay` |
+| Every robe can be mended, with all three seals, by a player who marks the right chart. | `mend_flawlessly` |
+| No move changes the puzzle, or takes back a row or a lost seal. An accepted chart stays as it is. "Start over" isn't a move, and wipes them all. | `Game`, `replay` |
 | The chart and the rows use only pedals that the loom has. | `Game` |
 | Marking the chart changes just that mark, and rubbing it out leaves it blank. Neither costs anything. | `Game.set_frame`, `Game.toggle_tie`, `Game.clear_chart` |
 | Each new row in the study costs one row of yarn. Nobody pays twice for the same pedals, or borrows while they have yarn left. | `Game`, `Game.weave_sample`, `Game.yarn_left` |
-| Checking a wrong chart is free, and loses no seal, exactly when its fault could have been seen. Otherwise it costs one row, which proves it wrong, and the seal for insight. | `Game.present_chart`, `Game.shows_fault` |
+| Checking a wrong chart is free, and loses no seal, exactly when it has one of the faults listed above. Otherwise it costs one row, which proves it wrong, and the seal for insight. | `Game.present_chart`, `Game.shows_fault` |
 | A fault that's pointed out is really there, and a frame with no threads is never said to go against a note. | `Game`, `Game.broken_note` |
+| When a row is said to prove the chart wrong, it has a cross. No thread that the chart gets right is crossed. | `crossed_threads` |
 | The yarn is enough, without luck. It pays for the *thrifty rows*, which are those in the notes' hints and one for each pedal that no note mentions. Any finished chart that gets them right and follows the notes is accepted. | `yarn_is_enough`, `thrifty_rows_show_every_fault` |
 | A player who weaves just the thrifty rows, and all of them before checking, borrows no yarn and keeps the seal for insight, however they mark the chart. | `replay` |
 | A mended robe has each seal unless the player made the slip that it names. | `is_earned`, and the claims on each move |
 | Replaying saved moves never panics or hangs, whatever they are. | `replay` |
 
-On the page, it's proved that `bench.start_over` and `bench.clear_chart` are only called after a yes in a dialog (app.stet). That rests on Stet's experimental model of pages. It doesn't say what the dialog asked, or cover a new function in bench.stet that wipes a save by itself.
+On the page, it's proved that `bench.start_over` and `bench.clear_chart` are only called after a yes in a dialog (app.stet). That rests on Stet's experimental model of pages. What the dialogs ask is only tested. So is that nothing else in bench.stet wipes a save.
 
 That the notes are true, that each pedal lifts at least two frames and that each frame has a thread are checked whenever a puzzle is made. It's proved that no puzzle gets round that check.
 
-The proofs start from a puzzle and a list of moves, and stop at the `Game`. They take a note to mean what `Note.allows` says.
+The proofs start from a puzzle and a list of moves, and stop at the `Game` and its crosses. They take a note to mean what `Note.allows` says.
 
 ## What's only tested
 - **That a robe's number always gives the same puzzle.** A save holds only numbers and moves, so with another loom a mended robe would come back torn. That rules out changing a village puzzle, adding an eighth, or changing what rules/invent.stet draws. Tests pin robes 1 to 300, and load a save from the first version.
 - That each click makes the right move, and that `replay` hands each move to the right rule.
-- All that the page shows and says. Page tests read back the cloth, the robe, the chart, the advice, the yarn and the seals, and mend the first eight robes from start to finish.
+- All that the page shows and says. Page tests read back the cloth, the robe, the chart, the advice, the yarn and the seals, measure the frames' labels, and mend the first eight robes from start to finish.
 - That the page shows no row before it's woven, and no frame before the chart is accepted.
 - That each note's words, and its hint, say what its rule does.
 - That the market finds a puzzle for a number, and that after the first robe there's less yarn than pedals. Robes up to 300 are tried for both, and others at random for the first.
