@@ -1,6 +1,6 @@
 import test_tabs { css, open_tab }
 import ./sound { Speaker }
-import ./playing { Silence, chart_the_coat, cloth_in, fill_in, finish, open_robe, weave }
+import ./playing { Silence, advice, chart_the_coat, cloth_in, fill_in, finish, open_robe, weave }
 
 with test_tabs, Speaker = Silence {}
 
@@ -20,6 +20,23 @@ test "a game that the first version saved comes back as it was left" {
   for square in ["Thread 1 in frame 3", "Thread 3 in frame 1", "Pedal B lifts frame 2"] {
     expect tab.attribute(square, "aria-pressed") == "true"
   }
+}
+
+// The first version saved this too, just after it charged for a chart that left pedal C unmarked.
+const paid_check: Str = embed "golden/paid_check.json"
+
+test "a check that the first version charged for stays paid for" {
+  tab = open_tab("/")
+  tab.store(:local, "covered-loom", paid_check)
+  tab.reload()
+  expect tab.texts(css(".sampler b")) == ["A", "B", "C"]
+  expect tab.is_visible("No yarn left, but you can borrow")
+  tab.click("Check my chart")
+  expect advice(tab).starts_with("Your chart wouldn’t weave the row that C wove.")
+  fill_in(tab, "", "- - C C")
+  tab.click("Check my chart")
+  finish(tab, "AB A B C BC")
+  expect tab.texts(css(".earned b")) == ["Thrift", "Care"]
 }
 
 test "a reload keeps the rows, the chart and the yarn that was spent" {
