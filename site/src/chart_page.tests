@@ -1,6 +1,6 @@
 import test_tabs { BrowserTab, css, open_tab }
 import ./sound { Speaker }
-import ./playing { Silence, advice, cloth_in, fill_in, open_robe, weave }
+import ./playing { Silence, advice, cloth_in, fill_in, finish, open_robe, weave }
 
 with test_tabs, Speaker = Silence {}
 
@@ -84,6 +84,27 @@ test "an unfinished chart, or one that goes against a row, costs nothing to chec
   tab.click("Check my chart")
   expect advice(tab).contains("the row that A wove") and tab.count(css(".cross")) == 6
   expect tab.is_visible("Yarn for 2 rows")
+}
+
+test "a pedal that's been forgotten, or marked only once, costs nothing to check" {
+  tab = open_tab("/")
+  for letters in ["A", "B"] { weave(tab, letters) }
+  fill_in(tab, "212343212", "A AB B -")
+  tab.click("Check my chart")
+  expect advice(tab) == "Pedal C lifts no frame in your chart, but each pedal lifts several."
+  expect tab.count(css(".sampler li")) == 2 and tab.is_visible("Yarn for 1 row")
+
+  tab.click("Pedal C lifts frame 3")
+  tab.click("Check my chart")
+  expect advice(tab) == "Pedal C lifts only one frame in your chart, but each pedal lifts several."
+  expect tab.count(css(".sampler li")) == 2 and tab.is_visible("Yarn for 1 row")
+
+  tab.click("Pedal C lifts frame 4")
+  tab.click("Check my chart")
+  finish(tab, "AB A B C BC")
+  expect tab.texts(css(".earned b")) == ["Thrift", "Insight", "Care"]
+  tab.reload()
+  expect tab.texts(css(".earned b")) == ["Thrift", "Insight", "Care"]
 }
 
 test "a wrong guess costs one row, however often it's checked" {
