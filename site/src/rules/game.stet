@@ -202,6 +202,11 @@ pub fn Game.present_chart(edit self) {
   claim @sampler.size == old @sampler.size + if is_charged { 1 } else { 0 }
   claim @was_chart_returned == (old @was_chart_returned or is_charged)
 
+  // Nobody pays to learn what they've been told, which is that each pedal lifts several frames.
+  claim if @sampler != old @sampler or @was_chart_returned != old @was_chart_returned {
+    every pedal in @puzzle.pedals.list() { @chart.ties.count(tied => tied.has(pedal)) >= 2 }
+  }
+
   // The player is told which it was, and a chart that fits is never told of a fault.
   claim if old @stage == :studying {
     match @news {
