@@ -16,13 +16,13 @@ There are seven robes from the village, which bring in five kinds of note, and t
 It's written in Stet, and needs Node 22.15 or later. Stet's pages are experimental, and this one has been tried only in Chromium.
 
 ## Questions for the owner
-- **Should it be free to check a chart in which a pedal lifts one frame, or none?** The first robe shows "each pedal lifts several frames" under "The old weaver's notes", but the check doesn't count that as a note. So such a chart can cost a row and the seal for insight. Making it free would take those rows out of saved games.
 - **Should "Start over" give another try at the seals?** It does, on the same loom, so a player who remembers the chart earns all three without weaving a row in the study. It also wipes the seals that they had.
 - **Should the page say when it can't read a save?** It opens the first robe without a word, and the next move sets the old save aside under the key "covered-loom.unread". Only a save from a later version, or one edited by hand, is unreadable.
 
 ## What the brief left open
 - **Running out of yarn doesn't end the game.** You borrow more, and lose the seal for thrift. Repeating a row is free, and the strip has yarn of its own.
-- **Checking a chart is free if you could have seen its fault,** which means just these: a thread has no frame, or the chart goes against a row that you've woven or a note that names pedals. Any other wrong chart costs the row that disproves it, and the seal for insight.
+- **Checking a chart is free if you could have seen its fault,** which means just these, looked for in this order: a thread has no frame, the chart goes against a row that you've woven, it goes against a note that names pedals, or a pedal has fewer than two marks. Every mark counts, even on a frame with no threads, and the first such pedal in the alphabet is named. Any other wrong chart costs the row that disproves it, and the seal for insight.
+- **A check that's been paid for stays paid for.** The first version charged for a pedal with too few marks, so the checks in its saves are replayed on its terms.
 - **A wrong row of the strip** is unpicked by the next try, and loses the seal for care. You weave the pattern once, and it's repeated there and back for the robe's length.
 
 ## The rules, and what's proved

@@ -55,6 +55,9 @@ pub fn start_over(robe_number: RobeNumber) {
 }
 
 fn play(move: Move) {
+  // No new check is made on the first version's terms.
+  proved require move != :present_chart
+
   robe_number = @number
   @workbook.change(it => it.moves.get_or_insert(robe_number, []).push(move))
 }
@@ -96,7 +99,7 @@ pub fn clear_chart() { play(:clear_chart) }
 
 // A chart that's sent back comes with a row, so the loom is shown weaving it.
 pub fn present_chart() {
-  play(:present_chart)
+  play(:check_chart)
   match @game.news {
     :chart_returned(pedal) => press(Pedals.of([pedal]))
     :chart_accepted => {

@@ -109,18 +109,69 @@ test "a pedal that's been forgotten, or marked only once, costs nothing to check
 
 test "a wrong guess costs one row, however often it's checked" {
   tab = open_tab("/")
-  fill_in(tab, "212343212", "A AB B C")
+  fill_in(tab, "212343212", "AC AB B C")
   tab.click("Check my chart")
   expect advice(tab).contains("a row on pedal C") and tab.texts(css(".treadle.down")) == ["C"]
-  expect tab.name_of(css(".sampler svg")) == "threads up: 4, 5, 6; wrong at 4, 6"
+  expect tab.name_of(css(".sampler svg")) == "threads up: 4, 5, 6; wrong at 2, 4, 6, 8"
   tab.click("Check my chart")
   expect tab.is_visible("Yarn for 2 rows")
 }
 
-test "a row that the loom spends has its crosses, even if no pedal is charted" {
+test "a pedal with too few marks is looked for after an unfinished chart and a woven row" {
+  tab = open_tab("/")
+  fill_in(tab, "21234321.", "")
+  tab.click("Check my chart")
+  expect advice(tab) == "The chart isn’t finished: 1 thread has no frame yet."
+  tab.click("Thread 9 in frame 2")
+  tab.click("Check my chart")
+  expect advice(tab).starts_with("Pedal A lifts no frame") and tab.is_visible("Yarn for 3 rows")
+  weave(tab, "A")
+  tab.click("Check my chart")
+  expect advice(tab).starts_with("Your chart wouldn’t weave the row that A wove.")
+  expect tab.name_of(css(".sampler svg")).ends_with("wrong at 1, 2, 3, 7, 8, 9")
+}
+
+test "a pedal with too few marks is looked for after the notes" {
+  tab = open_tab("/")
+  open_robe(tab, 3)
+  for letters in ["A", "B"] { weave(tab, letters) }
+  fill_in(tab, "2123456543212", "A A ABC ABC B B")
+  tab.click("Check my chart")
+  expect advice(tab).starts_with("Pedal D lifts no frame") and tab.is_visible("Yarn for 1 row")
+  tab.click("Pedal C lifts frame 3")
+  tab.click("Check my chart")
+  expect advice(tab).starts_with("Frame 3 goes against a note") and tab.is_visible("Yarn for 1 row")
+}
+
+test "a mark on a frame with no threads counts toward a pedal's two" {
+  tab = open_tab("/")
+  weave(tab, "A")
+  fill_in(tab, "212333212", "A AB BC C")
+  tab.click("Check my chart")
+  expect advice(tab).contains("a row on pedal B") and tab.is_visible("Yarn for 1 row")
+  tab.click("Thread 5 in frame 4")
+  tab.click("Check my chart")
+  finish(tab, "AB A B C BC")
+  expect tab.texts(css(".earned b")) == ["Thrift", "Care"]
+}
+
+test "the help lists the checks that are free" {
+  tab = open_tab("/")
+  tab.click("How to play")
+  expect tab.has_text(
+    css(".help"),
+    "Checking is free if a thread has no frame, the chart goes against a row or a note, or a pedal has fewer than two marks.",
+  )
+}
+
+// Only the first version charged for such a chart, so this is from one of its saves.
+test "a row that the loom spent has its crosses, even if no pedal is charted" {
   tab = open_tab("/")
   fill_in(tab, "212343212", "")
   tab.click("Check my chart")
+  saved = tab.stored(:local, "covered-loom") else ""
+  tab.store(:local, "covered-loom", saved.replace("check_chart", "present_chart"))
+  tab.reload()
   expect advice(tab).ends_with("a row on pedal A to show you where you’re wrong.")
   expect tab.name_of(css(".sampler svg"))
     == "threads up: 1, 2, 3, 7, 8, 9; wrong at 1, 2, 3, 7, 8, 9"

@@ -18,6 +18,10 @@ pub fn advise(game: Game) -> Advice {
       bad("Your chart wouldn’t weave the row that {pressed.label()} wove. The crosses show where.")
     :chart_against_note(note, frame) =>
       bad("Frame {frame + 1} goes against a note: “{note_words.wording(note)}”")
+    :chart_short_of_marks(pedal, marks) => {
+      frames = if marks == 0 { "no frame" } else { "only one frame" }
+      bad("Pedal {pedal.letter} lifts {frames} in your chart, but each pedal lifts several.")
+    }
     :chart_returned(pedal) =>
       bad("Not quite. The loom spent a row on pedal {pedal.letter} to show you where you’re wrong.")
     :chart_accepted => good(

@@ -37,6 +37,7 @@ test "each way of turning a chart down is bad news, and its acceptance is good" 
     ("12343", "AD AB BC CD", Tone.bad),
     ("12341", "AD ABD BC CD", Tone.bad),
     ("12341", "AD AB BC D", Tone.bad),
+    ("12341", "ACD AB BC D", Tone.bad),
     ("12341", "AD AB BC CD", Tone.good),
   )
   var game = after_weaving("A")

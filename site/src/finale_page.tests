@@ -56,9 +56,9 @@ test "borrowing yarn loses only the seal for thrift" {
 
 test "a chart that the loom proves wrong loses only the seal for insight" {
   tab = open_tab("/")
-  fill_in(tab, "212343212", "A AB B C")
+  fill_in(tab, "212343212", "AC AB BC C")
   tab.click("Check my chart")
-  tab.click("Pedal C lifts frame 3")
+  tab.click("Pedal C lifts frame 1")
   tab.click("Check my chart")
   finish(tab, coat)
   expect tab.texts(css(".earned b")) == ["Thrift", "Care"]

@@ -16,7 +16,7 @@ fn uncovered(number: RobeNumber) -> BrowserTab {
     for pedal in tied.list() { played.push(:toggle_tie(frame, pedal)) }
   }
 
-  played.push(:present_chart)
+  played.push(:check_chart)
   tab = open_tab("/")
   tab.store(
     :local,

@@ -37,7 +37,7 @@ test "the strip's last pedals don't stay down on the next robe's loom" {
 
 test "a chart that's turned down leaves the cloth on" {
   tab = open_tab("/")
-  fill_in(tab, "212343212", "A AB B C")
+  fill_in(tab, "212343212", each("A AB B C", "AC AB B C"))
   tab.click("Check my chart")
   expect tab.count(css(".frame")) == 0 and tab.count(css(".cover:not(.lifted)")) == 1
 }

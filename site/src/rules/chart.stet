@@ -43,6 +43,9 @@ pub fn Chart.is_complete(self) -> Bool {
   @threading.all(entry => entry is not none)
 }
 
+// How many frames the pedal is marked as lifting, whether or not they have threads.
+pub fn Chart.marks(self, pedal: Pedal) -> Size { @ties.count(tied => tied.has(pedal)) }
+
 // The pedals that would raise this thread, if the chart were true.
 pub fn Chart.raisers(self, thread: Size) -> Pedals {
   require thread < @width()

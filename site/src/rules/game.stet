@@ -7,6 +7,10 @@ import ./puzzle { Puzzle, can_press, yarn_is_enough }
 
 pub type Stage = studying | weaving | woven | sewn
 
+// What a check charges for. On the first version's terms, a pedal with too few marks wasn't a fault
+// that could be seen. A saved check keeps the terms that it was made on.
+pub type Terms = first_version | current
+
 // What came of the latest move, for the page to tell the player.
 pub type News =
   | nothing
@@ -15,6 +19,7 @@ pub type News =
   | chart_unfinished
   | chart_against_row(pressed: Pedals)
   | chart_against_note(note: Note, frame: Size)
+  | chart_short_of_marks(pedal: Pedal, marks: Size)
   | chart_returned(pedal: Pedal)
   | chart_accepted
   | row_matched(pressed: Pedals)
@@ -62,6 +67,9 @@ pub type Game {
     :chart_against_note(note, frame) => @puzzle.notes.has(note)
       and @chart.threading.has(frame)
       and not note.allows(@chart.ties[frame])
+    :chart_short_of_marks(pedal, marks) => @puzzle.pedals.has(pedal)
+      and marks == @chart.ties.count(tied => tied.has(pedal))
+      and marks < 2
     :chart_returned(pedal) => @sampler.last() == Pedals.of([pedal])
       and @chart.weave(Pedals.of([pedal])) != @puzzle.loom.weave(Pedals.of([pedal]))
     :chart_accepted => @stage == :weaving and @strip.is_empty()
@@ -191,29 +199,36 @@ pub fn Game.clear_chart(edit self) {
 
 // Tries the chart against the loom. A fault that the player could have seen is pointed out for
 // free. Any other costs a row, in which the loom shows where the chart is wrong.
-pub fn Game.present_chart(edit self) {
+pub fn Game.present_chart(edit self, terms: Terms = :current) {
   claim if old @stage == :studying { (@stage == :weaving) == old @chart.fits(old @puzzle.loom) }
   claim identical(@chart, old @chart) and @was_row_flawed == old @was_row_flawed
   claim if old @stage != :studying { identical(self, old self) }
 
   // A wrong chart costs a row and the seal for insight, unless its fault could have been seen.
   spec is_charged =
-    old (@stage == :studying and not @chart.fits(@puzzle.loom) and not @shows_fault())
+    old (@stage == :studying and not @chart.fits(@puzzle.loom) and not @shows_fault(terms))
   claim @sampler.size == old @sampler.size + if is_charged { 1 } else { 0 }
   claim @was_chart_returned == (old @was_chart_returned or is_charged)
 
   // Nobody pays to learn what they've been told, which is that each pedal lifts several frames.
-  claim if @sampler != old @sampler or @was_chart_returned != old @was_chart_returned {
+  claim if terms == :current and is_charged {
     every pedal in @puzzle.pedals.list() { @chart.ties.count(tied => tied.has(pedal)) >= 2 }
   }
 
-  // The player is told which it was, and a chart that fits is never told of a fault.
+  // The player is told which it was, and a chart that fits is never told of a fault. A pedal with
+  // too few marks is only named if there's no other fault to see, and no such pedal before it.
   claim if old @stage == :studying {
     match @news {
       :chart_accepted => @stage == :weaving
       :chart_returned(_) => is_charged
       :chart_unfinished | :chart_against_row(_) | :chart_against_note(_, _) =>
         @stage == :studying and not is_charged
+      :chart_short_of_marks(pedal, _) => @stage == :studying
+        and not is_charged
+        and not @shows_fault(:first_version)
+        and every earlier in @puzzle.pedals.list() {
+          Int(earlier) >= Int(pedal) or @chart.marks(earlier) >= 2
+        }
       else => false
     }
   }
@@ -227,7 +242,7 @@ pub fn Game.present_chart(edit self) {
   if @chart.fits(@puzzle.loom) {
     @stage = :weaving
     @news = :chart_accepted
-  } else if @visible_fault() is some(fault) {
+  } else if @visible_fault(terms) is some(fault) {
     @news = fault
   } else if @chart.first_slip(@puzzle.loom) is some(pedal) {
     @sampler.push(Pedals.of([pedal]))
@@ -237,25 +252,29 @@ pub fn Game.present_chart(edit self) {
 }
 
 // Whether the player could tell that the chart is wrong without weaving any more: a thread has no
-// frame, a row that they've woven would come out otherwise, or a thread's pedals go against a note.
-pub spec fn Game.shows_fault(self) -> Bool {
+// frame, a row that they've woven would come out otherwise, a thread's pedals go against a note, or
+// a pedal has fewer than two marks.
+pub spec fn Game.shows_fault(self, terms: Terms) -> Bool {
   @chart.threading.has(none)
     or (any pressed in @sampler { @chart.weave(pressed) != @puzzle.loom.weave(pressed) })
-    or any thread in 0..@chart.width() {
+    or (any thread in 0..@chart.width() {
       any note in @puzzle.notes { not note.allows(@chart.raisers(thread)) }
-    }
+    })
+    or (terms == :current and any pedal in @puzzle.pedals.list() { @chart.marks(pedal) < 2 })
 }
 
-fn Game.visible_fault(self) -> News? {
-  claim (result is not none) == @shows_fault()
+fn Game.visible_fault(self, terms: Terms) -> News? {
+  claim (result is not none) == @shows_fault(terms)
 
   if not @chart.is_complete() { return :chart_unfinished }
   if @sampler.first_where(pressed => @chart.weave(pressed) != @row(pressed)) is some(pressed) {
     return :chart_against_row(pressed)
   }
 
-  (note, frame) = try @broken_note()
-  :chart_against_note(note, frame)
+  if @broken_note() is some((note, frame)) { return :chart_against_note(note, frame) }
+  if terms == :first_version { return none }
+  pedal = try Pedal.all.first_where(it => @puzzle.pedals.has(it) and @chart.marks(it) < 2)
+  :chart_short_of_marks(pedal, @chart.marks(pedal))
 }
 
 // The first note that the chart goes against, and where. A frame with no threads doesn't count.
@@ -322,11 +341,14 @@ pub proof fn never_stuck(game: Game) {
 }
 
 // Once the thrifty rows are woven, a wrong chart always shows its fault, so checking it is free.
+// That holds even on the first version's terms, which count fewer faults.
 pub proof fn thrifty_rows_show_every_fault(game: Game) {
   spec are_woven = every pressed in game.puzzle.thrifty_rows() { game.sampler.has(pressed) }
-  claim if are_woven { game.chart.fits(game.puzzle.loom) or game.shows_fault() }
+  claim if are_woven {
+    game.chart.fits(game.puzzle.loom) or game.shows_fault(:first_version)
+  }
 
-  if are_woven and not game.shows_fault() { yarn_is_enough(game.puzzle, game.chart) }
+  if are_woven and not game.shows_fault(:first_version) { yarn_is_enough(game.puzzle, game.chart) }
 }
 
 // A player who weaves no other rows borrows no yarn.

@@ -13,6 +13,8 @@ test "a fault that the player could have seen costs nothing" {
     ("1234.", "AD AB BC CD", News.chart_unfinished),
     ("12343", "AD AB BC CD", News.chart_against_row(Pedals.named("A"))),
     ("12341", "AD ABD BC CD", News.chart_against_note(:opposite(:b, :d), 1)),
+    ("12341", "AD AB BC D", News.chart_short_of_marks(:c, 1)),
+    ("12341", "AD AD BC D", News.chart_short_of_marks(:b, 1)),
   )
   var game = new_game()
   game.weave_sample(Pedals.named("A"))
@@ -24,11 +26,19 @@ test "a fault that the player could have seen costs nothing" {
 
 test "a wrong guess costs the row that disproves it, and only once" {
   var game = new_game()
-  mark_chart(edit game, "12341", "AD AB BC D")
+  mark_chart(edit game, "12341", "ACD AB BC D")
   game.present_chart()
   expect game.news == :chart_returned(:c) and game.was_chart_returned
   game.present_chart()
   expect game.sampler == [Pedals.named("C")]
+}
+
+// The loom's two frames rise together, so one frame will do for both.
+test "a chart that fits is accepted, even if a pedal has only one mark" {
+  var game = Game(Puzzle.drafted("12", "A A", [], "A") else panic("unfair"))
+  mark_chart(edit game, "11", "A -")
+  game.present_chart()
+  expect game.news == :chart_accepted
 }
 
 test "an accepted chart can't be changed, and costs no more yarn" {
@@ -50,10 +60,10 @@ test "the strip keeps only rows that match, by any pedals, and is sewn when it's
   expect game.strip.map(pressed => pressed.label()) == ["A", "B + C", "B + D"]
 }
 
-// With no pedals at all, the fourth frame would break the note that B and D are opposites.
+// If it had threads, the fourth frame would break the note that B and D are opposites.
 test "a frame with no threads goes against no note" {
   var game = new_game()
-  mark_chart(edit game, "12331", "AD AB BC -")
+  mark_chart(edit game, "12331", "AD AB BC BCD")
   expect game.broken_note() is none
   game.present_chart()
   expect game.news == :chart_returned(:b) and game.sampler == [Pedals.named("B")]

@@ -5,12 +5,15 @@ import ./game { Game, thrifty_rows_are_paid_for, thrifty_rows_show_every_fault }
 import ./pedals { Pedal, Pedals }
 import ./puzzle { Puzzle }
 
+// `present_chart` is the first version's check. It's only found in saves, where it has to go on
+// costing what it did, so the page now makes a `check_chart`.
 pub type Move =
   | weave_sample(pressed: Pedals)
   | set_frame(thread: Size, frame: Size?)
   | toggle_tie(frame: Size, pedal: Pedal)
   | clear_chart
   | present_chart
+  | check_chart
   | weave_strip(pressed: Pedals)
   | sew
 
@@ -22,7 +25,9 @@ spec fn keeps_to(rows: [Pedals], moves: [Move]) -> Bool {
   every at, move in moves {
     match move {
       :weave_sample(pressed) => rows.has(pressed)
-      :present_chart => every pressed in rows { moves[..at].has(:weave_sample(pressed)) }
+      :present_chart | :check_chart => every pressed in rows {
+        moves[..at].has(:weave_sample(pressed))
+      }
       else => true
     }
   }
@@ -57,7 +62,8 @@ pub fn replay(puzzle: Puzzle, moves: [Move]) -> Game {
       :set_frame(thread, frame) => game.set_frame(thread, frame)
       :toggle_tie(frame, pedal) => game.toggle_tie(frame, pedal)
       :clear_chart => game.clear_chart()
-      :present_chart => game.present_chart()
+      :present_chart => game.present_chart(terms: :first_version)
+      :check_chart => game.present_chart()
       :weave_strip(pressed) => game.weave_strip(pressed)
       :sew => game.sew()
     }

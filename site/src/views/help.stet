@@ -19,7 +19,8 @@ pub view Help(on.close) {
       <li>
         <b>"Fill in the chart. "</b>
         "Give each thread a frame, and mark the pedals that lift each frame. Number the frames as you "
-        "like. If your chart fits the rows and the notes but is still wrong, checking it costs a row."
+        "like. Checking is free if a thread has no frame, the chart goes against a row or a note, or "
+        "a pedal has fewer than two marks. Any other wrong chart costs a row and the seal for insight."
       </li>
       <li>
         <b>"Weave the strip. "</b>
