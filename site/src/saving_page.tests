@@ -70,12 +70,20 @@ test "two tabs work on the same game" {
   }
 }
 
-test "the game can be played when its save is unreadable" {
+const notice =
+  "Your saved work couldn't be read, so this is a new game. The old save has been kept."
+
+test "the game can be played when its save is unreadable, and says so until it's reloaded" {
   tab = open_tab("/")
+  expect not tab.is_visible(notice)
   tab.store(:local, "covered-loom", "moths")
   tab.reload()
+  expect tab.is_visible(notice) and tab.is_visible("The Ferryman’s Coat")
   weave(tab, "A")
-  expect tab.is_visible("Yarn for 2 rows")
+  expect tab.is_visible("Yarn for 2 rows") and tab.is_visible(notice)
+  expect tab.stored(:local, "covered-loom.unread") == "moths"
+  tab.reload()
+  expect cloth_in(tab, ".woven") == ["###...###"] and not tab.is_visible(notice)
 }
 
 test "the game can be played when nothing can be saved" {
