@@ -1,4 +1,4 @@
-import test_tabs { css, open_tab }
+import test_tabs { css, open_blank_tab, open_tab }
 import ./sound { Speaker }
 import ./playing { Silence, advice, chart_the_coat, cloth_in, fill_in, finish, open_robe, weave }
 
@@ -84,6 +84,33 @@ test "the game can be played when its save is unreadable, and says so until it's
   expect tab.stored(:local, "covered-loom.unread") == "moths"
   tab.reload()
   expect cloth_in(tab, ".woven") == ["###...###"] and not tab.is_visible(notice)
+}
+
+// A tab that's frozen doesn't hear another's save, and only comes upon it at its own next move.
+type Arrival = before_loading | from_another_tab | unheard
+
+test "whatever is saved, and whenever, the notice shows just if it has to be set aside" {
+  saved = each(
+    "",
+    "null",
+    first_save.first_bytes(900),
+    `{"open":0}`,
+    `{"open":1,"moves":[[1,["a_later_move"]]]}`,
+    "\{}",
+    `{"open":2,"a_later_field":true}`,
+    paid_check,
+  )
+  arrival = each(Arrival.before_loading, :from_another_tab, :unheard)
+  tab = open_blank_tab()
+  if arrival != :before_loading { tab.visit("/") }
+  tab.store(:local, "covered-loom", saved, is_heard: arrival != :unheard)
+  if arrival == :before_loading { tab.visit("/") }
+  was_shown_at_once = tab.is_visible(notice)
+
+  weave(tab, "A")
+  is_set_aside = tab.stored(:local, "covered-loom.unread") == saved
+  expect tab.is_visible(notice) == is_set_aside
+  expect was_shown_at_once == (is_set_aside and arrival != :unheard)
 }
 
 test "the game can be played when nothing can be saved" {
