@@ -17,13 +17,13 @@ It's written in Stet, and needs Node 22.15 or later. Stet's pages are experiment
 
 ## Questions for the owner
 - **Should "Start over" give another try at the seals?** It does, on the same loom, so a player who remembers the chart earns all three without weaving a row in the study. It also wipes the seals that they had.
-- **Should the page say when it can't read a save?** It opens the first robe without a word, and the next move sets the old save aside under the key "covered-loom.unread". Only a save from a later version, or one edited by hand, is unreadable.
 
 ## What the brief left open
 - **Running out of yarn doesn't end the game.** You borrow more, and lose the seal for thrift. Repeating a row is free, and the strip has yarn of its own.
 - **Checking a chart is free if you could have seen its fault,** which means just these, looked for in this order: a thread has no frame, the chart goes against a row that you've woven, it goes against a note that names pedals, or a pedal has fewer than two marks. Every mark counts, even on a frame with no threads, and the first such pedal in the alphabet is named. Any other wrong chart costs the row that disproves it, and the seal for insight.
 - **A check that's been paid for stays paid for.** The first version charged for a pedal with too few marks, so the checks in its saves are replayed on its terms.
 - **A wrong row of the strip** is unpicked by the next try, and loses the seal for care. You weave the pattern once, and it's repeated there and back for the robe's length.
+- **A save that can't be read** gives a new game, and a notice that stays until it's dismissed or the page is reloaded. The next move sets the old save aside under the key "covered-loom.unread", so a reload before then shows the notice again. Only a save from a later version, or one edited by hand, is unreadable.
 
 ## The rules, and what's proved
 These are proved for every loom, chart and game, in site/src/rules.
@@ -62,7 +62,7 @@ The proofs start from a puzzle and a list of moves, and stop at the `Game` and i
 - That each note's words, and its hint, say what its rule does.
 - That the market finds a puzzle for a number, and that after the first robe there's less yarn than pedals. Robes up to 300 are tried for both, and others at random for the first.
 - That a double click on "Sew it into the robe" doesn't land on "Next robe".
-- Saving, two tabs at once, the keys, which tune is played, and fitting a phone.
+- Saving, the notice about a save that can't be read, two tabs at once, the keys, which tune is played, and fitting a phone.
 
 No test listens to the sound or watches the animation. The hidden loom is in the page's script, so someone who wants to cheat can.
 
@@ -72,4 +72,4 @@ site/src/rules has the rules, with no vars or views. bench.stet has the page's s
 The page uses Stet's look, icons, dialogs, shortcuts and list keys. It leaves out these parts:
 - extra/data_table, since the chart is a grid of marks that has to line up with the cloth, and has no records to sort or filter.
 - extra/undo, since a second click takes a mark back, and spent yarn mustn't come back.
-- Toasts and tooltips, since the advice and the hints have to stay in sight while you think, on a touch screen too.
+- Toasts and tooltips, since the advice and the hints have to stay in sight while you think, on a touch screen too. The notice about a save is the look's `alert`, since on a phone a toast that stayed would cover the pedals or the advice.

@@ -18,8 +18,16 @@ claim before bench.clear_chart() { dialog.confirm returned true }
 view Page() {
   <div class="workshop dark dye-{bench.robe.dye.name}" on.keydown={keys.press(event)}>
     <Masthead/>
+    if bench.shows_unread_notice { <UnreadNotice/> }
     if bench.game.stage == :sewn { <Finale/> } else { <Bench key={bench.number}/> }
     <dialog.ConfirmDialog/>
+  </div>
+}
+
+view UnreadNotice() {
+  <div class="alert warning unread" role="alert">
+    <p>"Your saved work couldn't be read, so this is a new game. The old save has been kept."</p>
+    <button class="ghost" on.click={bench.dismiss_unread_notice()}>"Dismiss"</button>
   </div>
 }
 

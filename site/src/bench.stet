@@ -20,6 +20,9 @@ type Feet = choosing(Pedals) | pressing(Pedals)
 live workbook = storage.slot("covered-loom", Workbook {}, on.outside_change: lift_feet())
 var feet = Feet.choosing(Pedals {})
 
+// The next move replaces a save that can't be read, and the notice has to outlast that.
+pub var shows_unread_notice = false
+
 pub live number = @workbook.value.open
 pub live robe = robe_numbered(@number)
 pub live game = replay(@robe.puzzle, moves_on(@number))
@@ -28,6 +31,22 @@ pub live begun = @workbook.value.moves.keys()
 
 pub live chosen = if @feet is :choosing(pedals) { pedals } else { Pedals {} }
 pub live pressed = if @feet is :pressing(pedals) { pedals } else { Pedals {} }
+
+task watch_for_unreadable_save {
+  run while @workbook.is_unreadable
+
+  @shows_unread_notice = true
+}
+
+pub fn dismiss_unread_notice() { @shows_unread_notice = false }
+
+fn save(change: pure fn(edit Workbook)) {
+  // This tab may not have heard of the save that it's about to replace.
+  was_unreadable = @workbook.is_unreadable
+  @workbook.read_again()
+  if @workbook.is_unreadable and not was_unreadable { @shows_unread_notice = true }
+  @workbook.change(change)
+}
 
 fn moves_on(robe_number: RobeNumber) -> List<Move> {
   @workbook.value.moves.get(robe_number) else []
@@ -38,7 +57,7 @@ pub fn game_on(robe_number: RobeNumber) -> Game {
 }
 
 pub fn open(robe_number: RobeNumber) {
-  @workbook.change(it => it.open = robe_number)
+  save(it => it.open = robe_number)
   lift_feet()
 }
 
@@ -50,7 +69,7 @@ pub fn open_next() {
 }
 
 pub fn start_over(robe_number: RobeNumber) {
-  @workbook.change(it => it.moves.retain((key, _) => key != robe_number))
+  save(it => it.moves.retain((key, _) => key != robe_number))
   lift_feet()
 }
 
@@ -59,7 +78,7 @@ fn play(move: Move) {
   proved require move != :present_chart
 
   robe_number = @number
-  @workbook.change(it => it.moves.get_or_insert(robe_number, []).push(move))
+  save(it => it.moves.get_or_insert(robe_number, []).push(move))
 }
 
 fn lift_feet() { @feet = :choosing(Pedals {}) }

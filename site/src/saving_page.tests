@@ -86,6 +86,17 @@ test "the game can be played when its save is unreadable, and says so until it's
   expect cloth_in(tab, ".woven") == ["###...###"] and not tab.is_visible(notice)
 }
 
+test "the notice stays from robe to robe until it's dismissed, and the keys still work after" {
+  tab = open_blank_tab()
+  tab.store(:local, "covered-loom", "moths")
+  tab.visit("/")
+  if each(false, true) { open_robe(tab, 2) }
+  expect tab.is_visible(notice)
+  tab.click("Dismiss")
+  for key in ["a", "w"] { tab.press(key) }
+  expect tab.count(css(".sampler li")) == 1 and not tab.is_visible(notice)
+}
+
 // A tab that's frozen doesn't hear another's save, and only comes upon it at its own next move.
 type Arrival = before_loading | from_another_tab | unheard
 
