@@ -1,6 +1,6 @@
 // Once the cloth is off, a player reads each frame's pedals from its label to weave the strip.
-import json
 import test_tabs { BrowserTab, css, open_tab }
+import ./playing { load, right_marks }
 import ./rules/market { RobeNumber, robe_numbered }
 import ./rules/moves { Move }
 import ./rules/pedals { Pedal }
@@ -9,21 +9,8 @@ with test_tabs
 
 // Opens a robe whose chart has been accepted.
 fn uncovered(number: RobeNumber) -> BrowserTab {
-  loom = robe_numbered(number).puzzle.loom
-  var played = List<Move>()
-  for thread, frame in loom.threading { played.push(:set_frame(thread, frame)) }
-  for frame, tied in loom.ties {
-    for pedal in tied.list() { played.push(:toggle_tie(frame, pedal)) }
-  }
-
-  played.push(:check_chart)
   tab = open_tab("/")
-  tab.store(
-    :local,
-    "covered-loom",
-    "\{\"open\":{number},\"moves\":[[{number},{json.encode(played)}]]}",
-  )
-  tab.reload()
+  load(tab, number, right_marks(number) + [Move.check_chart])
   tab
 }
 

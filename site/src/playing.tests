@@ -1,5 +1,8 @@
 // Steps and readings that the page's tests share.
+import json
 import test_tabs { BrowserTab, css }
+import ./rules/market { RobeNumber, robe_numbered }
+import ./rules/moves { Move }
 import ./sound { Speaker }
 import ./tunes { Pluck }
 
@@ -61,4 +64,23 @@ pub fn finish(tab: BrowserTab, treadling: Str) {
 pub fn open_robe(tab: BrowserTab, number: Int) {
   tab.click("Robes")
   tab.click(css(".wardrobe li:nth-child({number}) button"))
+}
+
+// Reloads the page with a save in which these moves have been made on the open robe.
+pub fn load(tab: BrowserTab, number: RobeNumber, played: [Move]) {
+  saved = "\{\"open\":{number},\"moves\":[[{number},{json.encode(played)}]]}"
+  tab.store(:local, "covered-loom", saved)
+  tab.reload()
+}
+
+// The moves that mark a robe's chart as its loom is strung.
+pub fn right_marks(number: RobeNumber) -> List<Move> {
+  loom = robe_numbered(number).puzzle.loom
+  var played = List<Move>()
+  for thread, frame in loom.threading { played.push(:set_frame(thread, frame)) }
+  for frame, tied in loom.ties {
+    for pedal in tied.list() { played.push(:toggle_tie(frame, pedal)) }
+  }
+
+  played
 }
