@@ -1,7 +1,10 @@
 // A row that's woven has to be seen. These tests weave by the keys, since a test's click scrolls.
 import test_tabs { BoundingBox, BrowserTab, css, open_blank_tab, wait }
 import ./sound { Speaker }
-import ./playing { Silence, cloth_in, load }
+import ./playing { Silence, cloth_in, load, right_marks }
+import ./rules/market { robe_numbered }
+import ./rules/moves { Move }
+import ./rules/pedals { Pedal, Pedals }
 
 with test_tabs, Speaker = Silence {}
 
@@ -52,4 +55,67 @@ test "a row that's woven at the top of the last robe is in sight, and a laptop d
   expect cloth_in(tab, ".woven") == ["#####.......#####"]
   expect is_row_in_sight(tab, height, 0, ".sampler li") and are_pedals_in_sight(tab, height)
   expect (scrolled(tab) != 0.0) == should_scroll
+}
+
+// Each way to weave a row on the last robe. A repeated row keeps its old place, which may be so far
+// down the cloth that it's off the loom.
+table Weaving | keys: Str | depth: Int | on_paper: Str {
+  first_row   | "abw"     | 0          | ".sampler li"
+  repeated    | "aw"      | 2          | ".sampler li:first-child"
+  long_ago    | "cew"     | 8          | ".sampler li:nth-child(20)"
+  spent       | ""        | 0          | ".sampler li"
+  matched     | "abw"     | 0          | ".strip li:nth-child(2)"
+  flawed      | "fw"      | 0          | ".flawed"
+  last_row    | "dew"     | 0          | ".strip li:last-child"
+}
+
+fn moves_before(weaving: Weaving) -> List<Move> {
+  accepted = right_marks(7) + [Move.check_chart]
+  strip = robe_numbered(7).puzzle.treadling.map(pressed => Move.weave_strip(pressed))
+  match weaving {
+    :first_row => []
+    :repeated => samples(3)
+    :long_ago => samples(28)
+    :spent => right_marks(7) + [Move.set_frame(0, 1)]
+    :matched | :flawed => accepted + strip[..1]
+    :last_row => accepted + strip[..strip.size - 1]
+  }
+}
+
+// Counts through the pedals in binary: A, B, AB, C and so on.
+fn samples(count: Int) -> List<Move> {
+  List.filled_by(
+    count,
+    at => Move.weave_sample(
+      Pedals.of(Pedal.all.filter(pedal => ((at + 1) >> Int(pedal)) % 2 == 1))
+    ),
+  )
+}
+
+fn scroll_to(tab: BrowserTab, top: F64) {
+  tab.scroll_by(css("html"), 0.0, top - scrolled(tab))
+  wait(1s)
+}
+
+test "however a row is woven, the page moves just if it has to, and shows it with the pedals" {
+  set_time_limit(300s)
+  (width, height) = each((360, 740), (568, 320), (844, 340), (1280, 500))
+  weaving = each(Weaving.all)
+  tab = open_window(width, height)
+  for quarter in 0..=4 {
+    load(tab, 7, moves_before(weaving))
+    page_height = tab.bounding_box(css("body")).height
+    start = ((page_height - F64(height)) * F64(quarter) / 4.0).floor()
+    scroll_to(tab, start)
+    expect scrolled(tab) == start
+
+    if weaving == :spent { tab.fire_event("Check my chart", "click") }
+    type_keys(tab, weaving.keys)
+    expect is_row_in_sight(tab, height, weaving.depth, weaving.on_paper)
+    if scrolled(tab) != start {
+      expect are_pedals_in_sight(tab, height)
+      scroll_to(tab, start)
+      expect not is_row_in_sight(tab, height, weaving.depth, weaving.on_paper)
+    }
+  }
 }
