@@ -23,6 +23,7 @@ It's written in Stet, and needs Node 22.15 or later. Stet's pages are experiment
 - **Checking a chart is free if you could have seen its fault,** which means just these, looked for in this order: a thread has no frame, the chart goes against a row that you've woven, it goes against a note that names pedals, or a pedal has fewer than two marks. Every mark counts, even on a frame with no threads, and the first such pedal in the alphabet is named. Any other wrong chart costs the row that disproves it, and the seal for insight.
 - **A check that's been paid for stays paid for.** The first version charged for a pedal with too few marks, so the checks in its saves are replayed on its terms.
 - **A wrong row of the strip** is unpicked by the next try, and loses the seal for care. You weave the pattern once, and it's repeated there and back for the robe's length.
+- **A row that's just been woven is in sight,** whole, on the loom or on the paper. That includes a repeated row, and one that a check spends. If it's in sight already the page doesn't move, even to the button for sewing. Otherwise it scrolls to the nearer copy, and the pedals come too.
 - **A save that can't be read** gives a new game, and a notice that stays until it's dismissed or the page is reloaded. The next move sets the old save aside under the key "covered-loom.unread", so a reload before then shows the notice again. Only a save from a later version, or one edited by hand, is unreadable.
 
 ## The rules, and what's proved
@@ -61,13 +62,14 @@ The proofs start from a puzzle and a list of moves, and stop at the `Game` and i
 - That the page shows no row before it's woven, and no frame before the chart is accepted.
 - That each note's words, and its hint, say what its rule does.
 - That the market finds a puzzle for a number, and that after the first robe there's less yarn than pedals. Robes up to 300 are tried for both, and others at random for the first.
+- That a woven row is in sight, and that the page moves only for that. Each kind of row is tried on robe 7, in five sizes of window.
 - That a double click on "Sew it into the robe" doesn't land on "Next robe".
 - Saving, the notice about a save that can't be read, two tabs at once, the keys, which tune is played, and fitting a phone.
 
 No test listens to the sound or watches the animation. The hidden loom is in the page's script, so someone who wants to cheat can.
 
 ## The code
-site/src/rules has the rules, with no vars or views. bench.stet has the page's state, which is saved as a list of moves and replayed through those rules. coach.stet has what the page says, and views/ has what it draws.
+site/src/rules has the rules, with no vars or views. bench.stet has the page's state, which is saved as a list of moves and replayed through those rules. coach.stet has what the page says, sight.stet scrolls to a woven row, and views/ has what it draws.
 
 The page uses Stet's look, icons, dialogs, shortcuts and list keys. It leaves out these parts:
 - extra/data_table, since the chart is a grid of marks that has to line up with the cloth, and has no records to sort or filter.

@@ -14,6 +14,12 @@
   .bench > :global(.commission) { grid-column: 1 / -1; }
 }
 
+/* Beside a long paper, the pedals stay at the top of the screen once the loom has gone by. */
+@media (width >= 48rem) {
+  .loom-side { align-self: stretch; }
+  .controls { position: sticky; top: 0; }
+}
+
 /* In one column, the pedals stay at the foot of the screen, so they're in reach from the chart. */
 @media (width < 48rem) {
   .workshop { padding: 0 0.5rem; }

@@ -2,6 +2,7 @@
 // player's feet are.
 import json { Json }
 import storage
+import ./sight
 import ./sound
 import ./tunes
 import ./rules/game { Game }
@@ -104,6 +105,7 @@ pub fn weave() {
 fn press(pedals: Pedals) {
   @feet = :pressing(pedals)
   sound.play(tunes.of_row(@game.row(pedals)))
+  sight.show_row()
 }
 
 // Marking a thread's own frame again rubs the mark out.

@@ -20,7 +20,6 @@ fn open_window(width: Int, height: Int) -> BrowserTab {
 
 fn type_keys(tab: BrowserTab, keys: Str) {
   for key in keys.chars { tab.press("{key}") }
-  wait(1s)
 }
 
 fn scrolled(tab: BrowserTab) -> F64 { -tab.bounding_box(css(".masthead")).y }
@@ -52,6 +51,7 @@ test "a row that's woven at the top of the last robe is in sight, and a laptop d
   tab = open_window(width, height)
   load(tab, 7, [])
   type_keys(tab, "abw")
+  wait(1s)
   expect cloth_in(tab, ".woven") == ["#####.......#####"]
   expect is_row_in_sight(tab, height, 0, ".sampler li") and are_pedals_in_sight(tab, height)
   expect (scrolled(tab) != 0.0) == should_scroll
@@ -94,27 +94,32 @@ fn samples(count: Int) -> List<Move> {
 
 fn scroll_to(tab: BrowserTab, top: F64) {
   tab.scroll_by(css("html"), 0.0, top - scrolled(tab))
-  wait(1s)
+  expect scrolled(tab) == top
+}
+
+fn furthest(tab: BrowserTab, height: Int) -> F64 {
+  tab.bounding_box(css("body")).height - F64(height)
 }
 
 test "however a row is woven, the page moves just if it has to, and shows it with the pedals" {
   set_time_limit(300s)
-  (width, height) = each((360, 740), (568, 320), (844, 340), (1280, 500))
+  (width, height) = each((360, 740), (320, 568), (568, 320), (844, 340), (1280, 500))
   weaving = each(Weaving.all)
   tab = open_window(width, height)
+  tab.set_reduced_motion(true)
   for quarter in 0..=4 {
     load(tab, 7, moves_before(weaving))
-    page_height = tab.bounding_box(css("body")).height
-    start = ((page_height - F64(height)) * F64(quarter) / 4.0).floor()
+    start = (furthest(tab, height) * F64(quarter) / 4.0).floor()
     scroll_to(tab, start)
-    expect scrolled(tab) == start
-
     if weaving == :spent { tab.fire_event("Check my chart", "click") }
     type_keys(tab, weaving.keys)
     expect is_row_in_sight(tab, height, weaving.depth, weaving.on_paper)
-    if scrolled(tab) != start {
+
+    // A row can leave the paper shorter, and then a window at its foot has to follow it.
+    unmoved = min(start, furthest(tab, height).round())
+    if scrolled(tab) != unmoved {
       expect are_pedals_in_sight(tab, height)
-      scroll_to(tab, start)
+      scroll_to(tab, unmoved)
       expect not is_row_in_sight(tab, height, weaving.depth, weaving.on_paper)
     }
   }

@@ -62,6 +62,15 @@ test "the strip shows each of the robe's rows in its place, woven or not" {
   expect tab.count(css(".kept")) == 2 and tab.count(css(".wanted")) == 3
 }
 
+test "the focus goes to Sew after the last row, and again after a reload" {
+  tab = open_tab("/")
+  chart_the_coat(tab)
+  for letters in ["AB", "A", "B", "C", "BC"] { weave(tab, letters) }
+  expect tab.is_focused("Sew it into the robe")
+  tab.reload()
+  expect tab.is_focused("Sew it into the robe")
+}
+
 test "a whole strip stays on the open loom, which takes no more keys" {
   tab = open_tab("/")
   chart_the_coat(tab)

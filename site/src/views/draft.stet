@@ -91,7 +91,13 @@ pub view Sampler() {
       pressed = @game.sampler[at]
       crossed = crossed_threads(@game, pressed)
       is_ticked = @game.chart.weave(pressed) == pick.row
-      <ClothRow pick={pick} pressed={pressed} crossed={crossed} is_ticked={is_ticked}/>
+      <ClothRow
+        class.just-woven={pressed == bench.pressed}
+        pick={pick}
+        pressed={pressed}
+        crossed={crossed}
+        is_ticked={is_ticked}
+      />
     }
   </ol>
 }

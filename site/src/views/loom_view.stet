@@ -9,6 +9,9 @@ import ./workings { Workings }
 // The edge of the cloth, where each new row is laid.
 const fell = 290
 
+// The top of the beam that the cloth passes under.
+const beam = 410
+
 pub view LoomPicture() {
   live warp = Warp.of(bench.game.puzzle.loom.width())
   live shed = bench.game.row(bench.pressed)
@@ -19,6 +22,9 @@ pub view LoomPicture() {
     cloth.strip_picks(bench.game)
   }
 
+  // A row that's repeated in the study keeps its old place in the cloth.
+  live depth = if @is_covered { bench.game.sampler.reversed().find(bench.pressed) } else { some(0) }
+
   live label = if bench.pressed.is_empty() {
     "The loom, at rest"
   } else {
@@ -28,8 +34,8 @@ pub view LoomPicture() {
   <svg class="loom" viewBox="0 0 420 440" role="img" aria-label={@label}>
     <Timber/>
     <Threads warp={@warp} shed={@shed} rows={@picks.size}/>
-    <Woven warp={@warp} picks={@picks}/>
-    <rect class="wood" x="4" y="410" width="412" height="28" rx="12"/>
+    <Woven warp={@warp} picks={@picks} depth={@depth}/>
+    <rect class="wood" x="4" y={beam} width="412" height="28" rx="12"/>
     <path class="grain" d="M22 419h120m30 0h190M60 429h150m40 0h140"/>
     <Workings warp={@warp} is_covered={@is_covered}/>
   </svg>
@@ -68,8 +74,9 @@ view Threads(warp: Warp, shed: Row, rows: Int) {
   </g>
 }
 
-// The newest row is at the top, and pushes the others toward the weaver.
-view Woven(warp: Warp, picks: [Pick]) {
+// The newest row is at the top, and pushes the others toward the weaver. `depth` is how many lie
+// before the one that's just been woven.
+view Woven(warp: Warp, picks: [Pick], depth: Size?) {
   // The cloth only moves when there's a new row, which may be in place of a flawed one.
   live newest = "{picks.size} {cloth.describe(picks.last()?.row else [])}"
 
@@ -78,6 +85,10 @@ view Woven(warp: Warp, picks: [Pick]) {
       <g key={@newest} class="advancing">
         <Cloth picks={picks.reversed()}/>
       </g>
+      // This is where that row comes to rest, unless it's gone under the beam.
+      if depth is some(at) and F64(at + 1) * warp.pitch <= F64(beam - fell) {
+        <rect class="just-woven" y={at} width="1" height="1" fill="none"/>
+      }
     </g>
   </svg>
 }

@@ -11,6 +11,9 @@
   background: #f3e8d0;
   box-shadow: 0 0.8rem 2.5rem #0008;
   color: var(--ink);
+
+  /* Or the browser would scroll to hold still what's below a new row, even one that's in sight. */
+  overflow-anchor: none;
 }
 
 /* It keeps room for its longest sentence, so that the chart doesn't jump under the pointer. */

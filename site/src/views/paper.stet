@@ -1,4 +1,5 @@
 // The sheet of paper beside the loom, which has the chart and says what to do next.
+import browser
 import widgets/dialog
 import ./strip { Strip }
 import ../bench
@@ -20,7 +21,13 @@ pub view Paper() {
       </footer>
     } else if bench.game.stage == :woven {
       <footer>
-        <button class="primary large end" autofocus on.click={bench.sew()}>
+        // The focus comes here after the last row too, but it mustn't scroll away from that row.
+        <button
+          class="primary large end"
+          autofocus={bench.pressed.is_empty()}
+          on.mount={if not bench.pressed.is_empty() { element.focus(prevent_scroll: true) }}
+          on.click={bench.sew()}
+        >
           "Sew it into the robe"
         </button>
       </footer>

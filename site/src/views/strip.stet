@@ -17,6 +17,7 @@ pub view Strip() {
       if at < @game.strip.size {
         <ClothRow
           class="kept"
+          class.just-woven={at == @woven.size - 1}
           pick={@woven[at]}
           pressed={@game.strip[at]}
           crossed={[]}
@@ -34,7 +35,7 @@ pub view Strip() {
         />
         if is_next and @game.news is :row_flawed(pressed) {
           <ClothRow
-            class="flawed"
+            class="flawed just-woven"
             pick={@woven[at]}
             pressed={pressed}
             crossed={differences(@woven[at].row, row)}

@@ -1,0 +1,51 @@
+// Keeps the row that's just been woven in sight. The views mark its copies, on the loom and on the
+// paper, with the class `just-woven`.
+import browser
+import page { Rect }
+
+// The gap to leave beside a row that's been scrolled to, in pixels.
+const clearance = 32.0
+
+// How far the page can move before a row is hidden at the top, or at the bottom. Each is negative
+// if it's hidden there already.
+data Room { above: F64, below: F64 }
+
+pub action show_row() {
+  restart if running
+
+  await next_draw()
+  loom = page.rect(".loom") else return
+  controls = page.rect(".controls") else return
+  advice = page.rect(".advice") else return
+  height = F64(Window.size().1)
+
+  // In one column, the pedals stick to the foot of the window, and the paper's advice to its top.
+  is_one_column = advice.x < controls.x + controls.width
+  floor = if is_one_column { height - controls.height } else { height }
+  ceiling = if is_one_column { advice.height } else { 0.0 }
+  var rooms = List<Room>()
+  for (selector, top) in [(".loom .just-woven", 0.0), (".paper .just-woven svg", ceiling)] {
+    row = page.rect(selector) else continue
+    rooms.push(Room { above: row.y - top, below: floor - bottom(row) })
+  }
+
+  if rooms.any(room => room.above >= 0.0 and room.below >= 0.0) { return }
+
+  // Otherwise the pedals hang below the loom, and have to come into the window with the row.
+  if not is_one_column {
+    for edit room in rooms {
+      room.below = min(room.below, height - bottom(loom) - controls.height)
+    }
+  }
+
+  best = rooms.min_by(room => (room.above + room.below < 0.0, room.scroll().abs())) else return
+  window.scroll_by(0, best.scroll())
+}
+
+fn bottom(box: Rect) -> F64 { box.y + box.height }
+
+// The shortest scroll that clears both edges. If the window is too short for that, it's the top.
+fn Room.scroll(self) -> F64 {
+  gap = ((@above + @below) / 2.0).clamp(0.0, clearance)
+  min(max(0.0, gap - @below), @above - gap)
+}
