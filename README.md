@@ -24,7 +24,7 @@ It's written in Stet, and needs Node 22.15 or later. Stet's pages are experiment
 - **A check that's been paid for stays paid for.** The first version charged for a pedal with too few marks, so the checks in its saves are replayed on its terms.
 - **A wrong row of the strip** is unpicked by the next try, and loses the seal for care. You weave the pattern once, and it's repeated there and back for the robe's length.
 - **A row that's just been woven is in sight,** whole, on the loom or on the paper. That includes a repeated row, and one that a check spends. If it's in sight already the page doesn't move, even to the button for sewing. Otherwise it scrolls to the nearer copy, and the pedals come too.
-- **A save that can't be read** gives a new game, and a notice that stays until it's dismissed or the page is reloaded. The next move sets the old save aside under the key "covered-loom.unread", so a reload before then shows the notice again. Only a save from a later version, or one edited by hand, is unreadable.
+- **A save that can't be read** gives a new game, and a notice that stays until it's dismissed or the page is reloaded. The next move sets the old save aside under the key "covered-loom.unread", so a reload before then shows the notice again. A tab that's already open keeps the game that it has, with no notice. Only a save from a later version, or one edited by hand, is unreadable.
 
 ## The rules, and what's proved
 These are proved for every loom, chart and game, in site/src/rules.

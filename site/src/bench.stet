@@ -22,7 +22,7 @@ live workbook = storage.slot("covered-loom", Workbook {}, on.outside_change: lif
 var feet = Feet.choosing(Pedals {})
 
 // The next move replaces a save that can't be read, and the notice has to outlast that.
-pub var shows_unread_notice = false
+pub var shows_unread_notice = @workbook.is_unreadable
 
 pub live number = @workbook.value.open
 pub live robe = robe_numbered(@number)
@@ -33,21 +33,7 @@ pub live begun = @workbook.value.moves.keys()
 pub live chosen = if @feet is :choosing(pedals) { pedals } else { Pedals {} }
 pub live pressed = if @feet is :pressing(pedals) { pedals } else { Pedals {} }
 
-task watch_for_unreadable_save {
-  run while @workbook.is_unreadable
-
-  @shows_unread_notice = true
-}
-
 pub fn dismiss_unread_notice() { @shows_unread_notice = false }
-
-fn save(change: pure fn(edit Workbook)) {
-  // This tab may not have heard of the save that it's about to replace.
-  was_unreadable = @workbook.is_unreadable
-  @workbook.read_again()
-  if @workbook.is_unreadable and not was_unreadable { @shows_unread_notice = true }
-  @workbook.change(change)
-}
 
 fn moves_on(robe_number: RobeNumber) -> List<Move> {
   @workbook.value.moves.get(robe_number) else []
@@ -58,7 +44,7 @@ pub fn game_on(robe_number: RobeNumber) -> Game {
 }
 
 pub fn open(robe_number: RobeNumber) {
-  save(it => it.open = robe_number)
+  @workbook.change(it => it.open = robe_number)
   lift_feet()
 }
 
@@ -70,7 +56,7 @@ pub fn open_next() {
 }
 
 pub fn start_over(robe_number: RobeNumber) {
-  save(it => it.moves.retain((key, _) => key != robe_number))
+  @workbook.change(it => it.moves.retain((key, _) => key != robe_number))
   lift_feet()
 }
 
@@ -79,7 +65,7 @@ fn play(move: Move) {
   proved require move != :present_chart
 
   robe_number = @number
-  save(it => it.moves.get_or_insert(robe_number, []).push(move))
+  @workbook.change(it => it.moves.get_or_insert(robe_number, []).push(move))
 }
 
 fn lift_feet() { @feet = :choosing(Pedals {}) }

@@ -97,10 +97,7 @@ test "the notice stays from robe to robe until it's dismissed, and the keys stil
   expect tab.count(css(".sampler li")) == 1 and not tab.is_visible(notice)
 }
 
-// A tab that's frozen doesn't hear another's save, and only comes upon it at its own next move.
-type Arrival = before_loading | from_another_tab | unheard
-
-test "whatever is saved, and whenever, the notice shows just if it has to be set aside" {
+test "whatever save the page opens with, the notice shows just if it has to be set aside" {
   saved = each(
     "",
     "null",
@@ -111,17 +108,25 @@ test "whatever is saved, and whenever, the notice shows just if it has to be set
     `{"open":2,"a_later_field":true}`,
     paid_check,
   )
-  arrival = each(Arrival.before_loading, :from_another_tab, :unheard)
   tab = open_blank_tab()
-  if arrival != :before_loading { tab.visit("/") }
-  tab.store(:local, "covered-loom", saved, is_heard: arrival != :unheard)
-  if arrival == :before_loading { tab.visit("/") }
+  tab.store(:local, "covered-loom", saved)
+  tab.visit("/")
   was_shown_at_once = tab.is_visible(notice)
 
   weave(tab, "A")
   is_set_aside = tab.stored(:local, "covered-loom.unread") == saved
-  expect tab.is_visible(notice) == is_set_aside
-  expect was_shown_at_once == (is_set_aside and arrival != :unheard)
+  expect was_shown_at_once == is_set_aside and tab.is_visible(notice) == is_set_aside
+}
+
+test "a tab that's open keeps its game when the save turns unreadable, so it has no notice" {
+  tab = open_tab("/")
+  open_robe(tab, 2)
+  weave(tab, "A")
+  tab.store(:local, "covered-loom", "moths", is_heard: each(true, false))
+  weave(tab, "B")
+  expect not tab.is_visible(notice) and tab.stored(:local, "covered-loom.unread") == "moths"
+  tab.reload()
+  expect tab.is_visible("The Baker’s Wrap") and tab.texts(css(".sampler b")) == ["A", "B"]
 }
 
 test "the game can be played when nothing can be saved" {
