@@ -15,14 +15,12 @@ There are seven robes from the village, which bring in five kinds of note, and t
 
 It's written in Stet, and needs Node 22.15 or later. Stet's pages are experimental, and this one has been tried only in Chromium.
 
-## Questions for the owner
-- **Should "Start over" give another try at the seals?** It does, on the same loom, so a player who remembers the chart earns all three without weaving a row in the study. It also wipes the seals that they had.
-
 ## What the brief left open
 - **Running out of yarn doesn't end the game.** You borrow more, and lose the seal for thrift. Repeating a row is free, and the strip has yarn of its own.
 - **Checking a chart is free if you could have seen its fault,** which means just these, looked for in this order: a thread has no frame, the chart goes against a row that you've woven, it goes against a note that names pedals, or a pedal has fewer than two marks. Every mark counts, even on a frame with no threads, and the first such pedal in the alphabet is named. Any other wrong chart costs the row that disproves it, and the seal for insight.
 - **A check that's been paid for stays paid for.** The first version charged for a pedal with too few marks, so the checks in its saves are replayed on its terms.
 - **A wrong row of the strip** is unpicked by the next try, and loses the seal for care. You weave the pattern once, and it's repeated there and back for the robe's length.
+- **"Start over" gives another try at the seals,** on the same loom, and wipes the old ones.
 - **A row that's just been woven is in sight,** whole, on the loom or on the paper. That includes a repeated row, and one that a check spends. If it's in sight already the page doesn't move, even to the button for sewing. Otherwise it scrolls to the nearer copy, and the pedals come too.
 - **A save that can't be read** gives a new game, and a notice that stays until it's dismissed or the page is reloaded. The next move sets the old save aside under the key "covered-loom.unread", so a reload before then shows the notice again. A tab that's already open keeps the game that it has, with no notice. Only a save from a later version, or one edited by hand, is unreadable.
 
@@ -41,22 +39,24 @@ These are proved for every loom, chart and game, in site/src/rules.
 | The chart and the rows use only pedals that the loom has. | `Game` |
 | Marking the chart changes just that mark, and rubbing it out leaves it blank. Neither costs anything. | `Game.set_frame`, `Game.toggle_tie`, `Game.clear_chart` |
 | Each new row in the study costs one row of yarn. Nobody pays twice for the same pedals, or borrows while they have yarn left. | `Game`, `Game.weave_sample`, `Game.yarn_left` |
-| Checking a wrong chart is free, and loses no seal, exactly when it has one of the faults listed above. Otherwise it costs one row, which proves it wrong, and the seal for insight. | `Game.present_chart`, `Game.shows_fault` |
+| Checking a wrong chart is free, and loses no seal, exactly when it has one of the faults listed above. Otherwise it costs one row, which proves it wrong, and the seal for insight. The first version's checks go by the same rule, without the last fault. | `Game.present_chart`, `Game.shows_fault` |
 | A fault that's pointed out is really there, and a frame with no threads is never said to go against a note. | `Game`, `Game.broken_note` |
+| A pedal is named for too few marks only if the chart has none of the other three faults, and it's the first such pedal. The order of those three is only tested. | `Game.present_chart` |
 | When a row is said to prove the chart wrong, it has a cross. No thread that the chart gets right is crossed. | `crossed_threads` |
 | The yarn is enough, without luck. It pays for the *thrifty rows*, which are those in the notes' hints and one for each pedal that no note mentions. Any finished chart that gets them right and follows the notes is accepted. | `yarn_is_enough`, `thrifty_rows_show_every_fault` |
 | A player who weaves just the thrifty rows, and all of them before checking, borrows no yarn and keeps the seal for insight, however they mark the chart. | `replay` |
 | A mended robe has each seal unless the player made the slip that it names. | `is_earned`, and the claims on each move |
 | Replaying saved moves never panics or hangs, whatever they are. | `replay` |
 
-On the page, it's proved that `bench.start_over` and `bench.clear_chart` are only called after a yes in a dialog (app.stet). That rests on Stet's experimental model of pages. What the dialogs ask is only tested. So is that nothing else in bench.stet wipes a save.
+On the page, it's proved that `bench.start_over` and `bench.clear_chart` are only called after a yes in a dialog (app.stet). That rests on Stet's experimental model of pages. What the dialogs ask is only tested. So is that nothing else in bench.stet wipes a save. It's also proved that `bench.play` saves no check on the first version's terms.
 
 That the notes are true, that each pedal lifts at least two frames and that each frame has a thread are checked whenever a puzzle is made. It's proved that no puzzle gets round that check.
 
 The proofs start from a puzzle and a list of moves, and stop at the `Game` and its crosses. They take a note to mean what `Note.allows` says.
 
 ## What's only tested
-- **That a robe's number always gives the same puzzle.** A save holds only numbers and moves, so with another loom a mended robe would come back torn. That rules out changing a village puzzle, adding an eighth, or changing what rules/invent.stet draws. Tests pin robes 1 to 300, and load a save from the first version.
+- **That a robe's number always gives the same puzzle.** A save holds only numbers and moves, so with another loom a mended robe would come back torn. That rules out changing a village puzzle, adding an eighth, or changing what rules/invent.stet draws. Tests pin robes 1 to 300.
+- That the first version's saves come back as they were. Tests load two of them, and pin the rows, the yarn and the seal for insight in 500 games of its moves.
 - That each click makes the right move, and that `replay` hands each move to the right rule.
 - All that the page shows and says. Page tests read back the cloth, the robe, the chart, the advice, the yarn and the seals, measure the frames' labels, and mend the first eight robes from start to finish.
 - That the page shows no row before it's woven, and no frame before the chart is accepted.
