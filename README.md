@@ -15,13 +15,25 @@ There are seven robes from the village, which bring in five kinds of note, and t
 
 It's written in Stet, and needs Node 22.15 or later. Stet's pages are experimental, and this one has been tried only in Chromium.
 
+## The guild's robes
+G1, G2 and so on are a harder series, in which the cloth is the evidence. They have their own section of "Robes", open from the start, and "Next robe" stays in its series.
+
+- **The robe's rows are on the paper** throughout the study, without their pedals. Each pedal, pressed alone, wove one of them, and any other row took several. A row has a tick while some pedals would weave it on your chart. The notes' hints say what to look for, and name no row to weave.
+- **A possible loom** is a way to give each pedal one of the robe's rows, such that the notes hold, every robe row can be woven, and every row of the study comes out as it did. The study counts them. Nothing in that stops two pedals from having the same row.
+- **The yarn** is the fewest rows that are sure to leave one possible loom, when each may be chosen after seeing the last.
+- **"Ask the guild"** names the first row of a shortest such plan from here, whatever yarn is left. Ties go to fewer pedals, and then by the alphabet. It costs no yarn, loses the seal for insight, and is off once one loom is left.
+- **Two more faults are free to check,** after the four below and in this order: a pedal alone weaves none of the robe's rows, or no pedals would weave one of them. The first such pedal or row is named.
+- **From G3 on,** a robe has five or six pedals, one or two notes, 8 to 48 possible looms, and yarn for one or two rows. It has at most 17 threads, 8 frames and 8 rows. Its rows all differ, some take several pedals, and every thread is up in one and down in another.
+- **On a phone** the notes are on the paper during the study, under the robe's rows, so that they can all be seen at once.
+
 ## What the brief left open
 - **Running out of yarn doesn't end the game.** You borrow more, and lose the seal for thrift. Repeating a row is free, and the strip has yarn of its own.
 - **Checking a chart is free if you could have seen its fault,** which means just these, looked for in this order: a thread has no frame, the chart goes against a row that you've woven, it goes against a note that names pedals, or a pedal has fewer than two marks. Every mark counts, even on a frame with no threads, and the first such pedal in the alphabet is named. Any other wrong chart costs the row that disproves it, and the seal for insight.
 - **A check that's been paid for stays paid for.** The first version charged for a pedal with too few marks, so the checks in its saves are replayed on its terms.
 - **A wrong row of the strip** is unpicked by the next try, and loses the seal for care. You weave the pattern once, and it's repeated there and back for the robe's length.
 - **"Start over" gives another try at the seals,** on the same loom, and wipes the old ones.
-- **A row that's just been woven is in sight,** whole, on the loom or on the paper. That includes a repeated row, and one that a check spends. If it's in sight already the page doesn't move, even to the button for sewing. Otherwise it scrolls to the nearer copy, and the pedals come too.
+- **A row that's just been woven is in sight,** whole, on the loom or on the paper. That includes a repeated row, and one that a check spends. If it's in sight already the page doesn't move. Otherwise it scrolls to the nearer copy, and the pedals come too.
+- **"Sew it into the robe" takes the place of the button for weaving** after the strip's last row. The second click of a double click doesn't press it, however slow.
 - **A save that can't be read** gives a new game, and a notice that stays until it's dismissed or the page is reloaded. The next move sets the old save aside under the key "covered-loom.unread", so a reload before then shows the notice again. A tab that's already open keeps the game that it has, with no notice. Only a save from a later version, or one edited by hand, is unreadable.
 
 ## The rules, and what's proved
