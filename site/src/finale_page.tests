@@ -76,7 +76,7 @@ test "a flawed row loses only the seal for care, and isn't in the robe" {
 test "a double click on Sew doesn't skip the mended robe" {
   set_time_limit(120s)
   tab = open_tab("/")
-  tab.resize(1200, 1000)
+  tab.resize(360, 740)
   open_robe(tab, 3)
   fill_in(tab, "2123456543212", "AD A ABC ABCD BD B")
   tab.click("Check my chart")

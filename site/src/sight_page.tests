@@ -1,7 +1,7 @@
 // A row that's woven has to be seen. These tests weave by the keys, since a test's click scrolls.
 import test_tabs { BoundingBox, BrowserTab, css, open_blank_tab, wait }
 import ./sound { Speaker }
-import ./playing { Silence, cloth_in, load, right_marks }
+import ./playing { Silence, chart_the_coat, cloth_in, load, right_marks, weave }
 import ./rules/market { robe_numbered }
 import ./rules/moves { Move }
 import ./rules/pedals { Pedal, Pedals }
@@ -29,7 +29,7 @@ fn is_in_window(box: BoundingBox, height: Int) -> Bool {
 }
 
 fn are_pedals_in_sight(tab: BrowserTab, height: Int) -> Bool {
-  tab.bounding_boxes(css(".treadle, #weave")).all(box => is_in_window(box, height))
+  tab.bounding_boxes(css(".treadle, .shuttle-bar button")).all(box => is_in_window(box, height))
 }
 
 // Whether a row is wholly in the window and under nothing, either on the loom, where `depth` newer
@@ -123,4 +123,22 @@ test "however a row is woven, the page moves just if it has to, and shows it wit
       expect not is_row_in_sight(tab, height, weaving.depth, weaving.on_paper)
     }
   }
+}
+
+test "a double click on the last row leaves it in sight on a phone, unsewn, with the button to sew" {
+  set_time_limit(120s)
+  tab = open_window(360, 740)
+  chart_the_coat(tab)
+  for letters in ["AB", "A", "B", "C"] { weave(tab, letters) }
+  scroll_to(tab, (furthest(tab, 740) * each(0.0, 0.5, 1.0)).floor())
+  type_keys(tab, "bc")
+  tab.double_click("Weave with B + C")
+  wait(1s)
+  expect tab.is_visible("5 of 5 rows woven") and tab.count(css("#weave")) == 0
+  expect is_row_in_sight(tab, 740, 0, ".strip li:last-child")
+  expect is_in_window(tab.bounding_box("Sew it into the robe"), 740)
+  expect are_pedals_in_sight(tab, 740) and not tab.overflows_horizontally(css("html"))
+
+  tab.click("Sew it into the robe")
+  expect tab.texts(css("h2")) == ["The Ferryman’s Coat, mended"]
 }

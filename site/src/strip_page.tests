@@ -1,4 +1,4 @@
-import test_tabs { css, open_tab }
+import test_tabs { css, open_tab, wait }
 import ./sound { Speaker }
 import ./playing { Silence, advice, chart_the_coat, cloth_in, weave }
 
@@ -71,11 +71,24 @@ test "the focus goes to Sew after the last row, and again after a reload" {
   expect tab.is_focused("Sew it into the robe")
 }
 
+// Stet itself drops a second click for half a second, but a person's double click may be slower.
+test "a slow double click on the last row doesn't sew" {
+  tab = open_tab("/")
+  chart_the_coat(tab)
+  for letters in ["AB", "A", "B", "C", "BC"] { weave(tab, letters) }
+  expect tab.texts(css(".shuttle-bar button")) == ["Sew it into the robe"]
+  wait(900ms)
+  tab.fire_event("Sew it into the robe", "click", detail: "2")
+  expect tab.texts(css("h2")) == ["The Ferryman’s Coat"]
+  tab.fire_event("Sew it into the robe", "click", detail: "1")
+  expect tab.texts(css("h2")) == ["The Ferryman’s Coat, mended"]
+}
+
 test "a whole strip stays on the open loom, which takes no more keys" {
   tab = open_tab("/")
   chart_the_coat(tab)
   for letters in ["AB", "A", "B", "C", "BC"] { weave(tab, letters) }
   tab.press("a")
-  expect tab.is_visible("Choose pedals") and tab.count(css(".frame")) == 4
+  expect tab.count(css(".treadle[aria-pressed=true]")) == 0 and tab.count(css(".frame")) == 4
   expect cloth_in(tab, ".woven").reversed() == cloth_in(tab, "#old-0")[..5]
 }

@@ -1,4 +1,5 @@
 // What the player works the loom with: its pedals, the shuttle and the yarn.
+import browser
 import ../bench
 
 pub view Treadles() {
@@ -21,7 +22,7 @@ pub view Treadles() {
 pub view ShuttleBar() {
   <div class="shuttle-bar">
     if bench.game.stage == :studying { <Bobbins/> } else { <Progress/> }
-    <WeaveButton/>
+    if bench.game.stage == :woven { <SewButton/> } else { <WeaveButton/> }
   </div>
 }
 
@@ -40,6 +41,25 @@ view WeaveButton() {
   >
     if bench.chosen.is_empty() { "Choose pedals" } else { "Weave with {bench.chosen.label()}" }
   </button>
+}
+
+// The focus comes here after the last row too, but it mustn't scroll away from that row.
+view SewButton() {
+  <button
+    class="primary large"
+    autofocus={bench.pressed.is_empty()}
+    on.mount={if not bench.pressed.is_empty() { element.focus(prevent_scroll: true) }}
+    on.click={sew(event)}
+  >
+    "Sew it into the robe"
+  </button>
+}
+
+fn sew(event: PointerEvent) {
+  // This button takes the place of the one for weaving, so a double click on the last row ends here.
+  // Stet drops a second click only for half a second, and some people's come later than that.
+  if event.click_count > 1 { return }
+  bench.sew()
 }
 
 view Bobbins() {

@@ -1,5 +1,4 @@
 // The sheet of paper beside the loom, which has the chart and says what to do next.
-import browser
 import widgets/dialog
 import ./strip { Strip }
 import ../bench
@@ -18,18 +17,6 @@ pub view Paper() {
       <footer>
         <button class="ghost" on.click={await ask_to_clear()}>"Rub out"</button>
         <button class="primary large" on.click={bench.present_chart()}>"Check my chart"</button>
-      </footer>
-    } else if bench.game.stage == :woven {
-      <footer>
-        // The focus comes here after the last row too, but it mustn't scroll away from that row.
-        <button
-          class="primary large end"
-          autofocus={bench.pressed.is_empty()}
-          on.mount={if not bench.pressed.is_empty() { element.focus(prevent_scroll: true) }}
-          on.click={bench.sew()}
-        >
-          "Sew it into the robe"
-        </button>
       </footer>
     }
   </section>
