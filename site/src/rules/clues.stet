@@ -1,0 +1,94 @@
+// What a guild robe tells about its loom before any row is woven. Nothing here is given the hidden
+// loom, so nothing here can give it away.
+import ./loom { Row }
+import ./notes { Note, all_allow }
+import ./pedals { Pedal, Pedals }
+import ./stringing { Stringing }
+
+// `rows` are the robe's, and `width` is how many threads they have.
+pub data Clues { pedals: Pedals, notes: List<Note>, width: Size, rows: List<Row> }
+
+// Whether this is a possible loom: each pedal has one of the robe's rows, the notes hold, and every
+// row of the robe can be woven.
+pub fn Clues.allow(self, loom: Stringing) -> Bool {
+  claim result
+    == (loom.raisers.size == @width
+      and (every tied in loom.raisers { @pedals.includes(tied) and all_allow(@notes, tied) })
+      and (every pedal in @pedals.list() { @rows.has(loom.weave(Pedals.of([pedal]))) })
+      and every row in @rows { loom.can_weave(@pedals, row) })
+
+  loom.raisers.size == @width
+    and loom.raisers.all(tied => @pedals.includes(tied) and all_allow(@notes, tied))
+    and @stray_pedal(loom) is none
+    and @unwoven_row(loom) is none
+}
+
+// The first pedal that, pressed alone, weaves none of the robe's rows.
+pub fn Clues.stray_pedal(self, loom: Stringing) -> Pedal? {
+  Pedal.all.first_where(it => @pedals.has(it) and not @rows.has(loom.weave(Pedals.of([it]))))
+}
+
+// The place of the first of the robe's rows that no pedals would weave.
+pub fn Clues.unwoven_row(self, loom: Stringing) -> Size? {
+  @rows.find_where(row => not loom.can_weave(@pedals, row))
+}
+
+pub fn Clues.possible_looms(self) -> List<Stringing> {
+  require every row in @rows { row.size == @width }
+  claim every loom: Stringing { result.has(loom) == @allow(loom) }
+  claim result.all_distinct(loom => loom)
+
+  // The notes' pedals go first, since a note can't rule anything out until they all have rows.
+  order = @pedals.list().sorted_by(pedal => not @notes.any(note => note.pedals().has(pedal)))
+  blank = Stringing { raisers: List.filled(@width, Pedals {}) }
+  owed = without_repeats(@rows.filter(row => @takes_one_pedal(row)))
+  without_repeats(@completions(blank, order, owed))
+}
+
+// Whether the row raises a thread that none of the robe's rows within it does. Then it can't be put
+// together from those, and so it's some pedal's own.
+fn Clues.takes_one_pedal(self, row: Row) -> Bool {
+  require row.size == @width and every other in @rows { other.size == @width }
+
+  any thread in 0..@width {
+    row[thread] and not @rows.any(other => other[thread] and other != row and is_within(other, row))
+  }
+}
+
+fn is_within(inner: Row, outer: Row) -> Bool {
+  require inner.size == outer.size
+
+  every thread in 0..inner.size { outer[thread] or not inner[thread] }
+}
+
+// The possible looms that come of giving a row to each pedal that's `left`. The `owed` rows have to
+// be among those, which spares nearly all of the 8^6 ways that there can be.
+fn Clues.completions(self, begun: Stringing, left: [Pedal], owed: [Row]) -> List<Stringing> {
+  require begun.raisers.size == @width and every row in @rows { row.size == @width }
+
+  unsettled = Pedals.of(left)
+  settled_notes = @notes.filter(note => not note.pedals().overlaps(unsettled))
+  if not begun.raisers.all(tied => all_allow(settled_notes, tied)) { return [] }
+  pedal = left.first() else return if @allow(begun) { [begun] } else { [] }
+
+  var found = List<Stringing>()
+  for row in @rows {
+    if owed.size >= left.size and not owed.has(row) { continue }
+    still_owed = owed.filter(other => other != row)
+    found.append(@completions(begun.with_row(pedal, row), left[1..], still_owed))
+  }
+
+  found
+}
+
+fn without_repeats<T: Equal + Copy>(items: [T]) -> List<T> {
+  claim every item: T { result.has(item) == items.has(item) }
+  claim result.all_distinct(item => item)
+
+  var kept = List<T>()
+  for item in items {
+    if not kept.has(item) { kept.push(item) }
+  }
+
+  kept
+}

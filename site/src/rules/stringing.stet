@@ -1,0 +1,44 @@
+// A loom with its frames left out, which is all of it that shows in the cloth.
+import ./loom { Row }
+import ./pedals { Pedal, Pedals }
+import ./puzzle { can_press }
+
+// `raisers` has the pedals that raise each thread.
+pub data Stringing { raisers: List<Pedals> }
+
+pub fn Stringing.weave(self, pressed: Pedals) -> Row {
+  @raisers.map(tied => tied.overlaps(pressed))
+}
+
+// Whether some of these pedals would weave the row.
+pub fn Stringing.can_weave(self, pedals: Pedals, row: Row) -> Bool {
+  claim result == any pressed: Pedals { can_press(pedals, pressed) and @weave(pressed) == row }
+
+  if row.size != @raisers.size { return false }
+
+  // If any will, then all of those that raise no wrong thread will.
+  harmless = Pedals.of(pedals.list().filter(pedal => every thread, tied in @raisers {
+    row[thread] or not tied.has(pedal)
+  }))
+
+  not harmless.is_empty() and @weave(harmless) == row
+}
+
+// The same loom, except that this pedal alone weaves this row.
+pub fn Stringing.with_row(self, pedal: Pedal, row: Row) -> Stringing {
+  require row.size == @raisers.size
+  claim result.raisers.size == @raisers.size
+  claim every thread, tied in result.raisers {
+    every other: Pedal {
+      tied.has(other) == if other == pedal { row[thread] } else { @raisers[thread].has(other) }
+    }
+  }
+
+  Stringing {
+    raisers: List.filled_by(row.size, thread => {
+      var tied = @raisers[thread]
+      if tied.has(pedal) != row[thread] { tied.toggle(pedal) }
+      tied
+    }),
+  }
+}
