@@ -61,3 +61,33 @@ pub fn slow_looms(clues: Clues) -> List<SlowLoom> {
 
   found.sorted()
 }
+
+// The fewest rows that are sure to leave one loom, and the letters of the first.
+pub fn slow_plan(looms: [SlowLoom]) -> (Size, Text) {
+  if looms.size == 1 { return (0, "") }
+  var rows: Size = 1
+  loop {
+    openings = List.filled_by(1 << looms[0].size, pressed => pressed)
+      .filter(pressed => pressed > 0 and is_sure(looms, pressed, rows))
+      .map(letters)
+    if openings.min_by(word => (word.size, word)) is some(best) { return (rows, best) }
+    rows += 1
+  }
+}
+
+fn is_sure(looms: [SlowLoom], pressed: Int, rows: Int) -> Bool {
+  var by_row = Map<Int, List<SlowLoom>>()
+  for loom in looms { by_row.get_or_insert(woven(loom, pressed), []).push(loom) }
+  by_row.all((_, left) => left.size == 1 or (rows > 1 and any next in 1..(1 << left[0].size) {
+    is_sure(left, next, rows - 1)
+  }))
+}
+
+fn letters(pressed: Int) -> Text {
+  var word = ""
+  for at, letter in "ABCDEF".bytes {
+    if (pressed >> at) % 2 == 1 { word.push_char(Char(letter)) }
+  }
+
+  word
+}

@@ -10,6 +10,15 @@ pub fn Stringing.weave(self, pressed: Pedals) -> Row {
   @raisers.map(tied => tied.overlaps(pressed))
 }
 
+// Compares two looms' rows without making either, since planning does so many thousands of times.
+pub fn Stringing.weaves_like(self, other: Stringing, pressed: Pedals) -> Bool {
+  claim result == (@weave(pressed) == other.weave(pressed))
+
+  @raisers.size == other.raisers.size and every thread, tied in @raisers {
+    tied.overlaps(pressed) == other.raisers[thread].overlaps(pressed)
+  }
+}
+
 // Whether some of these pedals would weave the row.
 pub fn Stringing.can_weave(self, pedals: Pedals, row: Row) -> Bool {
   claim result == any pressed: Pedals { can_press(pedals, pressed) and @weave(pressed) == row }
