@@ -351,9 +351,10 @@ pub proof fn thrifty_rows_show_every_fault(game: Game) {
   if are_woven and not game.shows_fault(:first_version) { yarn_is_enough(game.puzzle, game.chart) }
 }
 
-// A player who weaves no other rows borrows no yarn.
+// A player who weaves no other rows borrows no yarn, unless the robe is the guild's.
 pub proof fn thrifty_rows_are_paid_for(game: Game) {
-  spec are_thrifty = every pressed in game.sampler { game.puzzle.thrifty_rows().has(pressed) }
+  spec are_thrifty = game.puzzle.evidence is none
+    and every pressed in game.sampler { game.puzzle.thrifty_rows().has(pressed) }
   claim if are_thrifty { game.yarn_borrowed() == 0 }
 
   if are_thrifty {

@@ -1,6 +1,7 @@
 // How a loom is strung, and the rows that it weaves. Threads and frames are counted from 0 here,
 // and from 1 on the page.
 import ./pedals { Pedal, Pedals }
+import ./stringing { Stringing }
 
 // For each thread from the left, whether it rose and so lies over the weft.
 pub type Row = List<Bool>
@@ -49,6 +50,12 @@ pub fn Loom.raisers(self, thread: Size) -> Pedals {
   require thread < @width()
 
   @ties[@threading[thread]]
+}
+
+pub fn Loom.stringing(self) -> Stringing {
+  claim every pressed: Pedals { result.weave(pressed) == @weave(pressed) }
+
+  Stringing { raisers: @threading.map(frame => @ties[frame]) }
 }
 
 pub fn Loom.weave(self, pressed: Pedals) -> Row {

@@ -38,10 +38,11 @@ pub fn replay(puzzle: Puzzle, moves: [Move]) -> Game {
   claim never panics
   claim terminates
 
-  // A thrifty player borrows no yarn, and never has a chart proved wrong by the loom.
+  // A thrifty player never has a chart proved wrong by the loom, and borrows no yarn unless the robe
+  // is the guild's.
   spec thrifty = puzzle.thrifty_rows()
   claim if keeps_to(thrifty, moves) {
-    result.yarn_borrowed() == 0 and not result.was_chart_returned
+    not result.was_chart_returned and if puzzle.evidence is none { result.yarn_borrowed() == 0 }
   }
 
   var game = Game(puzzle)

@@ -1,16 +1,20 @@
 // One puzzle: a hidden loom, the notes about it, and the pattern of the strip that's missing.
 import ./chart { Chart }
+import ./clues { Clues }
+import ./evidence { Evidence }
 import ./loom { Loom, Row }
 import ./notes { Note, all_allow, thrifty_rows, thrifty_rows_are_enough }
 import ./pedals { Pedal, Pedals }
 
-// `treadling` has one way to weave each row of the `pattern`. There may be others.
+// `treadling` has one way to weave each row of the `pattern`. There may be others. Only a guild
+// robe has `evidence`.
 pub type Puzzle {
   pub readonly loom: Loom,
   pub readonly pedals: Pedals,
   pub readonly notes: List<Note>,
   pub readonly treadling: List<Pedals>,
   pub readonly pattern: List<Row>,
+  pub readonly evidence: Evidence? = none,
 }
   claim is_fair(@loom, @pedals, @notes)
 
@@ -29,6 +33,12 @@ pub type Puzzle {
   claim @pattern.size == @treadling.size and @pattern.size > 0
   claim every at, pressed in @treadling {
     can_press(@pedals, pressed) and @loom.weave(pressed) == @pattern[at]
+  }
+
+  // The evidence comes from what the player is shown, and the hidden loom is one of its looms.
+  claim if @evidence is some(evidence) {
+    evidence.clues == Clues { pedals: @pedals, notes: @notes, width: @loom.width(), rows: @pattern }
+      and evidence.looms.has(@loom.stringing())
   }
 
 pub fn can_press(pedals: Pedals, pressed: Pedals) -> Bool {
@@ -69,13 +79,21 @@ pub fn Puzzle.drafted(threading: Str, ties: Str, notes: [Note], treadling: Str) 
   Puzzle.of(try Loom.drafted(threading, ties), notes, rows)
 }
 
+// The same puzzle on the guild's terms, or none if it doesn't suit them.
+pub fn Puzzle.for_guild(self) -> Puzzle? {
+  clues = Clues { pedals: @pedals, notes: @notes, width: @loom.width(), rows: @pattern }
+  if not clues.allow(@loom.stringing()) { return none }
+  Puzzle { ..self, evidence: try Evidence.of(clues) }
+}
+
 pub fn Puzzle.thrifty_rows(self) -> List<Pedals> { thrifty_rows(@notes, @pedals) }
 
 // How many rows of yarn the player is given to study the loom with.
-pub fn Puzzle.yarn(self) -> Size { @thrifty_rows().size }
+pub fn Puzzle.yarn(self) -> Size { @evidence?.yarn else @thrifty_rows().size }
 
-// No puzzle needs luck or borrowed yarn. There are rows that can be pressed and paid for, such that
-// a finished chart is accepted if it gets them right and follows the notes.
+// No puzzle from the village or the market needs luck or borrowed yarn. There are rows that can be
+// pressed and paid for, such that a finished chart is accepted if it gets them right and follows
+// the notes. They'd do on a guild robe too, but its yarn doesn't pay for them.
 pub proof fn yarn_is_enough(puzzle: Puzzle, chart: Chart) {
   require chart.width() == puzzle.loom.width() and chart.is_complete()
   require every thread in 0..chart.width() {
@@ -86,7 +104,7 @@ pub proof fn yarn_is_enough(puzzle: Puzzle, chart: Chart) {
     chart.weave(pressed) == puzzle.loom.weave(pressed)
   }
 
-  claim puzzle.thrifty_rows().size <= puzzle.yarn()
+  claim if puzzle.evidence is none { puzzle.thrifty_rows().size <= puzzle.yarn() }
   claim every pressed in puzzle.thrifty_rows() { can_press(puzzle.pedals, pressed) }
   claim chart.fits(puzzle.loom)
 

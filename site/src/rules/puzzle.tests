@@ -20,3 +20,14 @@ test "a puzzle is refused if a pedal lifts only one frame, or a frame has no thr
 test "a puzzle is refused if its strip is empty, or has a row that can't be pressed" {
   expect Puzzle.drafted("1234", "A AB BC C", [], each("", "A D", "A -")) is none
 }
+
+test "the guild refuses a puzzle in which a pedal alone weaves none of the robe's rows" {
+  (treadling, is_taken) = each(("A B C", true), ("A B BC", false))
+  puzzle = Puzzle.drafted("1234", "A AB BC C", [], treadling) else panic("refused")
+  expect (puzzle.for_guild() is not none) == is_taken
+}
+
+test "the guild refuses a puzzle that would take more than two rows" {
+  puzzle = Puzzle.drafted("12345", "AB BC CD DE AE", [], "A B C D E") else panic("refused")
+  expect puzzle.for_guild() is none
+}

@@ -1,0 +1,28 @@
+// The guild's robes, whose cloth is the evidence.
+import ./notes { Note }
+import ./puzzle { Puzzle }
+import ./robes { Robe }
+
+fn drafted(threading: Str, ties: Str, treadling: Str, notes: [Note]) -> Puzzle {
+  Puzzle.drafted(threading, ties, notes, treadling)?.for_guild()
+    else panic("a guild puzzle isn't fair")
+}
+
+pub const first_robes: List<Robe> = [
+  Robe {
+    title: "The Apprentice’s Smock",
+    story: "The guild cut this strip out on purpose. They say that the cloth will tell you the rest.",
+    thanks: "You looked before you wove. It took me two years to learn that.",
+    dye: :teal,
+    puzzle: drafted("21234543212", "AC A AD BD BC", "D A C BC B BD", [:opposite(:a, :b)]),
+  },
+  Robe {
+    title: "The Journeyman’s Cloak",
+    story: "It’s been three years on the road, and one strip stayed on a thorn.",
+    thanks: "I’ve seen forty workshops, and none that wasted less.",
+    dye: :madder,
+    puzzle: drafted("1234345656712", "AC BCE E DE D ABD ABDE", "C A AC B D BD E", [
+      :difference(:a, :b, :c),
+    ]),
+  },
+]
