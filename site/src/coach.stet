@@ -10,6 +10,7 @@ pub fn advise(game: Game) -> Advice {
   match game.news {
     :sampled_before(pressed) =>
       plain("You’ve already woven {pressed.label()}, so that cost no yarn.")
+    :guild_asked => plain("Weave {game.guild_answer().label()}.")
     :chart_unfinished => {
       threads_have = game.chart.loose_threads().with_noun("thread has", "threads have")
       bad("The chart isn’t finished: {threads_have} no frame yet.")

@@ -17,6 +17,7 @@ pub fn mend_flawlessly(puzzle: Puzzle) -> Game {
     invariant identical(game.puzzle, puzzle) and game.strip.size == at
     invariant game.stage == :weaving or game.stage == :woven
     invariant game.sampler.is_empty() and not game.was_chart_returned and not game.was_row_flawed
+    invariant not game.was_guild_asked
 
     game.weave_strip(pressed)
   }
@@ -77,5 +78,6 @@ spec fn is_only_marked(before: Game, after: Game) -> Bool {
   identical(after.puzzle, before.puzzle)
     and (after.stage, after.sampler) == (before.stage, before.sampler)
     and after.was_chart_returned == before.was_chart_returned
+    and after.was_guild_asked == before.was_guild_asked
     and after.was_row_flawed == before.was_row_flawed
 }

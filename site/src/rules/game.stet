@@ -3,7 +3,9 @@ import ./chart { Chart }
 import ./loom { Row }
 import ./notes { Note, all_allow }
 import ./pedals { Pedal, Pedals }
+import ./plan { is_enough, opens_plan, shortest_plan }
 import ./puzzle { Puzzle, can_press, yarn_is_enough }
+import ./stringing { Stringing }
 
 pub type Stage = studying | weaving | woven | sewn
 
@@ -16,6 +18,7 @@ pub type News =
   | nothing
   | sampled(pressed: Pedals)
   | sampled_before(pressed: Pedals)
+  | guild_asked
   | chart_unfinished
   | chart_against_row(pressed: Pedals)
   | chart_against_note(note: Note, frame: Size)
@@ -35,6 +38,7 @@ pub type Game {
   pub readonly strip: List<Pedals> = [],
   pub readonly news: News = :nothing,
   pub readonly was_chart_returned: Bool = false,
+  pub readonly was_guild_asked: Bool = false,
   pub readonly was_row_flawed: Bool = false,
 }
   claim @chart.width() == @puzzle.loom.width() and @chart.ties.size == @puzzle.loom.ties.size
@@ -57,10 +61,14 @@ pub type Game {
   claim every at, pressed in @strip { @puzzle.loom.weave(pressed) == @puzzle.pattern[at] }
   claim (@strip.size == @puzzle.pattern.size) == (@stage == :woven or @stage == :sewn)
 
+  // Only a guild robe can lose a seal by asking.
+  claim if @was_guild_asked { @puzzle.evidence is not none }
+
   // What the player is told about their latest move is true.
   claim match @news {
     :nothing => @stage == :studying
     :sampled(pressed) | :sampled_before(pressed) => @stage == :studying and @sampler.has(pressed)
+    :guild_asked => @was_guild_asked and @can_ask_guild()
     :chart_unfinished => @chart.threading.has(none)
     :chart_against_row(pressed) =>
       @sampler.has(pressed) and @chart.weave(pressed) != @puzzle.loom.weave(pressed)
@@ -90,6 +98,7 @@ pub type Game {
       and @strip.starts_with(old @strip)
       and Int(@stage) >= Int(old @stage)
       and (@was_chart_returned or not old @was_chart_returned)
+      and (@was_guild_asked or not old @was_guild_asked)
       and (@was_row_flawed or not old @was_row_flawed)
   }
 
@@ -101,7 +110,7 @@ pub type Game {
 pub fn Game.new(take puzzle: Puzzle) -> Game {
   claim identical(result.puzzle, puzzle)
   claim result.stage == :studying and result.sampler.is_empty() and result.chart.is_blank()
-  claim not result.was_chart_returned and not result.was_row_flawed
+  claim not result.was_chart_returned and not result.was_guild_asked and not result.was_row_flawed
 
   chart = Chart.blank(puzzle.loom.width(), puzzle.loom.ties.size)
   Game { puzzle, chart }
@@ -147,6 +156,50 @@ pub fn Game.weave_sample(edit self, pressed: Pedals) {
 
   @sampler.push(pressed)
   @news = :sampled(pressed)
+}
+
+// The looms that are still possible. Only a guild robe has any.
+pub fn Game.possible_looms(self) -> List<Stringing> {
+  claim result.all_distinct(loom => loom)
+  claim every loom: Stringing {
+    result.has(loom)
+      == (@puzzle.evidence is some(evidence)
+        and evidence.clues.allow(loom)
+        and every pressed in @sampler { loom.weave(pressed) == @row(pressed) })
+  }
+
+  evidence = @puzzle.evidence else return []
+  hidden = @puzzle.loom.stringing()
+  evidence.looms.filter(loom => @sampler.all(pressed => loom.weaves_like(hidden, pressed)))
+}
+
+pub fn Game.can_ask_guild(self) -> Bool { @stage == :studying and @possible_looms().size > 1 }
+
+// The news leaves out the answer, so that replaying a save doesn't plan again for each question.
+pub fn Game.ask_guild(edit self) {
+  claim if old @can_ask_guild() {
+    identical(self, Game { ..old self, was_guild_asked: true, news: :guild_asked })
+  } else {
+    identical(self, old self)
+  }
+
+  if not @can_ask_guild() { return }
+  @was_guild_asked = true
+  @news = :guild_asked
+}
+
+// The first row of a shortest plan from here, however much yarn is left.
+pub fn Game.guild_answer(self) -> Pedals {
+  proved require @can_ask_guild()
+  claim never panics
+  claim every rows: Int {
+    if is_enough(rows, @possible_looms(), @puzzle.pedals) {
+      opens_plan(result, rows, @possible_looms(), @puzzle.pedals)
+    }
+  }
+
+  shortest_plan(@possible_looms(), @puzzle.pedals, @puzzle.yarn())?.opening
+    else panic("what was enough for all of the looms is enough for some")
 }
 
 pub fn Game.set_frame(edit self, thread: Size, frame: Size?) {
@@ -202,6 +255,7 @@ pub fn Game.clear_chart(edit self) {
 pub fn Game.present_chart(edit self, terms: Terms = :current) {
   claim if old @stage == :studying { (@stage == :weaving) == old @chart.fits(old @puzzle.loom) }
   claim identical(@chart, old @chart) and @was_row_flawed == old @was_row_flawed
+  claim @was_guild_asked == old @was_guild_asked
   claim if old @stage != :studying { identical(self, old self) }
 
   // A wrong chart costs a row and the seal for insight, unless its fault could have been seen.
@@ -303,6 +357,7 @@ pub fn Game.weave_strip(edit self, pressed: Pedals) {
   spec is_match = is_tried and old (@row(pressed) == @puzzle.pattern[@strip.size])
   claim @strip == if is_match { old @strip + [pressed] } else { old @strip }
   claim @sampler == old @sampler and @was_chart_returned == old @was_chart_returned
+  claim @was_guild_asked == old @was_guild_asked
   claim if not is_tried { identical(self, old self) }
   claim if is_tried {
     @news == if is_match { News.row_matched(pressed) } else { :row_flawed(pressed) }

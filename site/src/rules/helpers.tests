@@ -1,5 +1,6 @@
 import ./chart { Chart }
 import ./game { Game }
+import ./guild
 import ./loom { Loom, Row }
 import ./pedals { Pedals }
 import ./puzzle { Puzzle }
@@ -28,6 +29,13 @@ pub fn charted(threading: Str, ties: Str) -> Chart {
 // B and D are opposites, so there's yarn for three rows.
 pub fn new_game() -> Game {
   Game(Puzzle.drafted("12341", "AD AB BC CD", [:opposite(:b, :d)], "A BC ABC") else panic("unfair"))
+}
+
+// A game on a guild robe, in which a row has been woven for each word of pedals.
+pub fn guild_game(number: Int, rows: Str) -> Game {
+  var game = Game(guild.first_robes[number - 1].puzzle)
+  for letters in rows.words() { game.weave_sample(Pedals.named(letters)) }
+  game
 }
 
 // Rubs the chart out, and marks it afresh by the moves that a player has.

@@ -16,6 +16,7 @@ pub type Move =
   | check_chart
   | weave_strip(pressed: Pedals)
   | sew
+  | ask_guild
 
 pub Move is Json
 
@@ -38,8 +39,8 @@ pub fn replay(puzzle: Puzzle, moves: [Move]) -> Game {
   claim never panics
   claim terminates
 
-  // A thrifty player never has a chart proved wrong by the loom, and borrows no yarn unless the robe
-  // is the guild's.
+  // A thrifty player never has a chart proved wrong by the loom, and borrows no yarn unless the
+  // robe is the guild's.
   spec thrifty = puzzle.thrifty_rows()
   claim if keeps_to(thrifty, moves) {
     not result.was_chart_returned and if puzzle.evidence is none { result.yarn_borrowed() == 0 }
@@ -67,6 +68,7 @@ pub fn replay(puzzle: Puzzle, moves: [Move]) -> Game {
       :check_chart => game.present_chart()
       :weave_strip(pressed) => game.weave_strip(pressed)
       :sew => game.sew()
+      :ask_guild => game.ask_guild()
     }
   }
 

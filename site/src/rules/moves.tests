@@ -14,6 +14,7 @@ test "a move that's out of turn or off the chart is ignored" {
   puzzle = robes.village[0].puzzle
   move = each(
     Move.sew,
+    :ask_guild,
     :weave_strip(Pedals.named("AB")),
     :set_frame(9, 0),
     :set_frame(0, 4),

@@ -12,14 +12,14 @@ pub fn is_earned(seal: Seal, game: Game) -> Bool {
   claim if game.stage == :sewn {
     result == match seal {
       :thrift => game.sampler.size <= game.puzzle.yarn()
-      :insight => not game.was_chart_returned
+      :insight => not game.was_chart_returned and not game.was_guild_asked
       :care => not game.was_row_flawed
     }
   }
 
   game.stage == :sewn and match seal {
     :thrift => game.yarn_borrowed() == 0
-    :insight => not game.was_chart_returned
+    :insight => not game.was_chart_returned and not game.was_guild_asked
     :care => not game.was_row_flawed
   }
 }
