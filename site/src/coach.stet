@@ -23,6 +23,9 @@ pub fn advise(game: Game) -> Advice {
       frames = if marks == 0 { "no frame" } else { "only one frame" }
       bad("Pedal {pedal.letter} lifts {frames} in your chart, but each pedal lifts several.")
     }
+    :chart_with_stray_pedal(pedal) =>
+      bad("In your chart, pedal {pedal.letter} alone weaves none of the robe's rows.")
+    :chart_against_robe(at) => bad("No pedals would weave row {at + 1} of the robe on your chart.")
     :chart_returned(pedal) =>
       bad("Not quite. The loom spent a row on pedal {pedal.letter} to show you where you’re wrong.")
     :chart_accepted => good(

@@ -1,6 +1,7 @@
 // The player's chart of a loom, and whether it's right.
 import ./loom { Loom, Row, differences }
 import ./pedals { Pedal, Pedals }
+import ./stringing { Stringing }
 
 // It's like a Loom, except that a thread may not have been given a frame yet.
 pub type Chart { pub readonly threading: List<Size?>, pub readonly ties: List<Pedals> }
@@ -61,6 +62,12 @@ pub fn Chart.weave(self, pressed: Pedals) -> Row {
   }
 
   List.filled_by(@width(), thread => @raisers(thread).overlaps(pressed))
+}
+
+pub fn Chart.stringing(self) -> Stringing {
+  claim every pressed: Pedals { result.weave(pressed) == @weave(pressed) }
+
+  Stringing { raisers: List.filled_by(@width(), thread => @raisers(thread)) }
 }
 
 // The threads that the chart gets wrong in this row, leaving out those that have no frame yet.

@@ -23,6 +23,8 @@ pub type News =
   | chart_against_row(pressed: Pedals)
   | chart_against_note(note: Note, frame: Size)
   | chart_short_of_marks(pedal: Pedal, marks: Size)
+  | chart_with_stray_pedal(pedal: Pedal)
+  | chart_against_robe(row: Size)
   | chart_returned(pedal: Pedal)
   | chart_accepted
   | row_matched(pressed: Pedals)
@@ -78,6 +80,8 @@ pub type Game {
     :chart_short_of_marks(pedal, marks) => @puzzle.pedals.has(pedal)
       and marks == @chart.ties.count(tied => tied.has(pedal))
       and marks < 2
+    :chart_with_stray_pedal(pedal) => @is_stray(pedal)
+    :chart_against_robe(at) => at < @puzzle.pattern.size and not @is_ticked(at)
     :chart_returned(pedal) => @sampler.last() == Pedals.of([pedal])
       and @chart.weave(Pedals.of([pedal])) != @puzzle.loom.weave(Pedals.of([pedal]))
     :chart_accepted => @stage == :weaving and @strip.is_empty()
@@ -270,7 +274,8 @@ pub fn Game.present_chart(edit self, terms: Terms = :current) {
   }
 
   // The player is told which it was, and a chart that fits is never told of a fault. A pedal with
-  // too few marks is only named if there's no other fault to see, and no such pedal before it.
+  // too few marks, a stray pedal and a row of the robe are each named only if there's no fault to
+  // see of an earlier kind, and none of the same kind before it.
   claim if old @stage == :studying {
     match @news {
       :chart_accepted => @stage == :weaving
@@ -283,6 +288,15 @@ pub fn Game.present_chart(edit self, terms: Terms = :current) {
         and every earlier in @puzzle.pedals.list() {
           Int(earlier) >= Int(pedal) or @chart.marks(earlier) >= 2
         }
+      :chart_with_stray_pedal(pedal) => @stage == :studying
+        and not is_charged
+        and @has_only_guild_faults()
+        and every earlier: Pedal { Int(earlier) >= Int(pedal) or not @is_stray(earlier) }
+      :chart_against_robe(at) => @stage == :studying
+        and not is_charged
+        and @has_only_guild_faults()
+        and (every pedal: Pedal { not @is_stray(pedal) })
+        and every earlier in 0..at { @is_ticked(earlier) }
       else => false
     }
   }
@@ -307,7 +321,8 @@ pub fn Game.present_chart(edit self, terms: Terms = :current) {
 
 // Whether the player could tell that the chart is wrong without weaving any more: a thread has no
 // frame, a row that they've woven would come out otherwise, a thread's pedals go against a note, or
-// a pedal has fewer than two marks.
+// a pedal has fewer than two marks. On a guild robe, a stray pedal or a row of the robe with no
+// tick shows it too.
 pub spec fn Game.shows_fault(self, terms: Terms) -> Bool {
   @chart.threading.has(none)
     or (any pressed in @sampler { @chart.weave(pressed) != @puzzle.loom.weave(pressed) })
@@ -315,6 +330,33 @@ pub spec fn Game.shows_fault(self, terms: Terms) -> Bool {
       any note in @puzzle.notes { not note.allows(@chart.raisers(thread)) }
     })
     or (terms == :current and any pedal in @puzzle.pedals.list() { @chart.marks(pedal) < 2 })
+    or (terms == :current and @puzzle.evidence is not none and @goes_against_robe())
+}
+
+spec fn Game.goes_against_robe(self) -> Bool {
+  (any pedal: Pedal { @is_stray(pedal) })
+    or any at in 0..@puzzle.pattern.size { not @is_ticked(at) }
+}
+
+spec fn Game.has_only_guild_faults(self) -> Bool {
+  @puzzle.evidence is not none
+    and not @shows_fault(:first_version)
+    and every pedal in @puzzle.pedals.list() { @chart.marks(pedal) >= 2 }
+}
+
+// Whether, in the chart, this pedal alone weaves none of the robe's rows.
+spec fn Game.is_stray(self, pedal: Pedal) -> Bool {
+  @puzzle.pedals.has(pedal) and not @puzzle.pattern.has(@chart.weave(Pedals.of([pedal])))
+}
+
+// Whether some pedals would weave this row of the robe on the chart.
+pub fn Game.is_ticked(self, at: Size) -> Bool {
+  require at < @puzzle.pattern.size
+  claim result == any pressed: Pedals {
+    can_press(@puzzle.pedals, pressed) and @chart.weave(pressed) == @puzzle.pattern[at]
+  }
+
+  @chart.stringing().can_weave(@puzzle.pedals, @puzzle.pattern[at])
 }
 
 fn Game.visible_fault(self, terms: Terms) -> News? {
@@ -327,8 +369,14 @@ fn Game.visible_fault(self, terms: Terms) -> News? {
 
   if @broken_note() is some((note, frame)) { return :chart_against_note(note, frame) }
   if terms == :first_version { return none }
-  pedal = try Pedal.all.first_where(it => @puzzle.pedals.has(it) and @chart.marks(it) < 2)
-  :chart_short_of_marks(pedal, @chart.marks(pedal))
+  if Pedal.all.first_where(it => @puzzle.pedals.has(it) and @chart.marks(it) < 2) is some(pedal) {
+    return :chart_short_of_marks(pedal, @chart.marks(pedal))
+  }
+
+  evidence = try @puzzle.evidence
+  charted = @chart.stringing()
+  if evidence.clues.stray_pedal(charted) is some(pedal) { return :chart_with_stray_pedal(pedal) }
+  :chart_against_robe(try evidence.clues.unwoven_row(charted))
 }
 
 // The first note that the chart goes against, and where. A frame with no threads doesn't count.

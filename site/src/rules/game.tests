@@ -106,3 +106,30 @@ test "a right guess is accepted while several looms are possible, and then it's 
   game.ask_guild()
   expect game.stage == :weaving and not game.was_guild_asked
 }
+
+test "on a guild robe, two more faults cost nothing, and come after the others" {
+  (rows, ties, news) = each(
+    ("", "AC AC AD BD BC", News.chart_with_stray_pedal(:c)),
+    ("", "AC AC AD BD BCD", News.chart_with_stray_pedal(:c)),
+    ("", "ACD AC AD BD BCD", News.chart_with_stray_pedal(:c)),
+    ("", "AC A AD BD BCD", News.chart_against_robe(0)),
+    ("", "AD A A BD BCD", News.chart_short_of_marks(:c, 1)),
+    ("", "AC AC AD BD ABC", News.chart_against_note(:opposite(:a, :b), 4)),
+    ("C", "AC AC AD BD BC", News.chart_against_row(Pedals.named("C"))),
+    ("", "ACD A A B BCD", News.chart_against_robe(0)),
+    ("", "A A ACD BCD B", News.chart_against_robe(2)),
+  )
+  var game = guild_game(1, rows)
+  mark_chart(edit game, "21234543212", ties)
+  game.present_chart()
+  expect game.news == news
+  expect game.sampler == guild_game(1, rows).sampler and not game.was_chart_returned
+}
+
+test "the same chart is paid for on a robe that isn't the guild's" {
+  puzzle = Puzzle.drafted("21234543212", "AC A AD BD BC", [:opposite(:a, :b)], "D A C BC B BD")
+  var game = Game(puzzle else panic("unfair"))
+  mark_chart(edit game, "21234543212", each("AC AC AD BD BC", "AC A AD BD BCD"))
+  game.present_chart()
+  expect game.was_chart_returned and game.sampler.size == 1
+}
