@@ -1,4 +1,5 @@
 import ./helpers { charted, charted_game, guild_game, mark_chart, new_game }
+import ./market { RobeNumber }
 
 test "each new row costs yarn, until more has to be borrowed" {
   var game = new_game()
@@ -76,7 +77,7 @@ test "the frame that's blamed is one with threads, even if an empty one comes fi
   expect game.news == :chart_against_note(:opposite(:b, :d), 3) and game.sampler.is_empty()
 }
 
-fn looms_and_answer(number: Int, rows: Str) -> (Size, Text) {
+fn looms_and_answer(number: RobeNumber, rows: Str) -> (Size, Text) {
   game = guild_game(number, rows)
   (game.possible_looms().size, if game.can_ask_guild() { game.guild_answer().label() } else { "" })
 }

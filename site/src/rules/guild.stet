@@ -1,14 +1,31 @@
-// The guild's robes, whose cloth is the evidence.
+// The guild's robes, whose cloth is the evidence. There's no end to them, and everyone gets the
+// same ones.
+import random
+import ./invent_guild { invent_for_guild }
+import ./market { RobeNumber, robe_around }
 import ./notes { Note }
 import ./puzzle { Puzzle }
 import ./robes { Robe }
+
+const members: List<Text> = [
+  "Dyer", "Fuller", "Carder", "Spinner", "Warden", "Shearer", "Draper", "Reed Maker", "Wool Comber",
+  "Silk Thrower", "Beadle",
+]
+
+pub fn guild_robe(number: RobeNumber) -> Robe {
+  if first_robes.get(number - 1) is some(robe) { return robe }
+
+  // The market has the positive seeds.
+  var rng = random.new(-number)
+  robe_around(invent_for_guild(edit rng), members, number)
+}
 
 fn drafted(threading: Str, ties: Str, treadling: Str, notes: [Note]) -> Puzzle {
   Puzzle.drafted(threading, ties, notes, treadling)?.for_guild()
     else panic("a guild puzzle isn't fair")
 }
 
-pub const first_robes: List<Robe> = [
+const first_robes: List<Robe> = [
   Robe {
     title: "The Apprentice’s Smock",
     story: "The guild cut this strip out on purpose. They say that the cloth will tell you the rest.",

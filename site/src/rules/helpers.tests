@@ -1,7 +1,9 @@
 import ./chart { Chart }
 import ./game { Game }
-import ./guild
+import ./guild { guild_robe }
 import ./loom { Loom, Row }
+import ./market { RobeNumber }
+import ./notes { Note }
 import ./pedals { Pedals }
 import ./puzzle { Puzzle }
 
@@ -32,8 +34,8 @@ pub fn new_game() -> Game {
 }
 
 // A game on a guild robe, in which a row has been woven for each word of pedals.
-pub fn guild_game(number: Int, rows: Str) -> Game {
-  var game = Game(guild.first_robes[number - 1].puzzle)
+pub fn guild_game(number: RobeNumber, rows: Str) -> Game {
+  var game = Game(guild_robe(number).puzzle)
   for letters in rows.words() { game.weave_sample(Pedals.named(letters)) }
   game
 }
@@ -53,4 +55,22 @@ pub fn charted_game() -> Game {
   mark_chart(edit game, "43214", "CD BC AB AD")
   game.present_chart()
   game
+}
+
+// Writes out all of a puzzle, in the shorthand of `Puzzle.drafted`.
+pub fn shorthand(puzzle: Puzzle) -> Text {
+  threading = puzzle.loom.threading.map(frame => "{frame + 1}").join("")
+  ties = puzzle.loom.ties.map(tied => tied.letters()).join(" ")
+  treadling = puzzle.treadling.map(pressed => pressed.letters()).join(" ")
+  "{threading} | {ties} | {puzzle.notes.map(note_shorthand).join(", ")} | {treadling}"
+}
+
+fn note_shorthand(note: Note) -> Text {
+  match note {
+    :opposite(p, q) => "opposite {p.letter}{q.letter}"
+    :overlap(p, q, r) => "overlap {p.letter}{q.letter}{r.letter}"
+    :difference(p, q, r) => "difference {p.letter}{q.letter}{r.letter}"
+    :apart(p, q, r) => "apart {p.letter}{q.letter}{r.letter}"
+    :shared_out(p, q, r, s) => "shared out {p.letter}{q.letter}{r.letter}{s.letter}"
+  }
 }

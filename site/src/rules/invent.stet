@@ -20,7 +20,7 @@ pub fn invent(edit rng: Rng) -> Puzzle {
 }
 
 // Stet promises that `Rng.below` draws the same numbers in every release, but not `Rng.between`.
-fn between(edit rng: Rng, low: Int, high: Int) -> Int { low + rng.below(high - low + 1) }
+pub fn between(edit rng: Rng, low: Int, high: Int) -> Int { low + rng.below(high - low + 1) }
 
 // Splits five or six pedals into two groups, with a note about each.
 fn invent_notes(edit rng: Rng, pedals: [Pedal]) -> List<Note> {
@@ -29,7 +29,7 @@ fn invent_notes(edit rng: Rng, pedals: [Pedal]) -> List<Note> {
   [invent_note(edit rng, pedals[..first]), invent_note(edit rng, pedals[first..first + second])]
 }
 
-fn invent_note(edit rng: Rng, group: [Pedal]) -> Note {
+pub fn invent_note(edit rng: Rng, group: [Pedal]) -> Note {
   match group.sorted_by(pedal => Int(pedal))[..] {
     [p, q] => :opposite(p, q)
     [p, q, r] => match rng.below(4) {
@@ -52,7 +52,7 @@ fn attempt(edit rng: Rng, pedals: Pedals, notes: [Note]) -> Puzzle? {
 }
 
 // Every way to choose one or more of these pedals.
-fn subsets(pedals: Pedals) -> List<Pedals> {
+pub fn subsets(pedals: Pedals) -> List<Pedals> {
   var found: List<Pedals> = [Pedals {}]
   for pedal in pedals.list() {
     found.append(found.map(subset => Pedals.of(subset.list() + [pedal])))
@@ -62,7 +62,7 @@ fn subsets(pedals: Pedals) -> List<Pedals> {
 }
 
 // Orders the frames so that neighbors tend to rise together, which makes shapes and not speckles.
-fn alike_together(take ties: List<Pedals>) -> List<Pedals> {
+pub fn alike_together(take ties: List<Pedals>) -> List<Pedals> {
   for at in 1..ties.size {
     before = ties[at - 1]
     ties[at..].sort_by(tied => Pedal.all.count(pedal => tied.has(pedal) != before.has(pedal)))
@@ -100,7 +100,7 @@ fn invent_treadling(edit rng: Rng, loom: Loom, pedals: Pedals) -> List<Pedals>? 
 }
 
 // The average of the raised frames' numbers, in hundredths.
-fn middle_of_raised(loom: Loom, pressed: Pedals) -> Int {
+pub fn middle_of_raised(loom: Loom, pressed: Pedals) -> Int {
   raised = loom.threading.filter(frame => loom.ties[frame].overlaps(pressed))
   100 * raised.sum(frame => Int(frame)) / raised.size
 }

@@ -2,6 +2,7 @@
 // a robe's number is its seed, so everyone gets the same ones.
 import random
 import ./invent { invent }
+import ./puzzle { Puzzle }
 import ./robes { Dye, Robe, village }
 
 pub type RobeNumber = Int where it >= 1
@@ -32,12 +33,17 @@ const thanks: List<Text> = [
 pub fn robe_numbered(number: RobeNumber) -> Robe {
   if village.get(number - 1) is some(robe) { return robe }
   var rng = random.new(number)
+  robe_around(invent(edit rng), owners, number)
+}
+
+// Gives an invented puzzle one of these owners, a story and a dye.
+pub fn robe_around(take puzzle: Puzzle, people: [Text], number: RobeNumber) -> Robe {
   Robe {
-    title: "The {in_turn(owners, number)}’s {in_turn(garments, number)}",
+    title: "The {in_turn(people, number)}’s {in_turn(garments, number)}",
     story: in_turn(mishaps, number),
     thanks: in_turn(thanks, number),
     dye: in_turn(Dye.all, number),
-    puzzle: invent(edit rng),
+    puzzle,
   }
 }
 

@@ -1,6 +1,5 @@
 import crc
-import ./notes { Note }
-import ./puzzle { Puzzle }
+import ./helpers { shorthand }
 
 test "every robe from the market fits the page, and has less yarn than pedals" {
   set_time_limit(120s)
@@ -27,24 +26,6 @@ expect on_offer([11, 2, 8, 8]) == [1, 2, 3, 4, 5, 6, 7, 8, 9, 11]
 // A save holds only a robe's number and the moves that were made on it. So if a number gets another
 // puzzle, a robe that was mended comes back torn. Don't update the answers below to suit a change:
 // give new puzzles numbers of their own.
-
-// Writes out all of a puzzle, in the shorthand of `Puzzle.drafted`.
-fn shorthand(puzzle: Puzzle) -> Text {
-  threading = puzzle.loom.threading.map(frame => "{frame + 1}").join("")
-  ties = puzzle.loom.ties.map(tied => tied.letters()).join(" ")
-  treadling = puzzle.treadling.map(pressed => pressed.letters()).join(" ")
-  "{threading} | {ties} | {puzzle.notes.map(note_shorthand).join(", ")} | {treadling}"
-}
-
-fn note_shorthand(note: Note) -> Text {
-  match note {
-    :opposite(p, q) => "opposite {p.letter}{q.letter}"
-    :overlap(p, q, r) => "overlap {p.letter}{q.letter}{r.letter}"
-    :difference(p, q, r) => "difference {p.letter}{q.letter}{r.letter}"
-    :apart(p, q, r) => "apart {p.letter}{q.letter}{r.letter}"
-    :shared_out(p, q, r, s) => "shared out {p.letter}{q.letter}{r.letter}{s.letter}"
-  }
-}
 
 fn puzzle_numbered(number: RobeNumber) -> Text { shorthand(robe_numbered(number).puzzle) }
 

@@ -79,9 +79,13 @@ pub fn Puzzle.drafted(threading: Str, ties: Str, notes: [Note], treadling: Str) 
   Puzzle.of(try Loom.drafted(threading, ties), notes, rows)
 }
 
+pub fn Puzzle.clues(self) -> Clues {
+  Clues { pedals: @pedals, notes: @notes, width: @loom.width(), rows: @pattern }
+}
+
 // The same puzzle on the guild's terms, or none if it doesn't suit them.
 pub fn Puzzle.for_guild(self) -> Puzzle? {
-  clues = Clues { pedals: @pedals, notes: @notes, width: @loom.width(), rows: @pattern }
+  clues = @clues()
   if not clues.allow(@loom.stringing()) { return none }
   Puzzle { ..self, evidence: try Evidence.of(clues) }
 }
