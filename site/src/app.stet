@@ -19,7 +19,7 @@ view Page() {
   <div class="workshop dark dye-{bench.robe.dye.name}" on.keydown={keys.press(event)}>
     <Masthead/>
     if bench.shows_unread_notice { <UnreadNotice/> }
-    if bench.game.stage == :sewn { <Finale/> } else { <Bench key={bench.number}/> }
+    if bench.game.stage == :sewn { <Finale/> } else { <Bench key={bench.id}/> }
     <dialog.ConfirmDialog/>
   </div>
 }

@@ -6,13 +6,25 @@ import ./sight
 import ./sound
 import ./tunes
 import ./rules/game { Game }
-import ./rules/market { RobeNumber, robe_numbered }
+import ./rules/market { RobeNumber }
 import ./rules/moves { Move, replay }
 import ./rules/pedals { Pedal, Pedals }
+import ./rules/series { RobeId, Series }
 
-// `moves` has the moves that have been made on each robe, by its number.
-data Workbook { open: RobeNumber = 1, moves: Map<RobeNumber, List<Move>> = Map() }
+// `open` is a number in `series`. `moves` has the moves that have been made on each of the town's
+// robes, by its number, and `guild_moves` has the guild's.
+data Workbook {
+  open: RobeNumber = 1,
+  moves: Map<RobeNumber, List<Move>> = Map(),
+  series: Series = :town,
+  guild_moves: Map<RobeNumber, List<Move>> = Map(),
+}
+
 Workbook is Json
+
+fn Workbook.moves_in(self, series: Series) -> edit Map<RobeNumber, List<Move>> {
+  if series == :guild { @guild_moves } else { @moves }
+}
 
 // Pedals are chosen first, which shows nothing and costs nothing. Weaving presses them, and they
 // stay down until the player begins to choose again.
@@ -24,39 +36,44 @@ var feet = Feet.choosing(Pedals {})
 // The next move replaces a save that can't be read, and the notice has to outlast that.
 pub var shows_unread_notice = @workbook.is_unreadable
 
-pub live number = @workbook.value.open
-pub live robe = robe_numbered(@number)
-pub live game = replay(@robe.puzzle, moves_on(@number))
+pub live id = RobeId { series: @workbook.value.series, number: @workbook.value.open }
+pub live robe = @id.robe()
+pub live game = replay(@robe.puzzle, moves_on(@id))
 pub live can_weave = @game.stage == :studying or @game.stage == :weaving
-pub live begun = @workbook.value.moves.keys()
+
+pub live begun = Series.all.flat_map(series => {
+  @workbook.value.moves_in(series).keys().map(number => RobeId { series, number })
+})
 
 pub live chosen = if @feet is :choosing(pedals) { pedals } else { Pedals {} }
 pub live pressed = if @feet is :pressing(pedals) { pedals } else { Pedals {} }
 
 pub fn dismiss_unread_notice() { @shows_unread_notice = false }
 
-fn moves_on(robe_number: RobeNumber) -> List<Move> {
-  @workbook.value.moves.get(robe_number) else []
+fn moves_on(robe_id: RobeId) -> List<Move> {
+  @workbook.value.moves_in(robe_id.series).get(robe_id.number) else []
 }
 
-pub fn game_on(robe_number: RobeNumber) -> Game {
-  replay(robe_numbered(robe_number).puzzle, moves_on(robe_number))
-}
+pub fn game_on(robe_id: RobeId) -> Game { replay(robe_id.robe().puzzle, moves_on(robe_id)) }
 
-pub fn open(robe_number: RobeNumber) {
-  @workbook.change(it => it.open = robe_number)
+pub fn open(robe_id: RobeId) {
+  @workbook.change(it => {
+    it.series = robe_id.series
+    it.open = robe_id.number
+  })
+
   lift_feet()
 }
 
-// Goes on to the first later robe that hasn't been mended.
+// Goes on to the first later robe of the same series that hasn't been mended.
 pub fn open_next() {
-  var next = @number + 1
-  while game_on(next).stage == :sewn { next += 1 }
+  var next = RobeId { ..@id, number: @id.number + 1 }
+  while game_on(next).stage == :sewn { next.number += 1 }
   open(next)
 }
 
-pub fn start_over(robe_number: RobeNumber) {
-  @workbook.change(it => it.moves.retain((key, _) => key != robe_number))
+pub fn start_over(robe_id: RobeId) {
+  @workbook.change(it => it.moves_in(robe_id.series).retain((key, _) => key != robe_id.number))
   lift_feet()
 }
 
@@ -64,8 +81,8 @@ fn play(move: Move) {
   // No new check is made on the first version's terms.
   proved require move != :present_chart
 
-  robe_number = @number
-  @workbook.change(it => it.moves.get_or_insert(robe_number, []).push(move))
+  robe_id = @id
+  @workbook.change(it => it.moves_in(robe_id.series).get_or_insert(robe_id.number, []).push(move))
 }
 
 fn lift_feet() { @feet = :choosing(Pedals {}) }

@@ -63,7 +63,13 @@ pub fn finish(tab: BrowserTab, treadling: Str) {
 
 pub fn open_robe(tab: BrowserTab, number: Int) {
   tab.click("Robes")
-  tab.click(css(".wardrobe li:nth-child({number}) button"))
+  tab.click(css(".series-town li:nth-child({number}) button"))
+}
+
+// `place` counts the guild's robes that are on offer.
+pub fn open_guild_robe(tab: BrowserTab, place: Int) {
+  tab.click("Robes")
+  tab.click(css(".series-guild li:nth-child({place}) button"))
 }
 
 // Reloads the page with a save in which these moves have been made on the open robe.

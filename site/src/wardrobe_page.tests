@@ -33,7 +33,7 @@ test "each robe keeps its own work, and the wardrobe says how each stands" {
   tab.reload()
   tab.click("Robes")
   expect tab.texts(css(".hanger[aria-current=true] b")) == ["4. The Midwife’s Gown"]
-  states = tab.texts(css(".hanger small"))
+  states = tab.texts(css(".series-town .hanger small"))
   expect states[..3] == ["Mended, with 2 of 3 seals", "Begun", "4 pedals, 6 frames"]
   expect states[7..] == ["New from the market"] and tab.count(css(".hanger .mend")) == 1
   tab.click("Close")
@@ -44,7 +44,7 @@ test "each robe keeps its own work, and the wardrobe says how each stands" {
 test "each robe hangs in its own dye" {
   tab = open_tab("/")
   tab.click("Robes")
-  expect tab.texts(css(".hanger.dye-moss b")) == ["3. The Goatherd’s Mantle"]
+  expect tab.texts(css(".series-town .dye-moss b")) == ["3. The Goatherd’s Mantle"]
 }
 
 test "starting over asks first, and touches only the robe that's open" {
@@ -88,7 +88,8 @@ test "the next robe skips all that are mended, but not one that's still to be se
   tab.click("Next robe")
   expect tab.texts(css("h2")) == ["The Midwife’s Gown"] and tab.is_visible("Sew it into the robe")
   tab.click("Robes")
-  expect tab.texts(css(".hanger small"))[2..4] == ["Mended, with 3 of 3 seals", "Begun"]
+  expect tab.texts(css(".series-town .hanger small"))[2..4]
+    == ["Mended, with 3 of 3 seals", "Begun"]
   expect tab.count(css(".hanger .mend")) == 3
 }
 
@@ -98,12 +99,12 @@ test "the wardrobe keeps a market robe that's open or begun, and offers one more
   weave(tab, "A")
   open_robe(tab, 9)
   tab.click("Robes")
-  expect tab.texts(css(".hanger small"))[7..]
+  expect tab.texts(css(".series-town .hanger small"))[7..]
     == ["Begun", "New from the market", "New from the market"]
   tab.click("Close")
   open_robe(tab, 1)
   tab.click("Robes")
-  expect tab.texts(css(".hanger small"))[7..] == ["Begun", "New from the market"]
+  expect tab.texts(css(".series-town .hanger small"))[7..] == ["Begun", "New from the market"]
 
   // Each hanger has its own robe's pattern. This is the first row of the baker's.
   expect cloth_in(tab, "#old-2")[0] == ".###..#..###."

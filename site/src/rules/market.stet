@@ -47,14 +47,14 @@ pub fn robe_around(take puzzle: Puzzle, people: [Text], number: RobeNumber) -> R
   }
 }
 
-// The robes to offer: the village's, any others that are in hand, and one new one from the market.
-pub fn on_offer(in_hand: [RobeNumber]) -> List<RobeNumber> {
-  var numbers = List<RobeNumber>.filled_by(village.size, at => at + 1)
+// The robes to offer: the first `standing` ones, any others that are in hand, and one new one.
+pub fn on_offer(in_hand: [RobeNumber], standing: Size = village.size) -> List<RobeNumber> {
+  var numbers = List<RobeNumber>.filled_by(standing, at => at + 1)
   for number in in_hand {
     if not numbers.has(number) { numbers.push(number) }
   }
 
-  var fresh = village.size + 1
+  var fresh = standing + 1
   while numbers.has(fresh) { fresh += 1 }
   numbers.push(fresh)
   numbers.sorted()

@@ -40,7 +40,9 @@ fn holds(note: Note, loom: SlowLoom, all_up: Int) -> Bool {
 }
 
 fn are_apart(rows: [Int]) -> Bool {
-  every later in 0..rows.size { every earlier in 0..later { (rows[earlier] & rows[later]) == 0 } }
+  every later in 0..rows.size {
+    every earlier in 0..later { (rows[earlier] & rows[later]) == 0 }
+  }
 }
 
 // Tries every way to give each pedal one of the robe's rows.
@@ -67,7 +69,8 @@ pub fn slow_plan(looms: [SlowLoom]) -> (Size, Text) {
   if looms.size == 1 { return (0, "") }
   var rows: Size = 1
   loop {
-    openings = List.filled_by(1 << looms[0].size, pressed => pressed)
+    openings = List
+      .filled_by(1 << looms[0].size, pressed => pressed)
       .filter(pressed => pressed > 0 and is_sure(looms, pressed, rows))
       .map(letters)
     if openings.min_by(word => (word.size, word)) is some(best) { return (rows, best) }
@@ -78,9 +81,10 @@ pub fn slow_plan(looms: [SlowLoom]) -> (Size, Text) {
 fn is_sure(looms: [SlowLoom], pressed: Int, rows: Int) -> Bool {
   var by_row = Map<Int, List<SlowLoom>>()
   for loom in looms { by_row.get_or_insert(woven(loom, pressed), []).push(loom) }
-  by_row.all((_, left) => left.size == 1 or (rows > 1 and any next in 1..(1 << left[0].size) {
-    is_sure(left, next, rows - 1)
-  }))
+  by_row.all(
+    (_, left) => left.size == 1
+      or (rows > 1 and any next in 1..(1 << left[0].size) { is_sure(left, next, rows - 1) })
+  )
 }
 
 fn letters(pressed: Int) -> Text {

@@ -26,9 +26,8 @@ pub fn Stringing.can_weave(self, pedals: Pedals, row: Row) -> Bool {
   if row.size != @raisers.size { return false }
 
   // If any will, then all of those that raise no wrong thread will.
-  harmless = Pedals.of(pedals.list().filter(pedal => every thread, tied in @raisers {
-    row[thread] or not tied.has(pedal)
-  }))
+  harmless = Pedals.of(pedals.list()
+    .filter(pedal => every thread, tied in @raisers { row[thread] or not tied.has(pedal) }))
 
   not harmless.is_empty() and @weave(harmless) == row
 }

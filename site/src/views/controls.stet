@@ -56,8 +56,8 @@ view SewButton() {
 }
 
 fn sew(event: PointerEvent) {
-  // This button takes the place of the one for weaving, so a double click on the last row ends here.
-  // Stet drops a second click only for half a second, and some people's come later than that.
+  // This button takes the place of the one for weaving, so a double click on the last row ends
+  // here. Stet drops a second click only for half a second, and some people's come later than that.
   if event.click_count > 1 { return }
   bench.sew()
 }

@@ -17,7 +17,7 @@ pub view Masthead() {
     </button>
     <button
       class="ghost"
-      disabled={not bench.begun.has(bench.number)}
+      disabled={not bench.begun.has(bench.id)}
       on.click={await ask_to_start_over()}
     >
       <Icon name={icons.rotate_ccw}/><span>"Start over"</span>
@@ -41,12 +41,12 @@ pub view Masthead() {
 
 fn ask_to_start_over() {
   // Another tab may open another robe while the question is showing.
-  number = bench.number
+  id = bench.id
   is_sure = await dialog.confirm(
     "Start {bench.robe.title} over?",
     detail: "Its rows, its chart and its seals will be lost.",
     accept: "Yes, start over",
     is_destructive: true,
   )
-  if is_sure { bench.start_over(number) }
+  if is_sure { bench.start_over(id) }
 }

@@ -23,10 +23,10 @@ pub view Paper() {
 }
 
 fn ask_to_clear() {
-  number = bench.number
+  id = bench.id
   detail = "The rows that you’ve woven will stay."
   is_sure = await dialog.confirm("Rub out the whole chart?", detail: detail, accept: "Rub it out")
 
   // Another tab may have opened another robe while the question was showing.
-  if is_sure and bench.number == number { bench.clear_chart() }
+  if is_sure and bench.id == id { bench.clear_chart() }
 }

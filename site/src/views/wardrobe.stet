@@ -1,9 +1,8 @@
 // A dialog with every robe, torn or mended, to choose from.
 import widgets/dialog
 import ../bench
-import ../rules/market { RobeNumber }
-import ../rules/robes
 import ../rules/seals { Seal }
+import ../rules/series { RobeId, Series }
 import ./robe_view { RobePicture }
 
 pub view Wardrobe(on.close) {
@@ -12,47 +11,55 @@ pub view Wardrobe(on.close) {
       <h2>"The robes"</h2>
       <button class="ghost" on.click={on.close()}>"Close"</button>
     </header>
-    <ul>
-      for number in market.on_offer(bench.begun + [bench.number]) key number {
-        <li>
-          <Hanger
-            number={number}
-            on.choose={
-              bench.open(number)
-              on.close()
-            }
-          />
-        </li>
-      }
-    </ul>
+    for series in Series.all {
+      <section class="series-{series.name}" aria-label={series.title}>
+        <h3>{series.title}</h3>
+        <ul>
+          for id in series.on_offer(bench.begun + [bench.id]) key id.number {
+            <li>
+              <Hanger
+                id={id}
+                on.choose={
+                  bench.open(id)
+                  on.close()
+                }
+              />
+            </li>
+          }
+        </ul>
+      </section>
+    }
   </dialog.Dialog>
 }
 
-view Hanger(number: RobeNumber, on.choose) {
-  live robe = market.robe_numbered(number)
-  live game = bench.game_on(number)
+view Hanger(id: RobeId, on.choose) {
+  live robe = id.robe()
+  live game = bench.game_on(id)
+
+  // A picture's id has to be a number, and G1's can't be robe 1's.
+  live picture_id = if id.series == :guild { -id.number } else { Int(id.number) }
   live is_mended = @game.stage == :sewn
   live earned = Seal.all.count(seal => seals.is_earned(seal, @game))
 
   <button
     class="plain hanger dye-{@robe.dye.name}"
-    aria-current={number == bench.number}
+    aria-current={id == bench.id}
     on.click={on.choose()}
   >
     <RobePicture
-      id={number}
+      id={@picture_id}
       pattern={@robe.puzzle.pattern}
       mend={if @is_mended { @game.strip_rows() } else { none }}
       aria-hidden="true"
     />
-    <b>"{number}. {@robe.title}"</b>
+    <b>"{id.label()}. {@robe.title}"</b>
     <small class.mended={@is_mended}>
       if @is_mended {
         "Mended, with {@earned} of 3 seals"
-      } else if bench.begun.has(number) {
+      } else if bench.begun.has(id) {
         "Begun"
-      } else if number > robes.village.size {
-        "New from the market"
+      } else if id.number > id.series.standing() {
+        {id.series.newcomer}
       } else {
         "{@robe.puzzle.pedals.list().size} pedals, {@robe.puzzle.loom.ties.size} frames"
       }

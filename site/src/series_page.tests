@@ -1,0 +1,100 @@
+// The guild's robes and the town's share a wardrobe and a save, and nothing else.
+import test_tabs { BrowserTab, css, open_tab }
+import ./sound { Speaker }
+import ./playing { Silence, cloth_in, fill_in, finish, open_guild_robe, open_robe, weave }
+
+with test_tabs, Speaker = Silence {}
+
+// Reads the guild's section of the wardrobe.
+fn guild_hangers(tab: BrowserTab) -> List<Text> {
+  tab.click("Robes")
+  words = tab.texts(css(".series-guild b, .series-guild small"))
+  tab.click("Close")
+  words
+}
+
+test "the guild's section is open from the start, with the robes in hand and one new one" {
+  tab = open_tab("/")
+  expect guild_hangers(tab) == ["G1. The Apprentice’s Smock", "New from the guild"]
+  open_guild_robe(tab, 1)
+  weave(tab, "A")
+  open_robe(tab, 1)
+  expect guild_hangers(tab)
+    == ["G1. The Apprentice’s Smock", "Begun", "G2. The Journeyman’s Cloak", "New from the guild"]
+
+  // G1 and robe 1 each have their own picture, and only one of them is open.
+  tab.click("Robes")
+  expect cloth_in(tab, ".series-guild li:first-child pattern:first-of-type")[0] == "...##.##..."
+  expect tab.count(css("#old-1")) == 1 and cloth_in(tab, "#old-1")[0] == "####.####"
+  expect tab.texts(css(".hanger[aria-current=true] b")) == ["1. The Ferryman’s Coat"]
+}
+
+test "the next robe is in the same series, and the other series is untouched" {
+  tab = open_tab("/")
+  open_guild_robe(tab, 1)
+  fill_in(tab, "21234543212", "AC A AD BD BC")
+  tab.click("Check my chart")
+  finish(tab, "D A C BC B BD")
+  tab.click("Next robe")
+  expect tab.texts(css("h2")) == ["The Journeyman’s Cloak"]
+  expect guild_hangers(tab)[1] == "Mended, with 3 of 3 seals"
+  open_robe(tab, 1)
+  expect tab.is_disabled("Start over") and tab.is_visible("Yarn for 3 rows")
+}
+
+test "starting over leaves the robe with the same number in the other series" {
+  tab = open_tab("/")
+  weave(tab, "A")
+  open_guild_robe(tab, 1)
+  weave(tab, "C")
+  is_guild_wiped = each(true, false)
+  if not is_guild_wiped { open_robe(tab, 1) }
+  tab.click("Start over")
+  tab.click("Yes, start over")
+  open_guild_robe(tab, 1)
+  expect tab.texts(css(".sampler b")).join("") == if is_guild_wiped { "" } else { "C" }
+  open_robe(tab, 1)
+  expect tab.texts(css(".sampler b")).join("") == if is_guild_wiped { "A" } else { "" }
+}
+
+test "a question that's left open on robe 1 can't wipe G1, which another tab has opened since" {
+  (ask, agree) = each(("Rub out", "Rub it out"), ("Start over", "Yes, start over"))
+  (first, second) = (open_tab("/"), open_tab("/"))
+  weave(first, "A")
+  first.click(ask)
+  open_guild_robe(second, 1)
+  fill_in(second, "1", "")
+  first.click(agree)
+  expect second.count(css(".square[aria-pressed=true]")) == 1
+  expect first.texts(css("h2")) == ["The Apprentice’s Smock"] and first.count(css(".lift.up")) == 0
+}
+
+// The last version without the guild saved this, with robe 7 begun and robe 8 mended.
+const before_the_guild: Str = embed "golden/before_the_guild.json"
+
+test "a save from before the guild comes back as it was, and then holds both series" {
+  set_time_limit(120s)
+  tab = open_tab("/")
+  tab.store(:local, "covered-loom", before_the_guild)
+  tab.reload()
+  expect tab.texts(css("h2")) == ["The Old Weaver’s Own"]
+  open_guild_robe(tab, 1)
+  weave(tab, "A")
+  open_robe(tab, 7)
+  tab.reload()
+  expect cloth_in(tab, ".woven") == ["#####.......#####"] and tab.is_visible("Yarn for 2 rows")
+  expect tab.count(css(".square[aria-pressed=true]")) == 6
+  open_robe(tab, 8)
+  expect tab.texts(css(".earned b")) == ["Thrift", "Insight"]
+  open_guild_robe(tab, 1)
+  tab.reload()
+  expect cloth_in(tab, ".woven") == ["####...####"]
+
+  open_robe(tab, 7)
+  fill_in(tab, "....1567876514321", "- AF BF BE CE CF DF DE")
+  tab.click("Check my chart")
+  finish(tab, "A AB BC CD D F AC DE")
+  tab.click("Next robe")
+  tab.click("Robes")
+  expect tab.texts(css(".hanger[aria-current=true] b")) == ["9. The Storyteller’s Mantle"]
+}
