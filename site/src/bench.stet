@@ -41,6 +41,7 @@ pub live robe = @id.robe()
 pub live game = replay(@robe.puzzle, moves_on(@id))
 pub live can_weave = @game.stage == :studying or @game.stage == :weaving
 
+pub live is_guild_study = @game.stage == :studying and @game.puzzle.is_guilds()
 pub live begun = Series.all.flat_map(series => {
   @workbook.value.moves_in(series).keys().map(number => RobeId { series, number })
 })
@@ -120,6 +121,8 @@ pub fn mark_thread(thread: Size, frame: Size) {
 pub fn mark_tie(frame: Size, pedal: Pedal) { play(:toggle_tie(frame, pedal)) }
 
 pub fn clear_chart() { play(:clear_chart) }
+
+pub fn ask_guild() { play(:ask_guild) }
 
 // A chart that's sent back comes with a row, so the loom is shown weaving it.
 pub fn present_chart() {

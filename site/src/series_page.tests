@@ -84,11 +84,13 @@ test "a save from before the guild comes back as it was, and then holds both ser
   tab.reload()
   expect cloth_in(tab, ".woven") == ["#####.......#####"] and tab.is_visible("Yarn for 2 rows")
   expect tab.count(css(".square[aria-pressed=true]")) == 6
+  expect tab.count(css(".robe-rows, .looms, .ask")) == 0
   open_robe(tab, 8)
   expect tab.texts(css(".earned b")) == ["Thrift", "Insight"]
   open_guild_robe(tab, 1)
   tab.reload()
-  expect cloth_in(tab, ".woven") == ["####...####"]
+  expect cloth_in(tab, ".woven") == ["####...####"] and tab.is_visible("Possible looms: 2")
+  expect tab.count(css(".robe-rows, .looms, .ask")) == 3
 
   open_robe(tab, 7)
   fill_in(tab, "....1567876514321", "- AF BF BE CE CF DF DE")

@@ -79,6 +79,8 @@ pub fn Puzzle.drafted(threading: Str, ties: Str, notes: [Note], treadling: Str) 
   Puzzle.of(try Loom.drafted(threading, ties), notes, rows)
 }
 
+pub fn Puzzle.is_guilds(self) -> Bool { @evidence is not none }
+
 pub fn Puzzle.clues(self) -> Clues {
   Clues { pedals: @pedals, notes: @notes, width: @loom.width(), rows: @pattern }
 }

@@ -7,6 +7,11 @@ pub table Seal | title: Str | earned_by: Str {
   care         | "Care"     | "Unpick no row of the strip"
 }
 
+pub fn Seal.caption(self, game: Game) -> Text {
+  is_lost_by_asking = self == :insight and game.puzzle.is_guilds()
+  if is_lost_by_asking { "{@earned_by}, and don’t ask the guild" } else { @earned_by }
+}
+
 pub fn is_earned(seal: Seal, game: Game) -> Bool {
   claim if result { game.stage == :sewn }
   claim if game.stage == :sewn {

@@ -36,7 +36,9 @@
 
 .yarn p { margin: 0.3rem 0 0; font-size: 0.9rem; color: var(--muted-foreground); }
 .bobbins { display: flex; gap: 0.45rem; }
+.looms { align-self: center; font-size: 0.9rem; font-weight: 600; line-height: 1.1; color: var(--gold); }
 .bobbin {
+  flex: none;
   width: 1.3rem;
   height: 1.8rem;
   border-block: 3px solid var(--wood);
@@ -54,5 +56,6 @@
   .treadle.down span { translate: 0 1rem; }
   .shuttle-bar { margin-top: 0.2rem; }
   .bobbin { width: 1rem; height: 1.3rem; }
+  .looms { font-size: 0.8rem; }
   .yarn p { margin-top: 0.1rem; font-size: 0.8rem; }
 }

@@ -67,9 +67,12 @@ view Bobbins() {
   live borrowed = bench.game.yarn_borrowed()
 
   <div class="yarn">
-    <div class="bobbins" aria-hidden="true">
+    <div class="bobbins">
       for at in 0..bench.game.puzzle.yarn() {
         <span class="bobbin" class.full={at < @left}></span>
+      }
+      if bench.is_guild_study {
+        <b class="looms" aria-live="polite">"Possible looms: {bench.game.possible_looms().size}"</b>
       }
     </div>
     <p>

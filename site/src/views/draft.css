@@ -22,6 +22,10 @@
 .cloth-row svg { flex: none; width: calc(var(--cell) * var(--threads)); height: var(--cell); outline: 2px solid color-mix(in srgb, var(--weft) 45%, black); outline-offset: -1px; }
 .draft .gutter.tick { color: #27702f; font-size: 0.95rem; line-height: 1; }
 
+/* A numbered row shares its gutter between the number and the tick. */
+.row-number { flex: none; align-self: center; width: 0.5rem; font-size: 0.75rem; font-weight: 600; line-height: 1; color: var(--faint-ink); }
+.draft .row-number + .tick { width: calc(var(--gutter) - 0.5rem); font-size: 0.8rem; }
+
 .cross circle { fill: #d61f1f; stroke: white; stroke-width: 0.06; }
 .cross path { stroke: white; stroke-width: 0.08; stroke-linecap: round; }
 

@@ -48,10 +48,11 @@ fn tie_squares(chart: Chart, pedals: [Pedal]) -> List<List<Square>> {
 }
 
 // One row of cloth, with a cross on each of the `crossed` threads.
-pub view ClothRow(pick: Pick, pressed: Pedals, crossed: [Size], is_ticked: Bool, ...li) {
+pub view ClothRow(pick: Pick, pressed: Pedals, crossed: [Size], is_ticked: Bool, number: Int? = none, ...li) {
   live crosses = if crossed.is_empty() { "" } else { "; wrong at {cloth.numbered(crossed)}" }
 
   <li class="cloth-row" ...>
+    if number is some(shown) { <span class="row-number" aria-hidden="true">"{shown}"</span> }
     <span class="gutter tick">
       if is_ticked { "✓" }
     </span>

@@ -35,7 +35,7 @@ pub view Finale() {
             <span class="sr-only">
               if is_earned { ", earned: " } else { ", missed: " }
             </span>
-            <small>{seal.earned_by}</small>
+            <small>{seal.caption(@game)}</small>
           </li>
         }
       </ul>

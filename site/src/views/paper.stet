@@ -4,6 +4,7 @@ import ./strip { Strip }
 import ../bench
 import ../coach
 import ./draft { Draft, Sampler }
+import ./study { AskButton, RobeRows }
 
 pub view Paper() {
   live advice = coach.advise(bench.game)
@@ -11,7 +12,9 @@ pub view Paper() {
   <section class="paper light" aria-label="Your chart">
     <p class="advice tone-{@advice.tone.name}" role="status">{@advice.text}</p>
     <Draft>
+      if bench.is_guild_study { <RobeRows/> }
       if bench.game.stage == :studying { <Sampler/> } else { <Strip/> }
+      if bench.is_guild_study { <AskButton/> }
     </Draft>
     if bench.game.stage == :studying {
       <footer>

@@ -1,0 +1,165 @@
+import test_tabs { BrowserTab, css, open_tab }
+import ./sound { Speaker }
+import ./playing { Silence, advice, cloth_in, fill_in, finish, open_guild_robe, open_robe, weave }
+
+with test_tabs, Speaker = Silence {}
+
+const smock_threads = "21234543212"
+const smock_ties = "AC A AD BD BC"
+const smock_strip = "D A C BC B BD"
+
+fn open_smock() -> BrowserTab {
+  tab = open_tab("/")
+  open_guild_robe(tab, 1)
+  tab
+}
+
+// Spells the numbers of the robe's rows that have ticks.
+fn ticked(tab: BrowserTab) -> Text {
+  numbers = tab.texts(css(".robe-rows .row-number"))
+  var found = ""
+  for at, tick in tab.texts(css(".robe-rows .tick")) {
+    if tick == "✓" { found.add(numbers[at]) }
+  }
+
+  found
+}
+
+fn looms_and_yarn(tab: BrowserTab) -> Text { tab.texts(css(".looms, .yarn p")).join(". ") }
+
+fn ask(tab: BrowserTab) -> Text {
+  tab.click("Ask the guild")
+  advice(tab)
+}
+
+fn check(tab: BrowserTab) -> Text {
+  tab.click("Check my chart")
+  advice(tab)
+}
+
+fn mend(tab: BrowserTab, threading: Str, ties: Str, treadling: Str) -> List<Text> {
+  fill_in(tab, threading, ties)
+  tab.click("Check my chart")
+  finish(tab, treadling)
+  tab.texts(css(".earned b"))
+}
+
+fn start_over(tab: BrowserTab) {
+  tab.click("Start over")
+  tab.click("Yes, start over")
+}
+
+test "the robe's rows are on the paper, numbered and without pedals, until the study ends" {
+  tab = open_smock()
+  rows = List.filled_by(6, at => cloth_in(tab, ".robe-rows li:nth-child({at + 1})").join(""))
+  expect rows.join(" ") == "...##.##... ####...#### .#...#...#. .#..###..#. ....###.... ...#####..."
+  expect tab.texts(css(".row-number")).join("") == "123456"
+  tab.click("Pedal A")
+  expect tab.count(css(".robe-rows b")) == 0
+  fill_in(tab, smock_threads, smock_ties)
+  expect tab.count(css(".robe-rows li")) == 6 and tab.count(css(".robe-rows b")) == 0
+  tab.click("Check my chart")
+  expect tab.count(css(".robe-rows, .looms, .ask")) == 0 and tab.count(css(".wanted")) == 6
+}
+
+test "one well-chosen row mends G1 with every seal" {
+  set_time_limit(120s)
+  tab = open_smock()
+  expect looms_and_yarn(tab) == "Possible looms: 4. Yarn for 1 row"
+  expect tab.name_of(css(".robe-rows li:first-child svg")) == "threads up: 4, 5, 7, 8"
+  expect ticked(tab) == "" and not tab.is_disabled("Ask the guild")
+  weave(tab, "BC")
+  expect tab.name_of(css(".sampler svg")) == "threads up: 2, 5, 6, 7, 10"
+  expect tab.is_visible("Possible looms: 1") and tab.is_disabled("Ask the guild")
+  fill_in(tab, "45432123454", "BC BD AD A AC")
+  expect ticked(tab) == "123456" and check(tab).starts_with("Your chart is right")
+  finish(tab, smock_strip)
+  expect tab.texts(css(".earned b")) == ["Thrift", "Insight", "Care"]
+  tab.click("Next robe")
+  expect looms_and_yarn(tab) == "Possible looms: 12. Yarn for 2 rows"
+  open_robe(tab, 1)
+  expect tab.is_disabled("Start over")
+}
+
+test "a wasted row and the guild's help cost two seals, until the robe is started over" {
+  set_time_limit(120s)
+  tab = open_smock()
+  weave(tab, "AB")
+  expect cloth_in(tab, ".woven") == ["###########"]
+  expect looms_and_yarn(tab) == "Possible looms: 4. No yarn left, but you can borrow"
+  expect ask(tab) == "Weave A + C."
+  weave(tab, "A")
+  expect ask(tab) == "Weave C."
+  expect looms_and_yarn(tab) == "Possible looms: 2. 1 row of yarn borrowed"
+  tab.reload()
+  expect advice(tab) == "Weave C."
+  weave(tab, "C")
+  expect mend(tab, smock_threads, smock_ties, smock_strip) == ["Care"]
+
+  start_over(tab)
+  expect looms_and_yarn(tab) == "Possible looms: 4. Yarn for 1 row"
+  weave(tab, "AC")
+  expect mend(tab, smock_threads, smock_ties, smock_strip) == ["Thrift", "Insight", "Care"]
+}
+
+test "a chart that goes against the robe costs nothing to check" {
+  set_time_limit(120s)
+  tab = open_smock()
+  fill_in(tab, smock_threads, "AC AC AD BD BC")
+  expect ticked(tab) == "1256"
+  expect check(tab) == "In your chart, pedal C alone weaves none of the robe's rows."
+
+  // Marking a square again rubs it out, so these make AC A AD BD BCD, and then AC A A B BC.
+  fill_in(tab, "", "- C - - D")
+  expect check(tab) == "No pedals would weave row 1 of the robe on your chart."
+  fill_in(tab, "", "- - D D D")
+  expect check(tab).starts_with("Pedal D lifts no frame")
+  expect looms_and_yarn(tab) == "Possible looms: 4. Yarn for 1 row"
+  expect mend(tab, "", "- - D D -", smock_strip) == ["Thrift", "Insight", "Care"]
+}
+
+test "a chart of the wrong possible loom costs a row and the seal for insight, once" {
+  set_time_limit(120s)
+  tab = open_smock()
+  fill_in(tab, smock_threads, "AD A AC BC BD")
+  expect ticked(tab) == "123456"
+  expect check(tab).contains("spent a row on pedal C")
+  expect tab.name_of(css(".sampler svg")).starts_with("threads up: 2, 6, 10;")
+  expect looms_and_yarn(tab) == "Possible looms: 2. No yarn left, but you can borrow"
+  expect check(tab).starts_with("Your chart wouldn’t weave the row that C wove.")
+  expect looms_and_yarn(tab) == "Possible looms: 2. No yarn left, but you can borrow"
+  expect mend(tab, "", "CD - CD CD CD", smock_strip) == ["Thrift", "Care"]
+}
+
+test "the guild leads through G2, and answers even when the yarn may not be enough" {
+  set_time_limit(120s)
+  tab = open_smock()
+  open_guild_robe(tab, 2)
+  expect ask(tab) == "Weave A." and looms_and_yarn(tab) == "Possible looms: 12. Yarn for 2 rows"
+  weave(tab, "A")
+  expect ask(tab) == "Weave B + D." and looms_and_yarn(tab) == "Possible looms: 4. Yarn for 1 row"
+  weave(tab, "BD")
+  expect tab.is_visible("Possible looms: 1")
+  expect mend(tab, "1234345656712", "AC BCE E DE D ABD ABDE", "C A AC B D BD E")
+    == ["Thrift", "Care"]
+
+  start_over(tab)
+  weave(tab, "D")
+  expect ask(tab) == "Weave A." and looms_and_yarn(tab) == "Possible looms: 6. Yarn for 1 row"
+}
+
+test "the button and the seal's caption say what asking costs, on the guild's robes only" {
+  set_time_limit(120s)
+  tab = open_smock()
+  expect tab.has_text("Ask the guild", "loses the seal for insight")
+  _ = mend(tab, smock_threads, smock_ties, smock_strip)
+  expect tab.texts(css(".seals small")) == [
+    "Borrow no yarn",
+    "Have no chart proved wrong by the loom, and don’t ask the guild",
+    "Unpick no row of the strip",
+  ]
+
+  open_robe(tab, 1)
+  _ = mend(tab, "212343212", "A AB BC C", "AB A B C BC")
+  expect tab.texts(css(".seals small"))[1] == "Have no chart proved wrong by the loom"
+}
