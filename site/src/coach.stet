@@ -36,6 +36,7 @@ pub fn advise(game: Game) -> Advice {
     :row_matched(_) if game.stage == :weaving => plain(next_in_strip(game))
     :row_matched(_) =>
       good("That’s the whole pattern. Repeated there and back, it makes the length of the strip.")
+    :nothing | :sampled(_) if game.puzzle.is_guilds() => plain(next_in_guild_study(game))
     :nothing | :sampled(_) => plain(next_in_study(game))
   }
 }
@@ -56,6 +57,22 @@ fn next_in_study(game: Game) -> Text {
     "Your chart explains every row so far. Now use the notes to settle the rest of the pedals."
   } else {
     "Your chart explains every row so far. Check it when you’re sure of all the pedals."
+  }
+}
+
+fn next_in_guild_study(game: Game) -> Text {
+  chart = game.chart
+  looms = game.possible_looms()
+  if game.sampler.is_empty() and chart.loose_threads() == chart.width() {
+    "Read the robe before you weave. Which of its rows could be each pedal’s, going by the notes?"
+  } else if not chart.is_complete() {
+    "Read down each thread’s column in the robe. Threads that always behave alike share a frame."
+  } else if not looms.has(chart.stringing()) {
+    "Give each pedal one of the robe’s rows, so that the notes hold and every row gets a tick."
+  } else if looms.size > 1 {
+    "Your chart is one of the possible looms. Which row would come out differently on the others?"
+  } else {
+    "Only one loom is possible, and you’ve charted it. Check your chart."
   }
 }
 

@@ -1,4 +1,4 @@
-import ./rules/helpers { charted_game, mark_chart, new_game }
+import ./rules/helpers { charted_game, guild_game, mark_chart, new_game }
 import ./rules/pedals { Pedals }
 import ./rules/robes
 
@@ -58,4 +58,20 @@ test "the advice follows the strip to its last row" {
   expect advise(game).text.starts_with("A match, and 1 row to go.")
   game.weave_strip(Pedals.named("BD"))
   expect advise(game).text.starts_with("That’s the whole pattern.") and advise(game).tone == :good
+}
+
+test "the advice on a guild robe starts from its rows, and never says which loom is right" {
+  (rows, threading, ties, start) = each(
+    ("", "...........", "- - - - -", "Read the robe before you weave."),
+    ("A", "...........", "- - - - -", "Read down each thread’s column in the robe."),
+    ("", "2123.......", "- - - - -", "Read down each thread’s column in the robe."),
+    ("", "21234543212", "AC AC AD BD BC", "Give each pedal one of the robe’s rows"),
+    ("C", "21234543212", "AD A AC BC BD", "Give each pedal one of the robe’s rows"),
+    ("A", "21234543212", "AD A AC BC BD", "Your chart is one of the possible looms."),
+    ("A", "21234543212", "AC A AD BD BC", "Your chart is one of the possible looms."),
+    ("BC", "21234543212", "AC A AD BD BC", "Only one loom is possible"),
+  )
+  var game = guild_game(1, rows)
+  mark_chart(edit game, threading, ties)
+  expect advise(game).text.starts_with(start)
 }

@@ -163,3 +163,29 @@ test "the button and the seal's caption say what asking costs, on the guild's ro
   _ = mend(tab, "212343212", "A AB BC C", "AB A B C BC")
   expect tab.texts(css(".seals small"))[1] == "Have no chart proved wrong by the loom"
 }
+
+test "the standing note comes first, and the hints say what to look for and not what to weave" {
+  tab = open_smock()
+  expect tab.texts(css(".commission .note p")) == [
+    "Each pedal, pressed alone, wove one of the robe's rows.",
+    "B lifts just the frames that A leaves down.",
+  ]
+  tab.click(css(".commission .note:first-of-type summary"))
+  tab.click(css(".commission .note + .note summary"))
+  notes = css(".commission .notes")
+  expect tab.has_text(notes, "Any other row took several pedals.")
+  expect tab.has_text(notes, "Look for two of the robe’s rows") and not tab.has_text(notes, "Weave")
+}
+
+test "the help explains the guild" {
+  tab = open_tab("/")
+  tab.click("How to play")
+  for words in [
+    "The guild’s robes",
+    "possible looms",
+    "Ask the guild",
+    "loses the seal for insight",
+  ] {
+    expect tab.has_text(css(".help"), words)
+  }
+}

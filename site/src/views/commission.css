@@ -3,20 +3,12 @@
 h2 { margin: 0; outline: none; font: 700 1.45rem/1.15 var(--font-heading); }
 hgroup p { margin: 0.35rem 0 0; font: italic 1rem/1.35 var(--font-heading); color: #d5c7b4; }
 
-.notes { display: grid; gap: 0.5rem; }
-h3 { margin: 0; font: 600 0.72rem var(--font-sans); letter-spacing: 0.04em; text-transform: uppercase; color: var(--gold); }
-.note { padding: 0.55rem 0.75rem; border-radius: 0.2rem; background: #ecd9a8; box-shadow: 0 0.2rem 0.6rem #0007; color: #33261a; rotate: -0.7deg; }
-.note + .note { rotate: 0.6deg; }
-.note p { margin: 0; font: 600 1rem/1.3 var(--font-heading); }
-details { margin: 0.2rem 0 0; padding: 0; border: 0; font-size: 0.85rem; line-height: 1.35; }
-summary { min-height: 0; padding: 0.15rem 0; font-size: 0.8rem; font-weight: 400; color: #654e26; }
-
 @media (width < 72rem) {
   .commission { grid-template-columns: 10rem 1fr 1.4fr; align-items: center; gap: 1.25rem; }
 }
 
 @media (width < 48rem) {
   .commission { grid-template-columns: 7.5rem 1fr; gap: 0.75rem; padding-inline: 0.25rem; }
-  .notes { grid-column: 1 / -1; }
+  .commission > :global(.notes) { grid-column: 1 / -1; }
   h2 { font-size: 1.25rem; }
 }

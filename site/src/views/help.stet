@@ -28,10 +28,37 @@ pub view Help(on.close) {
         "of its own."
       </li>
     </ol>
+    <GuildRules/>
     <h3>"Keys"</h3>
     <shortcuts.Sheet commands={keys.commands}/>
     <p class="muted">"In the chart, the arrow keys move and Space marks a square."</p>
   </dialog.Dialog>
+}
+
+view GuildRules() {
+  <h3>"The guild’s robes"</h3>
+  <p>"G1, G2 and so on are harder, and have their own section of “Robes”."</p>
+  <ul>
+    <li>
+      <b>"Read the robe first. "</b>
+      "Each pedal, pressed alone, wove one of its rows, and any other row took several pedals. A row "
+      "has a tick while some pedals would weave it on your chart."
+    </li>
+    <li>
+      <b>"Leave one possible loom. "</b>
+      "The possible looms are the ways to give each pedal one of the robe’s rows so that the notes "
+      "hold, every row of the robe can be woven, and your own rows come out as they did. The yarn is "
+      "just enough to be sure of leaving one, if you choose each row well."
+    </li>
+    <li>
+      <b>"Ask the guild "</b>
+      "for the best row to weave next. That costs no yarn, but loses the seal for insight."
+    </li>
+    <li>
+      <b>"Two more checks are free: "</b>
+      "if a pedal alone weaves none of the robe’s rows, or no pedals would weave one of them."
+    </li>
+  </ul>
 }
 
 pub view Premise() {
