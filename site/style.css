@@ -26,7 +26,8 @@ dialog > header { display: flex; justify-content: space-between; align-items: ce
 
 button.large { min-height: 2.9rem; padding-inline: 1.3rem; font-size: 1rem; }
 
-/* Whatever takes the focus on a phone is scrolled clear of the advice and the pedals. */
+/* Whatever takes the focus is scrolled clear of the advice and the pedals, where they stick. */
+html:has(.guild-study) { scroll-padding-top: 5rem; }
 @media (width < 48rem) { html { scroll-padding-block: 5rem 9rem; } }
 
 @media (prefers-reduced-motion: reduce) {

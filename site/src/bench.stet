@@ -42,6 +42,7 @@ pub live game = replay(@robe.puzzle, moves_on(@id))
 pub live can_weave = @game.stage == :studying or @game.stage == :weaving
 
 pub live is_guild_study = @game.stage == :studying and @game.puzzle.is_guilds()
+
 pub live begun = Series.all.flat_map(series => {
   @workbook.value.moves_in(series).keys().map(number => RobeId { series, number })
 })

@@ -79,6 +79,13 @@ pub fn load(tab: BrowserTab, number: RobeNumber, played: [Move]) {
   tab.reload()
 }
 
+// The same for one of the guild's robes.
+pub fn load_guild(tab: BrowserTab, number: RobeNumber, played: [Move]) {
+  moves = "\"guild_moves\":[[{number},{json.encode(played)}]]"
+  tab.store(:local, "covered-loom", "\{\"series\":\"guild\",\"open\":{number},{moves}}")
+  tab.reload()
+}
+
 // The moves that mark a robe's chart as its loom is strung.
 pub fn right_marks(number: RobeNumber) -> List<Move> {
   loom = robe_numbered(number).puzzle.loom

@@ -20,9 +20,11 @@ pub action show_row() {
   height = F64(Window.size().1)
 
   // In one column, the pedals stick to the foot of the window, and the paper's advice to its top.
+  // In the study of a guild robe, the advice sticks in any window.
   is_one_column = advice.x < controls.x + controls.width
   floor = if is_one_column { height - controls.height } else { height }
-  ceiling = if is_one_column { advice.height } else { 0.0 }
+  is_advice_stuck = is_one_column or page.rect(".guild-study .advice") is not none
+  ceiling = if is_advice_stuck { advice.height } else { 0.0 }
   var rooms = List<Room>()
   for (selector, top) in [(".loom .just-woven", 0.0), (".paper .just-woven svg", ceiling)] {
     row = page.rect(selector) else continue

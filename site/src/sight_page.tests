@@ -1,8 +1,9 @@
 // A row that's woven has to be seen. These tests weave by the keys, since a test's click scrolls.
 import test_tabs { BoundingBox, BrowserTab, css, open_blank_tab, wait }
 import ./sound { Speaker }
-import ./playing { Silence, chart_the_coat, cloth_in, load, right_marks, weave }
-import ./rules/market { robe_numbered }
+import ./playing { Silence, chart_the_coat, cloth_in, load, load_guild, right_marks, weave }
+import ./rules/guild { guild_robe }
+import ./rules/market { RobeNumber, robe_numbered }
 import ./rules/moves { Move }
 import ./rules/pedals { Pedal, Pedals }
 
@@ -141,4 +142,74 @@ test "a double click on the last row leaves it in sight on a phone, unsewn, with
 
   tab.click("Sew it into the robe")
   expect tab.texts(css("h2")) == ["The Ferryman’s Coat, mended"]
+}
+
+// The first guild robe that's as tall as any: it has two notes of two lines each, the most rows,
+// and the fewest threads, which makes the rows thickest.
+fn tallest_guild_robe() -> RobeNumber {
+  var number: RobeNumber = 3
+  loop {
+    puzzle = guild_robe(number).puzzle
+    long_notes = puzzle.notes.count(note => note is not :opposite(..))
+    if (long_notes, puzzle.pattern.size, puzzle.loom.width()) == (2, 8, 13) { return number }
+    number += 1
+  }
+}
+
+test "on a phone, a guild robe's notes and all of its rows can be in sight together" {
+  set_time_limit(120s)
+  (number, notes, rows) = each((RobeNumber(2), 2, 7), (tallest_guild_robe(), 3, 8))
+  tab = open_window(360, 740)
+  load_guild(tab, number, samples(each(0, 5)))
+  type_keys(tab, "abcde")
+  top = tab.bounding_box(css(".robe-rows")).y - tab.bounding_box(css(".advice")).height
+  scroll_to(tab, (scrolled(tab) + top).floor())
+  boxes = tab.bounding_boxes(css(".robe-rows li, .paper .note"))
+  covers = tab.bounding_boxes(css(".controls, .advice"))
+  expect boxes.size == notes + rows and boxes.all(box => box.height > 0.0)
+  expect boxes.all(box => is_in_window(box, 740) and not covers.any(cover => cover.overlaps(box)))
+  expect not tab.overflows_horizontally(css("html"))
+}
+
+test "a guild robe's notes show once, and its rows line up with the chart's threads" {
+  set_time_limit(120s)
+  (width, height) = each((360, 740), (800, 1100), (1280, 720))
+  tab = open_window(width, height)
+  load_guild(tab, 3, [])
+  expect tab.is_visible(css(".paper .notes")) != tab.is_visible(css(".commission .notes"))
+  first = tab.bounding_box("Thread 1 in frame 1")
+  last = tab.bounding_box("Thread 17 in frame 1")
+  for row in tab.bounding_boxes(css(".robe-rows svg")) {
+    expect (row.x - first.x).abs() < 1.0 and (row.x + row.width - (last.x + last.width)).abs() < 1.0
+  }
+
+  type_keys(tab, "abcdef")
+  expect not tab.overflows_horizontally(css(".paper"))
+    and not tab.overflows_horizontally(css(".controls"))
+}
+
+test "on a guild robe, the guild's answer is in sight, and so is a row wherever it's woven from" {
+  set_time_limit(300s)
+  (width, height) = each((360, 740), (844, 340), (1280, 500))
+  tab = open_window(width, height)
+  tab.set_reduced_motion(true)
+  for quarter in 0..=4 {
+    load_guild(tab, 2, [])
+    scroll_to(tab, (furthest(tab, height) * F64(quarter) / 4.0).floor())
+    type_keys(tab, "aw")
+    expect is_row_in_sight(tab, height, 0, ".sampler li")
+  }
+
+  tab.click("Ask the guild")
+  expect is_in_window(tab.bounding_box(css(".advice", text: "Weave B + D.")), height)
+}
+
+test "a row that's repeated from under the guild's advice is brought out, in a wide window too" {
+  set_time_limit(120s)
+  tab = open_window(1280, 500)
+  load_guild(tab, 2, samples(28))
+  scroll_to(tab, (scrolled(tab) + tab.bounding_box(css(".sampler")).y - 10.0).floor())
+  expect not is_row_in_sight(tab, 500, 27, ".sampler li:first-child")
+  type_keys(tab, "aw")
+  expect is_row_in_sight(tab, 500, 27, ".sampler li:first-child")
 }

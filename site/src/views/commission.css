@@ -10,5 +10,6 @@ hgroup p { margin: 0.35rem 0 0; font: italic 1rem/1.35 var(--font-heading); colo
 @media (width < 48rem) {
   .commission { grid-template-columns: 7.5rem 1fr; gap: 0.75rem; padding-inline: 0.25rem; }
   .commission > :global(.notes) { grid-column: 1 / -1; }
+  .guild-study > :global(.notes) { display: none; }
   h2 { font-size: 1.25rem; }
 }

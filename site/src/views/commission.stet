@@ -6,7 +6,7 @@ import ./robe_view { RobePicture }
 pub view Commission() {
   live robe = bench.robe
 
-  <section class="commission" aria-label="The robe">
+  <section class="commission" class.guild-study={bench.is_guild_study} aria-label="The robe">
     <div class="torn">
       <RobePicture
         id={0}

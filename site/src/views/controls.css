@@ -38,7 +38,6 @@
 .bobbins { display: flex; gap: 0.45rem; }
 .looms { align-self: center; font-size: 0.9rem; font-weight: 600; line-height: 1.1; color: var(--gold); }
 .bobbin {
-  flex: none;
   width: 1.3rem;
   height: 1.8rem;
   border-block: 3px solid var(--wood);
@@ -48,6 +47,10 @@
 .bobbin.full {
   background: repeating-linear-gradient(170deg, var(--weft) 0 3px, color-mix(in srgb, var(--weft) 55%, white) 3px 4px) center / 84% 100% no-repeat;
 }
+
+/* The count takes some of the room that the button needs to name many pedals on one line. */
+.shuttle-bar:has(.looms) .bobbin { flex: none; }
+.shuttle-bar:has(.looms) button { flex: 0 1 auto; padding: 0.2rem 0.9rem; line-height: 1.15; white-space: normal; }
 
 @media (width < 48rem) {
   .treadles { padding: 0; }

@@ -48,7 +48,14 @@ fn tie_squares(chart: Chart, pedals: [Pedal]) -> List<List<Square>> {
 }
 
 // One row of cloth, with a cross on each of the `crossed` threads.
-pub view ClothRow(pick: Pick, pressed: Pedals, crossed: [Size], is_ticked: Bool, number: Int? = none, ...li) {
+pub view ClothRow(
+  pick: Pick,
+  pressed: Pedals,
+  crossed: [Size],
+  is_ticked: Bool,
+  number: Int? = none,
+  ...li,
+) {
   live crosses = if crossed.is_empty() { "" } else { "; wrong at {cloth.numbered(crossed)}" }
 
   <li class="cloth-row" ...>

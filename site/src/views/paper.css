@@ -25,6 +25,9 @@
 footer { display: flex; justify-content: space-between; align-items: center; gap: 1rem; }
 footer .primary { background: var(--weft); color: white; }
 
+/* With the robe's rows on it, the paper may be taller than any window. */
+.guild-study .advice { position: sticky; top: 0; z-index: 1; }
+
 /* The paper is taller than a phone, so its advice stays in sight from the button at its foot. */
 @media (width < 48rem) {
   .paper { padding: 0.6rem 0.6rem 0.9rem; }

@@ -9,7 +9,7 @@ import ./study { AskButton, RobeRows }
 pub view Paper() {
   live advice = coach.advise(bench.game)
 
-  <section class="paper light" aria-label="Your chart">
+  <section class="paper light" class.guild-study={bench.is_guild_study} aria-label="Your chart">
     <p class="advice tone-{@advice.tone.name}" role="status">{@advice.text}</p>
     <Draft>
       if bench.is_guild_study { <RobeRows/> }

@@ -3,6 +3,7 @@ import ../bench
 import ../rules/pedals { Pedals }
 import ./cloth
 import ./draft { ClothRow }
+import ./notes { Notes }
 
 pub view RobeRows() {
   live pattern = bench.game.puzzle.pattern
@@ -19,6 +20,7 @@ pub view RobeRows() {
       />
     }
   </ol>
+  <div class="notes-by-rows"><Notes/></div>
 }
 
 pub view AskButton() {
