@@ -52,11 +52,11 @@ pub live pressed = if @feet is :pressing(pedals) { pedals } else { Pedals {} }
 
 pub fn dismiss_unread_notice() { @shows_unread_notice = false }
 
-fn moves_on(robe_id: RobeId) -> List<Move> {
+pub fn moves_on(robe_id: RobeId) -> List<Move> {
   @workbook.value.moves_in(robe_id.series).get(robe_id.number) else []
 }
 
-pub fn game_on(robe_id: RobeId) -> Game { replay(robe_id.robe().puzzle, moves_on(robe_id)) }
+fn game_on(robe_id: RobeId) -> Game { replay(robe_id.robe().puzzle, moves_on(robe_id)) }
 
 pub fn open(robe_id: RobeId) {
   @workbook.change(it => {

@@ -36,6 +36,11 @@ test "G3 to G300 keep the limits" {
   expect keeps_the_limits(guild_robe(each(3..=300)).puzzle)
 }
 
+test "each of G3 to G102 is ready to play within a second" {
+  set_time_limit(1s)
+  expect Game(guild_robe(each(3..=102)).puzzle).possible_looms().size >= 8
+}
+
 test "any later number has a robe that keeps the limits, and always the same one" (
   number: RobeNumber,
 ) {

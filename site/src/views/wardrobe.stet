@@ -1,6 +1,7 @@
 // A dialog with every robe, torn or mended, to choose from.
 import widgets/dialog
 import ../bench
+import ../rules/moves { replay }
 import ../rules/seals { Seal }
 import ../rules/series { RobeId, Series }
 import ./robe_view { RobePicture }
@@ -34,7 +35,7 @@ pub view Wardrobe(on.close) {
 
 view Hanger(id: RobeId, on.choose) {
   live robe = id.robe()
-  live game = bench.game_on(id)
+  live game = replay(@robe.puzzle, bench.moves_on(id))
 
   // A picture's id has to be a number, and G1's can't be robe 1's.
   live picture_id = if id.series == :guild { -id.number } else { Int(id.number) }
