@@ -42,6 +42,22 @@ pub fn Clues.possible_looms(self) -> List<Stringing> {
   order = @pedals.list().sorted_by(pedal => not @notes.any(note => note.pedals().has(pedal)))
   blank = Stringing { raisers: List.filled(@width, Pedals {}) }
   owed = without_repeats(@rows.filter(row => @takes_one_pedal(row)))
+  prove every pedal: Pedal { order.has(pedal) == @pedals.has(pedal) }
+  prove every row in owed { @rows.has(row) and @takes_one_pedal(row) }
+  prove every loom: Stringing {
+    if @allow(loom) { pays(loom, order, owed) }
+  } by {
+    prove every row in owed {
+      any pedal in order { loom.weave(Pedals.of([pedal])) == row }
+    } by {
+      own_row_is_given(self, loom, row)
+    }
+  }
+
+  prove every loom: Stringing {
+    if @allow(loom) { grows_into(blank, order, loom) }
+  }
+
   without_repeats(@completions(blank, order, owed))
 }
 
@@ -65,20 +81,117 @@ fn is_within(inner: Row, outer: Row) -> Bool {
 // be among those, which spares nearly all of the 8^6 ways that there can be.
 fn Clues.completions(self, begun: Stringing, left: [Pedal], owed: [Row]) -> List<Stringing> {
   require begun.raisers.size == @width and every row in @rows { row.size == @width }
+  proved require owed.all_distinct(row => row) and every pedal in left { @pedals.has(pedal) }
+  claim every loom in result { @allow(loom) }
+  claim every loom: Stringing {
+    if @allow(loom) and grows_into(begun, left, loom) and pays(loom, left, owed) {
+      result.has(loom)
+    }
+  }
 
   unsettled = Pedals.of(left)
   settled_notes = @notes.filter(note => not note.pedals().overlaps(unsettled))
+  prove every loom: Stringing {
+    if @allow(loom) and grows_into(begun, left, loom) {
+      every tied in begun.raisers {
+        every note in settled_notes { note.allows(tied) }
+      }
+    }
+  } by {
+    prove every thread, tied in begun.raisers {
+      every note in settled_notes { note.allows(tied) }
+    } by {
+      other_pedals_are_ignored(note, tied, loom.raisers[thread])
+    }
+  }
+
   if not begun.raisers.all(tied => all_allow(settled_notes, tied)) { return [] }
   pedal = left.first() else return if @allow(begun) { [begun] } else { [] }
 
   var found = List<Stringing>()
-  for row in @rows {
-    if owed.size >= left.size and not owed.has(row) { continue }
+  for at, row in @rows {
+    invariant every loom in found { @allow(loom) }
+    invariant every loom: Stringing {
+      if @allow(loom)
+          and grows_into(begun, left, loom)
+          and pays(loom, left, owed)
+          and @rows[..at].has(loom.weave(Pedals.of([pedal]))) {
+        found.has(loom)
+      }
+    }
+
     still_owed = owed.filter(other => other != row)
+    prove every loom: Stringing {
+      if pays(loom, left, owed) and loom.weave(Pedals.of([pedal])) == row {
+        pays(loom, left[1..], still_owed) and still_owed.size < left.size
+      }
+    } by {
+      each_pedal_pays_one(loom, left[1..], still_owed)
+    }
+
+    if still_owed.size >= left.size { continue }
+    prove every loom: Stringing {
+      if grows_into(begun, left, loom) and loom.weave(Pedals.of([pedal])) == row {
+        grows_into(begun.with_row(pedal, row), left[1..], loom)
+      }
+    }
+
     found.append(@completions(begun.with_row(pedal, row), left[1..], still_owed))
   }
 
   found
+}
+
+// Whether two looms differ only in the pedals that are left.
+spec fn grows_into(begun: Stringing, left: [Pedal], loom: Stringing) -> Bool {
+  loom.raisers.size == begun.raisers.size and every thread, tied in loom.raisers {
+    every pedal: Pedal {
+      left.has(pedal) or tied.has(pedal) == begun.raisers[thread].has(pedal)
+    }
+  }
+}
+
+// Whether each of these rows is the own row of one of these pedals.
+spec fn pays(loom: Stringing, pedals: [Pedal], owed: [Row]) -> Bool {
+  every row in owed {
+    any pedal in pedals { loom.weave(Pedals.of([pedal])) == row }
+  }
+}
+
+proof fn other_pedals_are_ignored(note: Note, one: Pedals, other: Pedals) {
+  require every pedal: Pedal {
+    if note.pedals().has(pedal) { one.has(pedal) == other.has(pedal) }
+  }
+
+  claim note.allows(one) == note.allows(other)
+}
+
+proof fn each_pedal_pays_one(loom: Stringing, pedals: [Pedal], owed: [Row]) {
+  require owed.all_distinct(row => row)
+  claim if pays(loom, pedals, owed) { owed.size <= pedals.size }
+
+  if pays(loom, pedals, owed) {
+    pigeonhole(owed, row => row, pedals.map(pedal => loom.weave(Pedals.of([pedal]))))
+  }
+}
+
+proof fn own_row_is_given(clues: Clues, loom: Stringing, row: Row) {
+  require clues.allow(loom) and every other in clues.rows { other.size == clues.width }
+  require clues.rows.has(row) and clues.takes_one_pedal(row)
+  claim any pedal: Pedal {
+    clues.pedals.has(pedal) and loom.weave(Pedals.of([pedal])) == row
+  }
+
+  prove every pressed: Pedals {
+    every pedal: Pedal {
+      if clues.pedals.includes(pressed) and pressed.has(pedal) and loom.weave(pressed) == row {
+        own = loom.weave(Pedals.of([pedal]))
+        clues.rows.has(own)
+          and is_within(own, row)
+          and every thread, tied in loom.raisers { own[thread] == tied.has(pedal) }
+      }
+    }
+  }
 }
 
 fn without_repeats<T: Equal + Copy>(items: [T]) -> List<T> {

@@ -3,7 +3,7 @@ import ./chart { Chart }
 import ./loom { Row }
 import ./notes { Note, all_allow }
 import ./pedals { Pedal, Pedals }
-import ./plan { is_enough, opens_plan, shortest_plan }
+import ./plan { enough_for_fewer, is_enough, more_rows_are_enough, opens_plan, shortest_plan }
 import ./puzzle { Puzzle, can_press, yarn_is_enough }
 import ./stringing { Stringing }
 
@@ -195,15 +195,26 @@ pub fn Game.ask_guild(edit self) {
 // The first row of a shortest plan from here, however much yarn is left.
 pub fn Game.guild_answer(self) -> Pedals {
   proved require @can_ask_guild()
-  claim never panics
+  claim never panics except ["deep recursion"]
   claim every rows: Int {
     if is_enough(rows, @possible_looms(), @puzzle.pedals) {
       opens_plan(result, rows, @possible_looms(), @puzzle.pedals)
     }
   }
 
-  shortest_plan(@possible_looms(), @puzzle.pedals, @puzzle.yarn())?.opening
-    else panic("what was enough for all of the looms is enough for some")
+  looms = @possible_looms()
+  evidence = @puzzle.evidence else panic("only a guild robe has possible looms")
+  proof enough_for_fewer(evidence.yarn, looms, evidence.looms, @puzzle.pedals)
+  plan = shortest_plan(looms, @puzzle.pedals, evidence.yarn)
+    else panic("the yarn was enough for all of the looms")
+  opening = plan.opening else panic("several looms take a row")
+  prove every rows: Int {
+    if is_enough(rows, looms, @puzzle.pedals) { opens_plan(opening, rows, looms, @puzzle.pedals) }
+  } by {
+    if rows >= plan.rows { more_rows_are_enough(plan.rows, rows, looms, @puzzle.pedals) }
+  }
+
+  opening
 }
 
 pub fn Game.set_frame(edit self, thread: Size, frame: Size?) {

@@ -4,6 +4,11 @@ import ./pedals { Pedal, Pedals }
 import ./puzzle { can_press }
 import ./stringing { Stringing }
 
+// The looms that are left once these pedals have been pressed, if `truth` is under the cloth.
+pub spec fn left_after(pressed: Pedals, truth: Stringing, looms: [Stringing]) -> [Stringing] {
+  looms.filter(loom => loom.weave(pressed) == truth.weave(pressed))
+}
+
 // Whether this many rows are sure to leave just one of these looms.
 pub spec fn is_enough(rows: Int, looms: [Stringing], pedals: Pedals) -> Bool {
   decreases max(rows, 0)
@@ -11,7 +16,7 @@ pub spec fn is_enough(rows: Int, looms: [Stringing], pedals: Pedals) -> Bool {
   looms.size <= 1
     or rows > 0 and any pressed: Pedals {
       can_press(pedals, pressed) and every truth in looms {
-        is_enough(rows - 1, looms.filter(it => it.weave(pressed) == truth.weave(pressed)), pedals)
+        is_enough(rows - 1, left_after(pressed, truth, looms), pedals)
       }
     }
 }
@@ -19,7 +24,7 @@ pub spec fn is_enough(rows: Int, looms: [Stringing], pedals: Pedals) -> Bool {
 // Whether a plan of this many rows can begin with these pedals.
 pub spec fn opens_plan(pressed: Pedals, rows: Int, looms: [Stringing], pedals: Pedals) -> Bool {
   rows > 0 and can_press(pedals, pressed) and every truth in looms {
-    is_enough(rows - 1, looms.filter(it => it.weave(pressed) == truth.weave(pressed)), pedals)
+    is_enough(rows - 1, left_after(pressed, truth, looms), pedals)
   }
 }
 
@@ -46,19 +51,103 @@ pub fn shortest_plan(looms: [Stringing], pedals: Pedals, most_rows: Size) -> Pla
 
   if looms.size <= 1 { return Plan { rows: 0, opening: none } }
   for rows in 1..=most_rows {
-    if first_opening(looms, pedals, rows) is some(opening) { return Plan { rows, opening } }
+    invariant every fewer in 0..rows { not is_enough(fewer, looms, pedals) }
+
+    if first_opening(looms, pedals, rows) is some(opening) {
+      proof more_rows_are_enough(rows, most_rows, looms, pedals)
+      return Plan { rows, opening }
+    }
   }
 
   none
 }
 
 fn first_opening(looms: [Stringing], pedals: Pedals, rows: Size) -> Pedals? {
-  require rows > 0
+  require rows > 0 and looms.size > 1
+  claim (result is not none) == is_enough(rows, looms, pedals)
+  claim if result is some(pressed) { opens_plan(pressed, rows, looms, pedals) }
 
-  presses.first_where(
-    pressed => pedals.includes(pressed) and looms.all(truth => {
-      left = looms.filter(loom => loom.weaves_like(truth, pressed))
-      left.size <= 1 or (rows > 1 and first_opening(left, pedals, rows - 1) is not none)
-    })
-  )
+  for at, pressed in presses {
+    invariant every tried in presses[..at] { not opens_plan(tried, rows, looms, pedals) }
+
+    if can_press(pedals, pressed) and is_sure(pressed, looms, pedals, rows) { return pressed }
+  }
+
+  prove every pressed: Pedals { not opens_plan(pressed, rows, looms, pedals) } by {
+    every_press_is_listed(pressed)
+  }
+
+  none
+}
+
+proof fn every_press_is_listed(pressed: Pedals) { claim pressed.is_empty() or presses.has(pressed) }
+
+// Whether the rest of the rows are enough, however the row of these pedals comes out.
+fn is_sure(pressed: Pedals, looms: [Stringing], pedals: Pedals, rows: Size) -> Bool {
+  require rows > 0
+  claim result == every truth in looms {
+    is_enough(rows - 1, left_after(pressed, truth, looms), pedals)
+  }
+
+  for truth in looms {
+    left = looms.filter(loom => loom.weaves_like(truth, pressed))
+    prove identical(left, left_after(pressed, truth, looms)) by {
+      filter_same(
+        looms,
+        it => it.weaves_like(truth, pressed),
+        it => it.weave(pressed) == truth.weave(pressed),
+      )
+    }
+
+    if left.size <= 1 { continue }
+    if rows == 1 or first_opening(left, pedals, rows - 1) is none { return false }
+  }
+
+  true
+}
+
+pub proof fn more_rows_are_enough(rows: Int, more: Int, looms: [Stringing], pedals: Pedals) {
+  require rows <= more
+  claim if is_enough(rows, looms, pedals) { is_enough(more, looms, pedals) }
+  claim every pressed: Pedals {
+    if opens_plan(pressed, rows, looms, pedals) { opens_plan(pressed, more, looms, pedals) }
+  }
+
+  decreases max(rows, 0)
+
+  if rows > 0 {
+    prove every pressed: Pedals {
+      every truth in looms {
+        left = left_after(pressed, truth, looms)
+        if is_enough(rows - 1, left, pedals) { is_enough(more - 1, left, pedals) }
+      }
+    } by {
+      more_rows_are_enough(rows - 1, more - 1, left_after(pressed, truth, looms), pedals)
+    }
+  }
+}
+
+// Ruling looms out never makes the plan longer.
+pub proof fn enough_for_fewer(rows: Int, few: [Stringing], many: [Stringing], pedals: Pedals) {
+  require few.all_distinct(loom => loom) and every loom in few { many.has(loom) }
+  claim if is_enough(rows, many, pedals) { is_enough(rows, few, pedals) }
+  decreases max(rows, 0)
+
+  pigeonhole(few, loom => loom, many)
+  if rows > 0 {
+    prove every pressed: Pedals {
+      every truth in few {
+        if is_enough(rows - 1, left_after(pressed, truth, many), pedals) {
+          is_enough(rows - 1, left_after(pressed, truth, few), pedals)
+        }
+      }
+    } by {
+      enough_for_fewer(
+        rows - 1,
+        left_after(pressed, truth, few),
+        left_after(pressed, truth, many),
+        pedals,
+      )
+    }
+  }
 }

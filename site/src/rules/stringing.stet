@@ -7,6 +7,9 @@ import ./puzzle { can_press }
 pub data Stringing { raisers: List<Pedals> }
 
 pub fn Stringing.weave(self, pressed: Pedals) -> Row {
+  claim result.size == @raisers.size
+  claim every thread, tied in @raisers { result[thread] == tied.overlaps(pressed) }
+
   @raisers.map(tied => tied.overlaps(pressed))
 }
 
@@ -26,10 +29,28 @@ pub fn Stringing.can_weave(self, pedals: Pedals, row: Row) -> Bool {
   if row.size != @raisers.size { return false }
 
   // If any will, then all of those that raise no wrong thread will.
-  harmless = Pedals.of(pedals.list()
-    .filter(pedal => every thread, tied in @raisers { row[thread] or not tied.has(pedal) }))
+  harmless = Pedals.of(Pedal.all.filter(pedal => pedals.has(pedal) and @keeps_within(pedal, row)))
+  prove every pedal: Pedal {
+    harmless.has(pedal) == (pedals.has(pedal) and @keeps_within(pedal, row))
+  }
 
-  not harmless.is_empty() and @weave(harmless) == row
+  prove every pressed: Pedals {
+    if can_press(pedals, pressed) and @weave(pressed) == row { harmless.includes(pressed) }
+  }
+
+  prove every thread, tied in @raisers { row[thread] or not tied.overlaps(harmless) }
+  prove every pressed: Pedals {
+    if can_press(pedals, pressed) and @weave(pressed) == row { @weave(harmless) == row }
+  }
+
+  can_press(pedals, harmless) and @weave(harmless) == row
+}
+
+// Whether the pedal raises only threads that are up in the row.
+fn Stringing.keeps_within(self, pedal: Pedal, row: Row) -> Bool {
+  require row.size == @raisers.size
+
+  every thread, tied in @raisers { row[thread] or not tied.has(pedal) }
 }
 
 // The same loom, except that this pedal alone weaves this row.
