@@ -312,6 +312,11 @@ pub fn Game.present_chart(edit self, terms: Terms = :current) {
     }
   }
 
+  // What's pointed out for free is what could be seen, whatever the hidden loom.
+  claim if old @stage == :studying and @stage == :studying and not is_charged {
+    old @visible_fault(terms) == @news
+  }
+
   // A row is only charged for if it proves the chart wrong.
   claim @sampler == old @sampler or any pressed: Pedals {
     @sampler == old @sampler + [pressed] and @chart.weave(pressed) != @row(pressed)
@@ -370,7 +375,7 @@ pub fn Game.is_ticked(self, at: Size) -> Bool {
   @chart.stringing().can_weave(@puzzle.pedals, @puzzle.pattern[at])
 }
 
-fn Game.visible_fault(self, terms: Terms) -> News? {
+pub fn Game.visible_fault(self, terms: Terms) -> News? {
   claim (result is not none) == @shows_fault(terms)
 
   if not @chart.is_complete() { return :chart_unfinished }

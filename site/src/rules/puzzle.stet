@@ -87,6 +87,10 @@ pub fn Puzzle.clues(self) -> Clues {
 
 // The same puzzle on the guild's terms, or none if it doesn't suit them.
 pub fn Puzzle.for_guild(self) -> Puzzle? {
+  claim if result is some(puzzle) {
+    puzzle.is_guilds() and identical(puzzle, Puzzle { ..self, evidence: Evidence.of(@clues()) })
+  }
+
   clues = @clues()
   if not clues.allow(@loom.stringing()) { return none }
   Puzzle { ..self, evidence: try Evidence.of(clues) }
