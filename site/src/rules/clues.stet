@@ -42,22 +42,7 @@ pub fn Clues.possible_looms(self) -> List<Stringing> {
   order = @pedals.list().sorted_by(pedal => not @notes.any(note => note.pedals().has(pedal)))
   blank = Stringing { raisers: List.filled(@width, Pedals {}) }
   owed = without_repeats(@rows.filter(row => @takes_one_pedal(row)))
-  prove every pedal: Pedal { order.has(pedal) == @pedals.has(pedal) }
-  prove every row in owed { @rows.has(row) and @takes_one_pedal(row) }
-  prove every loom: Stringing {
-    if @allow(loom) { pays(loom, order, owed) }
-  } by {
-    prove every row in owed {
-      any pedal in order { loom.weave(Pedals.of([pedal])) == row }
-    } by {
-      own_row_is_given(self, loom, row)
-    }
-  }
-
-  prove every loom: Stringing {
-    if @allow(loom) { grows_into(blank, order, loom) }
-  }
-
+  proof own_rows_are_paid(self, order, owed)
   without_repeats(@completions(blank, order, owed))
 }
 
@@ -84,62 +69,53 @@ fn Clues.completions(self, begun: Stringing, left: [Pedal], owed: [Row]) -> List
   proved require owed.all_distinct(row => row) and every pedal in left { @pedals.has(pedal) }
   claim every loom in result { @allow(loom) }
   claim every loom: Stringing {
-    if @allow(loom) and grows_into(begun, left, loom) and pays(loom, left, owed) {
-      result.has(loom)
-    }
+    if @is_sought(loom, begun, left, owed) { result.has(loom) }
   }
 
   unsettled = Pedals.of(left)
   settled_notes = @notes.filter(note => not note.pedals().overlaps(unsettled))
-  prove every loom: Stringing {
-    if @allow(loom) and grows_into(begun, left, loom) {
-      every tied in begun.raisers {
-        every note in settled_notes { note.allows(tied) }
-      }
-    }
-  } by {
-    prove every thread, tied in begun.raisers {
-      every note in settled_notes { note.allows(tied) }
-    } by {
-      other_pedals_are_ignored(note, tied, loom.raisers[thread])
-    }
-  }
-
+  proof settled_notes_hold(self, begun, left, settled_notes)
   if not begun.raisers.all(tied => all_allow(settled_notes, tied)) { return [] }
   pedal = left.first() else return if @allow(begun) { [begun] } else { [] }
 
   var found = List<Stringing>()
   for at, row in @rows {
-    invariant every loom in found { @allow(loom) }
     invariant every loom: Stringing {
-      if @allow(loom)
-          and grows_into(begun, left, loom)
-          and pays(loom, left, owed)
-          and @rows[..at].has(loom.weave(Pedals.of([pedal]))) {
-        found.has(loom)
-      }
+      is_tried = @rows[..at].has(loom.weave(Pedals.of([pedal])))
+      if is_tried and @is_sought(loom, begun, left, owed) { found.has(loom) }
     }
 
     still_owed = owed.filter(other => other != row)
-    prove every loom: Stringing {
-      if pays(loom, left, owed) and loom.weave(Pedals.of([pedal])) == row {
-        pays(loom, left[1..], still_owed) and still_owed.size < left.size
-      }
-    } by {
-      each_pedal_pays_one(loom, left[1..], still_owed)
-    }
-
+    proof the_rest_pay_the_rest(left, row, owed, still_owed)
     if still_owed.size >= left.size { continue }
-    prove every loom: Stringing {
-      if grows_into(begun, left, loom) and loom.weave(Pedals.of([pedal])) == row {
-        grows_into(begun.with_row(pedal, row), left[1..], loom)
-      }
-    }
-
     found.append(@completions(begun.with_row(pedal, row), left[1..], still_owed))
   }
 
   found
+}
+
+fn without_repeats<T: Equal + Copy>(items: [T]) -> List<T> {
+  claim every item: T { result.has(item) == items.has(item) }
+  claim result.all_distinct(item => item)
+
+  var kept = List<T>()
+  for item in items {
+    if not kept.has(item) { kept.push(item) }
+  }
+
+  kept
+}
+
+// The rest of this file proves that the search skips no possible loom.
+
+spec fn Clues.is_sought(
+  self,
+  loom: Stringing,
+  begun: Stringing,
+  left: [Pedal],
+  owed: [Row],
+) -> Bool {
+  @allow(loom) and grows_into(begun, left, loom) and pays(loom, left, owed)
 }
 
 // Whether two looms differ only in the pedals that are left.
@@ -158,6 +134,24 @@ spec fn pays(loom: Stringing, pedals: [Pedal], owed: [Row]) -> Bool {
   }
 }
 
+proof fn settled_notes_hold(clues: Clues, begun: Stringing, left: [Pedal], settled: [Note]) {
+  require every note in settled {
+    clues.notes.has(note) and not note.pedals().overlaps(Pedals.of(left))
+  }
+
+  claim every loom: Stringing {
+    if clues.allow(loom) and grows_into(begun, left, loom) {
+      every tied in begun.raisers { all_allow(settled, tied) }
+    }
+  } by {
+    prove every thread, tied in begun.raisers {
+      every note in settled { note.allows(tied) }
+    } by {
+      other_pedals_are_ignored(note, tied, loom.raisers[thread])
+    }
+  }
+}
+
 proof fn other_pedals_are_ignored(note: Note, one: Pedals, other: Pedals) {
   require every pedal: Pedal {
     if note.pedals().has(pedal) { one.has(pedal) == other.has(pedal) }
@@ -166,12 +160,32 @@ proof fn other_pedals_are_ignored(note: Note, one: Pedals, other: Pedals) {
   claim note.allows(one) == note.allows(other)
 }
 
-proof fn each_pedal_pays_one(loom: Stringing, pedals: [Pedal], owed: [Row]) {
-  require owed.all_distinct(row => row)
-  claim if pays(loom, pedals, owed) { owed.size <= pedals.size }
+// Once the first pedal has this row, there has to be a pedal left for each row that's still owed.
+proof fn the_rest_pay_the_rest(left: [Pedal], row: Row, owed: [Row], still_owed: [Row]) {
+  require left.size > 0 and still_owed.all_distinct(it => it)
+  require every other in still_owed { owed.has(other) and other != row }
+  claim every loom: Stringing {
+    if pays(loom, left, owed) and loom.weave(Pedals.of([left[0]])) == row {
+      pays(loom, left[1..], still_owed) and still_owed.size < left.size
+    }
+  } by {
+    prove pays(loom, left[1..], still_owed)
+    pigeonhole(still_owed, it => it, left[1..].map(pedal => loom.weave(Pedals.of([pedal]))))
+  }
+}
 
-  if pays(loom, pedals, owed) {
-    pigeonhole(owed, row => row, pedals.map(pedal => loom.weave(Pedals.of([pedal]))))
+proof fn own_rows_are_paid(clues: Clues, order: [Pedal], owed: [Row]) {
+  require every row in clues.rows { row.size == clues.width }
+  require every pedal: Pedal { order.has(pedal) == clues.pedals.has(pedal) }
+  require every row in owed { clues.rows.has(row) and clues.takes_one_pedal(row) }
+  claim every loom: Stringing {
+    if clues.allow(loom) { pays(loom, order, owed) }
+  } by {
+    prove every row in owed {
+      any pedal in order { loom.weave(Pedals.of([pedal])) == row }
+    } by {
+      own_row_is_given(clues, loom, row)
+    }
   }
 }
 
@@ -192,16 +206,4 @@ proof fn own_row_is_given(clues: Clues, loom: Stringing, row: Row) {
       }
     }
   }
-}
-
-fn without_repeats<T: Equal + Copy>(items: [T]) -> List<T> {
-  claim every item: T { result.has(item) == items.has(item) }
-  claim result.all_distinct(item => item)
-
-  var kept = List<T>()
-  for item in items {
-    if not kept.has(item) { kept.push(item) }
-  }
-
-  kept
 }

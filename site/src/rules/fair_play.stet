@@ -17,7 +17,6 @@ pub fn follow_the_guild(puzzle: Puzzle) -> Game {
   }
 
   for spent in 0..puzzle.yarn() {
-    invariant identical(game.puzzle, puzzle) and game.stage == :studying
     invariant game.sampler.size <= spent
     invariant is_enough(puzzle.yarn() - spent, game.possible_looms(), puzzle.pedals)
 

@@ -17,7 +17,6 @@ pub fn mend_flawlessly(puzzle: Puzzle) -> Game {
     invariant identical(game.puzzle, puzzle) and game.strip.size == at
     invariant game.stage == :weaving or game.stage == :woven
     invariant game.sampler.is_empty() and not game.was_chart_returned and not game.was_row_flawed
-    invariant not game.was_guild_asked
 
     game.weave_strip(pressed)
   }

@@ -51,8 +51,6 @@ pub fn shortest_plan(looms: [Stringing], pedals: Pedals, most_rows: Size) -> Pla
 
   if looms.size <= 1 { return Plan { rows: 0, opening: none } }
   for rows in 1..=most_rows {
-    invariant every fewer in 0..rows { not is_enough(fewer, looms, pedals) }
-
     if first_opening(looms, pedals, rows) is some(opening) {
       proof more_rows_are_enough(rows, most_rows, looms, pedals)
       return Plan { rows, opening }
@@ -73,14 +71,9 @@ fn first_opening(looms: [Stringing], pedals: Pedals, rows: Size) -> Pedals? {
     if can_press(pedals, pressed) and is_sure(pressed, looms, pedals, rows) { return pressed }
   }
 
-  prove every pressed: Pedals { not opens_plan(pressed, rows, looms, pedals) } by {
-    every_press_is_listed(pressed)
-  }
-
+  prove every pressed: Pedals { not opens_plan(pressed, rows, looms, pedals) }
   none
 }
-
-proof fn every_press_is_listed(pressed: Pedals) { claim pressed.is_empty() or presses.has(pressed) }
 
 // Whether the rest of the rows are enough, however the row of these pedals comes out.
 fn is_sure(pressed: Pedals, looms: [Stringing], pedals: Pedals, rows: Size) -> Bool {
@@ -91,14 +84,6 @@ fn is_sure(pressed: Pedals, looms: [Stringing], pedals: Pedals, rows: Size) -> B
 
   for truth in looms {
     left = looms.filter(loom => loom.weaves_like(truth, pressed))
-    prove identical(left, left_after(pressed, truth, looms)) by {
-      filter_same(
-        looms,
-        it => it.weaves_like(truth, pressed),
-        it => it.weave(pressed) == truth.weave(pressed),
-      )
-    }
-
     if left.size <= 1 { continue }
     if rows == 1 or first_opening(left, pedals, rows - 1) is none { return false }
   }
@@ -133,7 +118,6 @@ pub proof fn enough_for_fewer(rows: Int, few: [Stringing], many: [Stringing], pe
   claim if is_enough(rows, many, pedals) { is_enough(rows, few, pedals) }
   decreases max(rows, 0)
 
-  pigeonhole(few, loom => loom, many)
   if rows > 0 {
     prove every pressed: Pedals {
       every truth in few {
