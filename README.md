@@ -6,7 +6,7 @@ A puzzle. A robe has lost a strip, and the loom that wove it has its workings un
 2. **Fill in the chart** of threads, frames and pedals, and check it. If it's right, the cloth comes off.
 3. **Weave the missing strip,** and see it sewn between its neighbors.
 
-There are seven robes from the village, which bring in five kinds of note, and then as many as you like from the market. The keys A to F choose pedals, and W weaves. Your work is saved in the browser.
+There are seven robes from the village, which bring in five kinds of note, and then as many as you like from the market. The guild has a harder series of its own. The keys A to F choose pedals, and W weaves. Your work is saved in the browser.
 
     stet run --watch    # serves it at http://127.0.0.1:8080
     stet prove          # proves the rules
@@ -15,20 +15,23 @@ There are seven robes from the village, which bring in five kinds of note, and t
 
 It's written in Stet, and needs Node 22.15 or later. Stet's pages are experimental, and this one has been tried only in Chromium.
 
+## A question for the owner
+**Should a paid check on a guild robe say less?** As on any robe, the loom spends its row on the first pedal that the chart gets wrong, and case 4 of the guild's ticket pins that. So a player who knows the rule learns that the earlier pedals were right, which no woven row has shown. The count and the guild's answer ignore it, and it costs the seal for insight, so it's been left.
+
 ## The guild's robes
 G1, G2 and so on are a harder series, in which the cloth is the evidence. They have their own section of "Robes", open from the start, and "Next robe" stays in its series.
 
 - **The robe's rows are on the paper** throughout the study, without their pedals. Each pedal, pressed alone, wove one of them, and any other row took several. A row has a tick while some pedals would weave it on your chart. The notes' hints say what to look for, and name no row to weave.
-- **A possible loom** is a way to give each pedal one of the robe's rows, such that the notes hold, every robe row can be woven, and every row of the study comes out as it did. The study counts them. Nothing in that stops two pedals from having the same row.
+- **A possible loom** is a way to give each pedal one of the robe's rows, such that the notes hold, every robe row can be woven, and every row of the study comes out as it did. The study counts them, beside the yarn. Two pedals could have the same row, but no robe is offered on which that's possible.
 - **The yarn** is the fewest rows that are sure to leave one possible loom, when each may be chosen after seeing the last.
-- **"Ask the guild"** names the first row of a shortest such plan from here, whatever yarn is left. Ties go to fewer pedals, and then by the alphabet. It costs no yarn, loses the seal for insight, and is off once one loom is left.
+- **"Ask the guild"** names the first row of a shortest such plan from here, whatever yarn is left. Ties go to fewer pedals, and then by the alphabet. It costs no yarn, loses the seal for insight, and is off once one loom is left. The answer is the paper's advice until the next move, and asking again loses nothing more.
 - **Two more faults are free to check,** after the four below and in this order: a pedal alone weaves none of the robe's rows, or no pedals would weave one of them. The first such pedal or row is named.
-- **From G3 on,** a robe has five or six pedals, one or two notes, 8 to 48 possible looms, and yarn for one or two rows. It has at most 17 threads, 8 frames and 8 rows. Its rows all differ, some take several pedals, and every thread is up in one and down in another.
-- **On a phone** the notes are on the paper during the study, under the robe's rows, so that they can all be seen at once.
+- **From G3 on,** a robe has five or six pedals, one or two notes, 8 to 48 possible looms, and yarn for one or two rows. It has at most 17 threads, 8 frames and 8 rows. Its rows all differ, some take several pedals, and every thread is up in one and down in another. The hidden loom is drawn evenly from the possible ones.
+- **On a phone** the notes are on the paper during the study, under the robe's rows, so that they can all be seen at once. In any window, the advice sticks to the top during that study.
 
 ## What the brief left open
 - **Running out of yarn doesn't end the game.** You borrow more, and lose the seal for thrift. Repeating a row is free, and the strip has yarn of its own.
-- **Checking a chart is free if you could have seen its fault,** which means just these, looked for in this order: a thread has no frame, the chart goes against a row that you've woven, it goes against a note that names pedals, or a pedal has fewer than two marks. Every mark counts, even on a frame with no threads, and the first such pedal in the alphabet is named. Any other wrong chart costs the row that disproves it, and the seal for insight.
+- **Checking a chart is free if you could have seen its fault,** which on a robe from the village or the market means just these, looked for in this order: a thread has no frame, the chart goes against a row that you've woven, it goes against a note that names pedals, or a pedal has fewer than two marks. Every mark counts, even on a frame with no threads, and the first such pedal in the alphabet is named. Any other wrong chart costs the row that disproves it, and the seal for insight.
 - **A check that's been paid for stays paid for.** The first version charged for a pedal with too few marks, so the checks in its saves are replayed on its terms.
 - **A wrong row of the strip** is unpicked by the next try, and loses the seal for care. You weave the pattern once, and it's repeated there and back for the robe's length.
 - **"Start over" gives another try at the seals,** on the same loom, and wipes the old ones.
@@ -51,39 +54,57 @@ These are proved for every loom, chart and game, in site/src/rules.
 | The chart and the rows use only pedals that the loom has. | `Game` |
 | Marking the chart changes just that mark, and rubbing it out leaves it blank. Neither costs anything. | `Game.set_frame`, `Game.toggle_tie`, `Game.clear_chart` |
 | Each new row in the study costs one row of yarn. Nobody pays twice for the same pedals, or borrows while they have yarn left. | `Game`, `Game.weave_sample`, `Game.yarn_left` |
-| Checking a wrong chart is free, and loses no seal, exactly when it has one of the faults listed above. Otherwise it costs one row, which proves it wrong, and the seal for insight. The first version's checks go by the same rule, without the last fault. | `Game.present_chart`, `Game.shows_fault` |
+| Checking a wrong chart is free, and loses no seal, exactly when it has one of the faults listed above. Otherwise it costs one row, which proves it wrong, and the seal for insight. The first version's checks go by the same rule, with only the first three faults. | `Game.present_chart`, `Game.shows_fault` |
 | A fault that's pointed out is really there, and a frame with no threads is never said to go against a note. | `Game`, `Game.broken_note` |
 | A pedal is named for too few marks only if the chart has none of the other three faults, and it's the first such pedal. The order of those three is only tested. | `Game.present_chart` |
 | When a row is said to prove the chart wrong, it has a cross. No thread that the chart gets right is crossed. | `crossed_threads` |
-| The yarn is enough, without luck. It pays for the *thrifty rows*, which are those in the notes' hints and one for each pedal that no note mentions. Any finished chart that gets them right and follows the notes is accepted. | `yarn_is_enough`, `thrifty_rows_show_every_fault` |
-| A player who weaves just the thrifty rows, and all of them before checking, borrows no yarn and keeps the seal for insight, however they mark the chart. | `replay` |
+| On a robe from the village or the market, the yarn is enough, without luck. It pays for the *thrifty rows*, which are those in the notes' hints and one for each pedal that no note mentions. Any finished chart that gets them right and follows the notes is accepted. | `yarn_is_enough`, `thrifty_rows_show_every_fault` |
+| On those robes, a player who weaves just the thrifty rows, and all of them before checking, borrows no yarn and keeps the seal for insight, however they mark the chart. | `replay` |
 | A mended robe has each seal unless the player made the slip that it names. | `is_earned`, and the claims on each move |
 | Replaying saved moves never panics or hangs, whatever they are. | `replay` |
 
+These are proved for every guild robe, whichever possible loom is under the cloth.
+
+| Rule | Where |
+|-|-|
+| The count has each possible loom once, and nothing else. The hidden loom is always among them. | `Game.possible_looms`, `Clues.allow`, `the_hidden_loom_is_possible` |
+| The yarn is sure to be enough to leave one, and no less would be. | `Evidence` |
+| While several are left the guild has an answer, and it begins a shortest plan from there. How ties are broken is only tested. | `Game.guild_answer` |
+| From the start, the rows that the guild names leave just the hidden loom, with no yarn borrowed. | `follow_the_guild` |
+| With one loom left, a chart that has no free fault is accepted. | `one_loom_shows_every_fault` |
+| If two looms could be under one robe, and the rows so far came out alike on both, then the count, the yarn, the guild's answer, the ticks and any free fault are the same on both. | `only_rows_tell_looms_apart`, `Puzzle.for_guild`, `Game.present_chart` |
+| Asking costs no yarn and loses the seal for insight. With one loom left, after the study, or on another kind of robe, it does nothing. | `Game.ask_guild`, `is_earned` |
+| A robe row has a tick exactly when some pedals would weave it on the chart. | `Game.is_ticked` |
+| The guild's two faults are named only on its robes, after the other four and in their order, and each names the first that there is. | `Game.present_chart` |
+
 On the page, it's proved that `bench.start_over` and `bench.clear_chart` are only called after a yes in a dialog (app.stet). That rests on Stet's experimental model of pages. What the dialogs ask is only tested. So is that nothing else in bench.stet wipes a save. It's also proved that `bench.play` saves no check on the first version's terms.
 
-That the notes are true, that each pedal lifts at least two frames and that each frame has a thread are checked whenever a puzzle is made. It's proved that no puzzle gets round that check.
+That the notes are true, that each pedal lifts at least two frames and that each frame has a thread are checked whenever a puzzle is made. So is that each of a guild robe's pedals wove one of its rows. It's proved that no puzzle gets round that check.
 
 The proofs start from a puzzle and a list of moves, and stop at the `Game` and its crosses. They take a note to mean what `Note.allows` says.
 
 ## What's only tested
-- **That a robe's number always gives the same puzzle.** A save holds only numbers and moves, so with another loom a mended robe would come back torn. That rules out changing a village puzzle, adding an eighth, or changing what rules/invent.stet draws. Tests pin robes 1 to 300.
+- **That a robe's number always gives the same puzzle.** A save holds only numbers and moves, so with another loom a mended robe would come back torn. That rules out changing a village puzzle, adding an eighth, or changing what rules/invent.stet or rules/invent_guild.stet draws. Tests pin robes 1 to 300, and G1 to G300.
 - That the first version's saves come back as they were. Tests load two of them, and pin the rows, the yarn and the seal for insight in 500 games of its moves.
+- That a save from before the guild comes back as it was, and that the two series keep their work apart.
 - That each click makes the right move, and that `replay` hands each move to the right rule.
-- All that the page shows and says. Page tests read back the cloth, the robe, the chart, the advice, the yarn and the seals, measure the frames' labels, and mend the first eight robes from start to finish.
+- All that the page shows and says. Page tests read back the cloth, the robe, the chart, the advice, the yarn and the seals, measure the frames' labels, and mend the first eight robes, G1 and G2 from start to finish.
 - That the page shows no row before it's woven, and no frame before the chart is accepted.
 - That each note's words, and its hint, say what its rule does.
 - That the market finds a puzzle for a number, and that after the first robe there's less yarn than pedals. Robes up to 300 are tried for both, and others at random for the first.
-- That a woven row is in sight, and that the page moves only for that. Each kind of row is tried on robe 7, in five sizes of window.
-- That a double click on "Sew it into the robe" doesn't land on "Next robe".
+- That the guild finds a puzzle for a number, within the limits above. Robes up to G300 are tried, and others at random. G3 to G102 are also tried for their variety and for being made within a second, and are compared with a slow model of the count, the yarn and the guild's first answer.
+- That a woven row is in sight, and that the page moves only for that. Each kind of row is tried on robe 7, in five sizes of window, and a study row on G2 in three.
+- That at 360 by 740 the notes and the rows fit together, with the hints folded, on G2 and on a robe as tall as any.
+- That a double click on the strip's last row doesn't sew, and that one on "Sew it into the robe" doesn't land on "Next robe".
 - Saving, the notice about a save that can't be read, two tabs at once, the keys, which tune is played, and fitting a phone.
 
 No test listens to the sound or watches the animation. The hidden loom is in the page's script, so someone who wants to cheat can.
 
 ## The code
-site/src/rules has the rules, with no vars or views. bench.stet has the page's state, which is saved as a list of moves and replayed through those rules. coach.stet has what the page says, sight.stet scrolls to a woven row, and views/ has what it draws.
+site/src/rules has the rules, with no vars or views. For the guild, clues.stet finds the possible looms, plan.stet tells them apart, and fair_play.stet has the promises. bench.stet has the page's state, which is saved as a list of moves and replayed through those rules. coach.stet has what the page says, sight.stet scrolls to a woven row, and views/ has what it draws.
 
 The page uses Stet's look, icons, dialogs, shortcuts and list keys. It leaves out these parts:
 - extra/data_table, since the chart is a grid of marks that has to line up with the cloth, and has no records to sort or filter.
 - extra/undo, since a second click takes a mark back, and spent yarn mustn't come back.
+- Tabs for the two series, since the wardrobe shows both at once, as sections.
 - Toasts and tooltips, since the advice and the hints have to stay in sight while you think, on a touch screen too. The notice about a save is the look's `alert`, since on a phone a toast that stayed would cover the pedals or the advice.

@@ -25,6 +25,7 @@ fn keeps_the_limits(puzzle: Puzzle) -> Bool {
     and puzzle.loom.ties.size <= 8
     and Set.of(rows).size == rows.size <= 8
     and rows.any(row => not alone.has(row))
+    and evidence_of(puzzle).looms.all(loom => Set.of(as_slow(loom, alone.size)).size == alone.size)
     and rows.all(row => row.has(true) and row.has(false))
     and every thread in 0..puzzle.loom.width() {
       rows.any(row => row[thread]) and rows.any(row => not row[thread])
