@@ -377,6 +377,17 @@ pub fn Game.is_ticked(self, at: Size) -> Bool {
 
 pub fn Game.visible_fault(self, terms: Terms) -> News? {
   claim (result is not none) == @shows_fault(terms)
+  claim if result is some(:chart_with_stray_pedal(_) | :chart_against_robe(_)) {
+    @has_only_guild_faults()
+  }
+
+  claim if result is some(:chart_with_stray_pedal(pedal)) {
+    every earlier: Pedal { Int(earlier) >= Int(pedal) or not @is_stray(earlier) }
+  }
+
+  claim if result is some(:chart_against_robe(at)) {
+    (every pedal: Pedal { not @is_stray(pedal) }) and every earlier in 0..at { @is_ticked(earlier) }
+  }
 
   if not @chart.is_complete() { return :chart_unfinished }
   if @sampler.first_where(pressed => @chart.weave(pressed) != @row(pressed)) is some(pressed) {
