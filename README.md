@@ -92,7 +92,7 @@ The proofs start from a puzzle and a list of moves, and stop at the `Game` and i
 - That the page shows no row before it's woven, and no frame before the chart is accepted.
 - That each note's words, and its hint, say what its rule does.
 - That the market finds a puzzle for a number, and that after the first robe there's less yarn than pedals. Robes up to 300 are tried for both, and others at random for the first.
-- That the guild finds a puzzle for a number, within the limits above. Robes up to G300 are tried, and others at random. G3 to G102 are also tried for their variety and for being made within a second, and are compared with a slow model of the count, the yarn and the guild's first answer.
+- That the guild finds a puzzle for a number, within the limits above. Robes up to G300 are tried, and others at random. G3 to G102 are also tried for their variety and for being made within a second of the tests' reckoned time, and are compared with a slow model of the count, the yarn and the guild's first answer.
 - That a woven row is in sight, and that the page moves only for that. Each kind of row is tried on robe 7, in five sizes of window, and a study row on G2 in three.
 - That at 360 by 740 the notes and the rows fit together, with the hints folded, on G2 and on a robe as tall as any.
 - That a double click on the strip's last row doesn't sew, and that one on "Sew it into the robe" doesn't land on "Next robe".

@@ -1,4 +1,5 @@
 import crc
+import tasks
 import ./evidence { Evidence }
 import ./game { Game }
 import ./helpers { picture, shorthand }
@@ -37,9 +38,15 @@ test "G3 to G300 keep the limits" {
   expect keeps_the_limits(guild_robe(each(3..=300)).puzzle)
 }
 
+// A test's CPU time is reckoned from its calls and loop passes, so it's the same on any machine.
 test "each of G3 to G102 is ready to play within a second" {
-  set_time_limit(1s)
-  expect Game(guild_robe(each(3..=102)).puzzle).possible_looms().size >= 8
+  set_time_limit(120s)
+  number: RobeNumber = each(3..=102)
+  looms = tasks.isolated(limits: tasks.Limits { cpu: :total(1s) }, () => {
+    Game(guild_robe(number).puzzle).possible_looms().size
+  })
+
+  expect looms >= 8
 }
 
 test "any later number has a robe that keeps the limits, and always the same one" (
