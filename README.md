@@ -6,7 +6,7 @@ A puzzle. A robe has lost a strip, and the loom that wove it has its workings un
 2. **Fill in the chart** of threads, frames and pedals, and check it. If it's right, the cloth comes off.
 3. **Weave the missing strip,** and see it sewn between its neighbors.
 
-There are seven robes from the village, which bring in five kinds of note, and then as many as you like from the market. The guild has a harder series of its own. The keys A to F choose pedals, and W weaves. Your work is saved in the browser.
+There are seven robes from the village, which bring in five kinds of note, and then as many as you like from the market. The guild has a harder series of its own. The keys A to F choose pedals, and W weaves. "Undo", Ctrl+Z or Cmd+Z takes back the latest change to the chart. Your work is saved in the browser.
 
     stet run --watch    # serves it at http://127.0.0.1:8080
     stet prove          # proves the rules
@@ -16,7 +16,14 @@ There are seven robes from the village, which bring in five kinds of note, and t
 It's written in Stet, and needs Node 22.15 or later. Stet's pages are experimental, and this one has been tried only in Chromium.
 
 ## A question for the owner
-**Should a paid check on a guild robe say less?** As on any robe, the loom spends its row on the first pedal that the chart gets wrong, and case 4 of the guild's ticket pins that. So a player who knows the rule learns that the earlier pedals were right, which no woven row has shown. The count and the guild's answer ignore it, and it costs the seal for insight, so it's been left.
+**Should "Undo" ever take back more than a change to the chart?** The ticket says "the latest step", and doesn't say whether a woven row, a check or a question to the guild is one. But no move may take back a row or a lost seal, or change an accepted chart: a player could weave a row, read it and have the yarn back. So "Undo" passes over those, to the latest change to the chart.
+
+## Undo
+- **"Undo", Ctrl+Z or Cmd+Z takes back the latest step** on the open robe, without asking and at no cost, and then the one before. There's no redo. The keys do nothing while a dialog is open, and holding them takes back only one step.
+- **A step is a change to the chart:** a mark that's made, moved or taken off, or the whole of a "Rub out". Rubbing out a blank chart changes nothing, so it isn't one.
+- **Rows, yarn, lost seals and the chosen pedals stay as they are.** The ticks, the crosses and the advice follow the chart, as they do after any mark.
+- **The button is beside "Rub out",** and is off when there's no step to take back. Once the chart is accepted both buttons go, and the keys do nothing.
+- **Each robe has its own steps,** with no limit. They last through a reload, and those in saves from before "Undo" count too. "Start over" wipes them, and can't be undone.
 
 ## The guild's robes
 G1, G2 and so on are a harder series, in which the cloth is the evidence. They have their own section of "Robes", open from the start, and "Next robe" stays in its series.
@@ -26,6 +33,7 @@ G1, G2 and so on are a harder series, in which the cloth is the evidence. They h
 - **The yarn** is the fewest rows that are sure to leave one possible loom, when each may be chosen after seeing the last.
 - **"Ask the guild"** names the first row of a shortest such plan from here, whatever yarn is left. Ties go to fewer pedals, and then by the alphabet. It costs no yarn, loses the seal for insight, and is off once one loom is left. The answer is the paper's advice until the next move, and asking again loses nothing more.
 - **Two more faults are free to check,** after the four below and in this order: a pedal alone weaves none of the robe's rows, or no pedals would weave one of them. The first such pedal or row is named.
+- **A paid check spends its row on the first pedal that the chart gets wrong,** as on any robe. So a player who knows that learns that the earlier pedals were right. The count and the guild's answer go only by the woven rows.
 - **From G3 on,** a robe has five or six pedals, one or two notes, 8 to 48 possible looms, and yarn for one or two rows. It has at most 17 threads, 8 frames and 8 rows. Its rows all differ, some take several pedals, and every thread is up in one and down in another. The hidden loom is drawn evenly from the possible ones.
 - **On a phone** the notes are on the paper during the study, under the robe's rows, so that they can all be seen at once. In any window, the advice sticks to the top during that study.
 
@@ -37,6 +45,7 @@ G1, G2 and so on are a harder series, in which the cloth is the evidence. They h
 - **"Start over" gives another try at the seals,** on the same loom, and wipes the old ones.
 - **A row that's just been woven is in sight,** whole, on the loom or on the paper. That includes a repeated row, and one that a check spends. If it's in sight already the page doesn't move. Otherwise it scrolls to the nearer copy, and the pedals come too.
 - **"Sew it into the robe" takes the place of the button for weaving** after the strip's last row. The second click of a double click doesn't press it, however slow.
+- **"Robes" opens with the bench's robe in sight,** whole, and "Close" stays in sight however far the robes are scrolled.
 - **A save that can't be read** gives a new game, and a notice that stays until it's dismissed or the page is reloaded. The next move sets the old save aside under the key "covered-loom.unread", so a reload before then shows the notice again. A tab that's already open keeps the game that it has, with no notice. Only a save from a later version, or one edited by hand, is unreadable.
 
 ## The rules, and what's proved
