@@ -31,10 +31,12 @@ pub type News =
   | row_flawed(pressed: Pedals)
 
 // `sampler` and `strip` hold the pedals that were pressed for each of their rows. The strip has
-// yarn of its own, so only the sampler's rows count as spent.
+// yarn of its own, so only the sampler's rows count as spent. A step is a change to the chart, and
+// `earlier_charts` has the chart as it was before each step that hasn't been undone, oldest first.
 pub type Game {
   pub readonly puzzle: Puzzle,
   pub readonly chart: Chart,
+  pub readonly earlier_charts: List<Chart> = [],
   pub readonly stage: Stage = :studying,
   pub readonly sampler: List<Pedals> = [],
   pub readonly strip: List<Pedals> = [],
@@ -49,6 +51,13 @@ pub type Game {
   claim every tied in @chart.ties { @puzzle.pedals.includes(tied) }
   claim every pressed in @sampler { can_press(@puzzle.pedals, pressed) }
   claim every pressed in @strip { can_press(@puzzle.pedals, pressed) }
+
+  // Any earlier chart could be put back.
+  claim every earlier in @earlier_charts {
+    earlier.width() == @chart.width()
+      and earlier.ties.size == @chart.ties.size
+      and every tied in earlier.ties { @puzzle.pedals.includes(tied) }
+  }
 
   // Nobody pays twice for the same pedals.
   claim every later in 0..@sampler.size {
@@ -114,6 +123,7 @@ pub type Game {
 pub fn Game.new(take puzzle: Puzzle) -> Game {
   claim identical(result.puzzle, puzzle)
   claim result.stage == :studying and result.sampler.is_empty() and result.chart.is_blank()
+  claim result.earlier_charts.is_empty()
   claim not result.was_chart_returned and not result.was_guild_asked and not result.was_row_flawed
 
   chart = Chart.blank(puzzle.loom.width(), puzzle.loom.ties.size)
@@ -231,12 +241,13 @@ pub fn Game.set_frame(edit self, thread: Size, frame: Size?) {
   }
 
   claim @chart.ties == old @chart.ties
-  claim identical(self, Game { ..old self, chart: @chart, news: @news })
+  claim is_step(old self, self)
 
   if @stage != :studying or thread >= @chart.width() { return }
   if frame is some(chosen) and chosen >= @chart.ties.size { return }
-  @chart.set_frame(thread, frame)
-  @news = :nothing
+  var marked = @chart
+  marked.set_frame(thread, frame)
+  @step_to(marked)
 }
 
 pub fn Game.toggle_tie(edit self, frame: Size, pedal: Pedal) {
@@ -249,19 +260,61 @@ pub fn Game.toggle_tie(edit self, frame: Size, pedal: Pedal) {
   }
 
   claim @chart.threading == old @chart.threading
-  claim identical(self, Game { ..old self, chart: @chart, news: @news })
+  claim is_step(old self, self)
 
   if @stage != :studying or frame >= @chart.ties.size or not @puzzle.pedals.has(pedal) { return }
-  @chart.toggle_tie(frame, pedal)
-  @news = :nothing
+  var marked = @chart
+  marked.toggle_tie(frame, pedal)
+  @step_to(marked)
 }
 
 pub fn Game.clear_chart(edit self) {
   claim if @stage == :studying { @chart.is_blank() }
-  claim identical(self, Game { ..old self, chart: @chart, news: @news })
+  claim is_step(old self, self)
 
   if @stage != :studying { return }
-  @chart = Chart.blank(@chart.width(), @chart.ties.size)
+  @step_to(Chart.blank(@chart.width(), @chart.ties.size))
+}
+
+// A chart that's the same makes no step, since undoing it would seem to do nothing.
+fn Game.step_to(edit self, take chart: Chart) {
+  proved require @stage == :studying
+  proved require chart.width() == @chart.width() and chart.ties.size == @chart.ties.size
+  proved require every tied in chart.ties { @puzzle.pedals.includes(tied) }
+
+  if chart != @chart { @earlier_charts.push(replace(edit @chart, chart)) }
+  @news = :nothing
+}
+
+// Whether a move cost nothing, and kept the chart for undoing just if it changed it.
+spec fn is_step(before: Game, after: Game) -> Bool {
+  (chart, earlier_charts, news) = (after.chart, after.earlier_charts, after.news)
+  identical(after, Game { ..before, chart, earlier_charts, news })
+    and earlier_charts
+      == if chart == before.chart {
+        before.earlier_charts
+      } else {
+        before.earlier_charts + [before.chart]
+      }
+}
+
+pub fn Game.can_undo(self) -> Bool { @stage == :studying and not @earlier_charts.is_empty() }
+
+// Takes back the latest step. The rows that have been woven since then stay, and stay paid for.
+pub fn Game.undo(edit self) {
+  claim if old (@stage == :studying and @earlier_charts.size > 0) {
+    @earlier_charts + [@chart] == old @earlier_charts and identical(self, Game {
+      ..old self,
+      chart: @chart,
+      earlier_charts: @earlier_charts,
+      news: :nothing,
+    })
+  } else {
+    identical(self, old self)
+  }
+
+  if @stage != :studying { return }
+  @chart = @earlier_charts.pop() else return
   @news = :nothing
 }
 
@@ -270,7 +323,7 @@ pub fn Game.clear_chart(edit self) {
 pub fn Game.present_chart(edit self, terms: Terms = :current) {
   claim if old @stage == :studying { (@stage == :weaving) == old @chart.fits(old @puzzle.loom) }
   claim identical(@chart, old @chart) and @was_row_flawed == old @was_row_flawed
-  claim @was_guild_asked == old @was_guild_asked
+  claim @was_guild_asked == old @was_guild_asked and @earlier_charts == old @earlier_charts
   claim if old @stage != :studying { identical(self, old self) }
 
   // A wrong chart costs a row and the seal for insight, unless its fault could have been seen.
@@ -432,7 +485,7 @@ pub fn Game.weave_strip(edit self, pressed: Pedals) {
   spec is_match = is_tried and old (@row(pressed) == @puzzle.pattern[@strip.size])
   claim @strip == if is_match { old @strip + [pressed] } else { old @strip }
   claim @sampler == old @sampler and @was_chart_returned == old @was_chart_returned
-  claim @was_guild_asked == old @was_guild_asked
+  claim @was_guild_asked == old @was_guild_asked and @earlier_charts == old @earlier_charts
   claim if not is_tried { identical(self, old self) }
   claim if is_tried {
     @news == if is_match { News.row_matched(pressed) } else { :row_flawed(pressed) }

@@ -17,6 +17,7 @@ pub type Move =
   | weave_strip(pressed: Pedals)
   | sew
   | ask_guild
+  | undo
 
 pub Move is Json
 
@@ -69,6 +70,7 @@ pub fn replay(puzzle: Puzzle, moves: [Move]) -> Game {
       :weave_strip(pressed) => game.weave_strip(pressed)
       :sew => game.sew()
       :ask_guild => game.ask_guild()
+      :undo => game.undo()
     }
   }
 

@@ -15,6 +15,7 @@ test "a move that's out of turn or off the chart is ignored" {
   move = each(
     Move.sew,
     :ask_guild,
+    :undo,
     :weave_strip(Pedals.named("AB")),
     :set_frame(9, 0),
     :set_frame(0, 4),
