@@ -123,6 +123,11 @@ pub fn mark_tie(frame: Size, pedal: Pedal) { play(:toggle_tie(frame, pedal)) }
 
 pub fn clear_chart() { play(:clear_chart) }
 
+// With nothing to take back no move is saved, or an untouched robe would count as begun.
+pub fn undo() {
+  if @game.can_undo() { play(:undo) }
+}
+
 pub fn ask_guild() { play(:ask_guild) }
 
 // A chart that's sent back comes with a row, so the loom is shown weaving it.

@@ -1,10 +1,8 @@
-import test_tabs { BrowserTab, css, open_tab }
+import test_tabs { css, open_tab }
 import ./sound { Speaker }
-import ./playing { Silence, advice, cloth_in, fill_in, finish, open_robe, weave }
+import ./playing { Silence, advice, cloth_in, fill_in, finish, marks, open_robe, weave }
 
 with test_tabs, Speaker = Silence {}
-
-fn marks(tab: BrowserTab) -> Int { tab.count(css(".square[aria-pressed=true]")) }
 
 test "the chart's headings number its threads and frames as its squares and the advice do" {
   tab = open_tab("/")

@@ -1,6 +1,8 @@
 import test_tabs { BrowserTab, css, open_tab }
 import ./sound { Speaker }
-import ./playing { Silence, advice, cloth_in, fill_in, finish, open_guild_robe, open_robe, weave }
+import ./playing {
+  Silence, advice, cloth_in, fill_in, finish, open_guild_robe, open_robe, ticked, weave,
+}
 
 with test_tabs, Speaker = Silence {}
 
@@ -12,17 +14,6 @@ fn open_smock() -> BrowserTab {
   tab = open_tab("/")
   open_guild_robe(tab, 1)
   tab
-}
-
-// Spells the numbers of the robe's rows that have ticks.
-fn ticked(tab: BrowserTab) -> Text {
-  numbers = tab.texts(css(".robe-rows .row-number"))
-  var found = ""
-  for at, tick in tab.texts(css(".robe-rows .tick")) {
-    if tick == "✓" { found.add(numbers[at]) }
-  }
-
-  found
 }
 
 fn looms_and_yarn(tab: BrowserTab) -> Text { tab.texts(css(".looms, .yarn p")).join(". ") }

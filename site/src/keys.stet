@@ -1,9 +1,9 @@
-// The keys that work the loom.
+// The keys that work the loom, and undo a step on the chart.
 import widgets/shortcuts { Command, Listener }
 import ./bench
 import ./rules/pedals { Pedal }
 
-pub type Shortcut = choose(Pedal) | weave
+pub type Shortcut = choose(Pedal) | weave | undo
 
 var listener = Listener()
 
@@ -16,15 +16,16 @@ fn commands_for(pedals: [Pedal]) -> List<Command<Shortcut>> {
     keys: pedal.name,
   })
 
-  choosing + [Command { id: Shortcut.weave, label: "Weave a row", keys: "w" }]
+  choosing + [Command { id: Shortcut.weave, label: "Weave a row", keys: "w" }, Command { id: Shortcut.undo, label: "Undo", keys: "mod+z" }]
 }
 
 pub fn press(event: KeyEvent) {
-  // A key that's held down would make its pedal flicker.
+  // A key that's held down would make its pedal flicker, or undo steps that can't be redone.
   if event.repeat or not bench.can_weave { return }
   shortcut = @listener.press(event, @commands) else return
   match shortcut {
     :choose(pedal) => bench.choose(pedal)
     :weave => bench.weave()
+    :undo => bench.undo()
   }
 }

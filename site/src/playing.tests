@@ -47,7 +47,20 @@ pub fn fill_in(tab: BrowserTab, threading: Str, ties: Str) {
   }
 }
 
+pub fn marks(tab: BrowserTab) -> Int { tab.count(css(".square[aria-pressed=true]")) }
+
 pub fn advice(tab: BrowserTab) -> Text { tab.texts(css(".advice")).join("") }
+
+// Spells the numbers of the robe's rows that have ticks.
+pub fn ticked(tab: BrowserTab) -> Text {
+  numbers = tab.texts(css(".robe-rows .row-number"))
+  var found = ""
+  for at, tick in tab.texts(css(".robe-rows .tick")) {
+    if tick == "✓" { found.add(numbers[at]) }
+  }
+
+  found
+}
 
 // Charts the first robe's loom, with its frames in another order than the loom's.
 pub fn chart_the_coat(tab: BrowserTab) {

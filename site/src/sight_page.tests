@@ -213,3 +213,19 @@ test "a row that's repeated from under the guild's advice is brought out, in a w
   type_keys(tab, "aw")
   expect is_row_in_sight(tab, 500, 27, ".sampler li:first-child")
 }
+
+test "on a phone, the three buttons under the chart can be in sight together, in one line" {
+  set_time_limit(120s)
+  (width, height) = each((360, 740), (320, 568))
+  tab = open_window(width, height)
+  load_guild(tab, 1, [])
+  scroll_to(tab, furthest(tab, height).floor())
+  [undo, rub_out, check] = ["Undo", "Rub out", "Check my chart"].map(it => tab.bounding_box(it)) else panic("three buttons")
+  covers = tab.bounding_boxes(css(".controls, .advice"))
+  for box in [undo, rub_out, check] {
+    expect is_in_window(box, height) and not covers.any(cover => cover.overlaps(box))
+  }
+
+  expect undo.y == rub_out.y and undo.x + undo.width <= rub_out.x and rub_out.x + rub_out.width <= check.x
+  expect not tab.overflows_horizontally(css("html, .paper"))
+}

@@ -28,6 +28,10 @@ pub view Help(on.close) {
         "of its own."
       </li>
     </ol>
+    <p>
+      "“Undo”, Ctrl+Z or Cmd+Z takes back your latest change to the chart, even “Rub out”, until the "
+      "chart is accepted. It costs nothing, and gives back no yarn or seal. There’s no redo."
+    </p>
     <GuildRules/>
     <h3>"Keys"</h3>
     <shortcuts.Sheet commands={keys.commands}/>

@@ -22,8 +22,9 @@
 .tone-bad { background: #f4cdb9; color: #6e1a0e; }
 @container (width < 31rem) { .advice { min-height: 4.8rem; font-size: 0.97rem; } }
 
-footer { display: flex; justify-content: space-between; align-items: center; gap: 1rem; }
-footer .primary { background: var(--weft); color: white; }
+footer { display: flex; flex-wrap: wrap; align-items: center; gap: 0.25rem; }
+footer .ghost { padding-inline: 0.65rem; touch-action: manipulation; }
+footer .primary { margin-inline-start: auto; background: var(--weft); color: white; }
 
 /* With the robe's rows on it, the paper may be taller than any window. */
 .guild-study .advice { position: sticky; top: 0; z-index: 1; }

@@ -1,0 +1,191 @@
+import test_tabs { BrowserTab, css, open_tab }
+import ./sound { Speaker }
+import ./playing {
+  Silence, advice, chart_the_coat, fill_in, finish, marks, open_guild_robe, open_robe, ticked,
+  weave,
+}
+
+with test_tabs, Speaker = Silence {}
+
+// Whether the chart has these marks and no others.
+fn has_marks(tab: BrowserTab, squares: [Str]) -> Bool {
+  marks(tab) == squares.size and squares.all(square => is_marked(tab, square))
+}
+
+fn is_marked(tab: BrowserTab, square: Str) -> Bool {
+  tab.attribute(square, "aria-pressed") == "true"
+}
+
+fn rub_out(tab: BrowserTab) {
+  tab.click("Rub out")
+  tab.click("Rub it out")
+}
+
+test "each press takes back one more step, until the chart is blank" {
+  tab = open_tab("/")
+  expect tab.is_disabled("Undo")
+  fill_in(tab, "2", "")
+  fill_in(tab, "3", "A")
+  tab.click("Undo")
+  expect has_marks(tab, ["Thread 1 in frame 3"])
+  tab.click("Undo")
+  expect has_marks(tab, ["Thread 1 in frame 2"])
+  tab.click("Undo")
+  expect marks(tab) == 0 and tab.is_disabled("Undo")
+}
+
+test "the ticks, the crosses and the advice follow, and the pedals and the seals are left alone" {
+  tab = open_tab("/")
+  weave(tab, "A")
+  fill_in(tab, "212343212", "A AB BC C")
+  expect tab.is_visible("✓")
+  tab.click("Pedal A lifts frame 4")
+  expect not tab.is_visible("✓") and tab.name_of(css(".sampler svg")).ends_with("wrong at 5")
+  expect advice(tab).starts_with("Now mark which pedals")
+  tab.click("Pedal B")
+  tab.press("ctrl+z")
+  expect tab.count(css(".cross")) == 0 and tab.is_visible("✓") and tab.is_visible("Weave with B")
+  expect advice(tab).starts_with("Your chart explains every row so far.")
+  tab.click("Check my chart")
+  finish(tab, "AB A B C BC")
+  expect tab.texts(css(".earned b")) == ["Thrift", "Insight", "Care"]
+}
+
+test "a chart that was rubbed out comes back in one step, after a reload" {
+  tab = open_tab("/")
+  fill_in(tab, "212343212", "A AB BC C")
+  rub_out(tab)
+  tab.reload()
+  expect marks(tab) == 0
+  tab.click("Undo")
+  expect marks(tab) == 15 and is_marked(tab, "Pedal C lifts frame 4")
+  tab.click("Undo")
+  expect marks(tab) == 14 and not is_marked(tab, "Pedal C lifts frame 4")
+}
+
+test "a guild robe's ticks follow, and the keys do nothing from behind the help" {
+  set_time_limit(120s)
+  tab = open_tab("/")
+  open_guild_robe(tab, 1)
+  fill_in(tab, "21234543212", "AC A AD BD BC")
+  tab.click("Pedal C lifts frame 2")
+  expect ticked(tab) == "1256"
+  tab.click("How to play")
+  tab.press("ctrl+z")
+  tab.click("Close")
+  expect ticked(tab) == "1256" and marks(tab) == 21
+  tab.press("meta+z")
+  expect ticked(tab) == "123456" and marks(tab) == 20
+}
+
+test "the keys do nothing from behind any dialog, even after a click on its words" {
+  tab = open_tab("/")
+  fill_in(tab, "1", "")
+  tab.click(each("Robes", "How to play", "Rub out", "Start over"))
+  if each(false, true) { tab.click(css("dialog h2")) }
+  for key in ["ctrl+z", "meta+z", "escape"] { tab.press(key) }
+  expect marks(tab) == 1
+  tab.press("ctrl+z")
+  expect marks(tab) == 0
+}
+
+test "a double click takes back two steps, and never brings back one that was undone" {
+  tab = open_tab("/")
+  open_robe(tab, 2)
+  fill_in(tab, "12", "")
+  tab.click("Undo")
+  tab.click("Thread 3 in frame 3")
+  expect has_marks(tab, ["Thread 1 in frame 1", "Thread 3 in frame 3"])
+  tab.double_click("Undo")
+  expect marks(tab) == 0 and tab.is_disabled("Undo")
+}
+
+test "each robe has its own steps, and starting over wipes them" {
+  tab = open_tab("/")
+  fill_in(tab, "1", "")
+  open_guild_robe(tab, 1)
+  fill_in(tab, ".2", "")
+  open_robe(tab, 1)
+  tab.click("Undo")
+  expect marks(tab) == 0 and tab.is_disabled("Undo")
+  open_guild_robe(tab, 1)
+  expect has_marks(tab, ["Thread 2 in frame 2"]) and not tab.is_disabled("Undo")
+  tab.click("Start over")
+  tab.click("Yes, start over")
+  tab.press("ctrl+z")
+  expect marks(tab) == 0 and tab.is_disabled("Undo") and tab.is_disabled("Start over")
+}
+
+// The last version without "Undo" saved this.
+const before_undo: Str = embed "golden/before_undo.json"
+
+test "the steps in a save from before Undo count, and an undo lasts through a reload" {
+  tab = open_tab("/")
+  tab.store(:local, "covered-loom", before_undo)
+  tab.reload()
+  expect tab.is_visible("The Baker’s Wrap") and has_marks(tab, ["Thread 1 in frame 4"])
+  tab.click("Undo")
+  tab.reload()
+  expect has_marks(tab, ["Thread 1 in frame 3"])
+}
+
+test "a row that was woven since the step stays, and so does what it cost" {
+  tab = open_tab("/")
+  weave(tab, "A")
+  expect tab.is_disabled("Undo")
+  fill_in(tab, "212343212", "AC AB B C")
+  tab.click("Check my chart")
+  tab.click("Undo")
+  expect marks(tab) == 14 and not is_marked(tab, "Pedal C lifts frame 4")
+  expect tab.texts(css(".sampler b")) == ["A", "C"] and tab.is_visible("Yarn for 1 row")
+  fill_in(tab, "", "C - C C")
+  tab.click("Check my chart")
+  finish(tab, "AB A B C BC")
+  expect tab.texts(css(".earned b")) == ["Thrift", "Care"]
+}
+
+test "an accepted chart and its strip can't be undone" {
+  tab = open_tab("/")
+  chart_the_coat(tab)
+  weave(tab, "AB")
+  tab.press("ctrl+z")
+  expect marks(tab) == 15 and tab.is_visible("1 of 5 rows woven") and not tab.is_visible("Undo")
+}
+
+test "held keys take back one step, and Z alone or with Shift takes back none" {
+  tab = open_tab("/")
+  fill_in(tab, "123", "")
+  for key in ["z", "ctrl+shift+z", "meta+shift+z"] { tab.press(key) }
+  expect marks(tab) == 3
+  for key in ["ctrl", "z"] { tab.key_down(key) }
+  tab.key_repeat("z")
+  expect marks(tab) == 2
+}
+
+test "the keys still work after the button has turned itself off" {
+  tab = open_tab("/")
+  fill_in(tab, "1", "")
+  tab.click("Undo")
+
+  // Only a real browser has a layout, or drops the keys.
+  expect tab.bounding_box("Undo").width > 0.0
+  for key in ["a", "w"] { tab.press(key) }
+  expect tab.texts(css(".sampler b")) == ["A"]
+}
+
+test "two tabs share a robe's steps" {
+  (first, second) = (open_tab("/"), open_tab("/"))
+  fill_in(first, "1", "")
+  fill_in(second, ".2", "")
+  first.click("Undo")
+  for tab in [first, second] { expect has_marks(tab, ["Thread 1 in frame 1"]) }
+  second.click("Undo")
+  for tab in [first, second] { expect marks(tab) == 0 and tab.is_disabled("Undo") }
+}
+
+test "the help mentions the button and its keys" {
+  tab = open_tab("/")
+  tab.click("How to play")
+  expect tab.has_text(css(".help"), "“Undo”, Ctrl+Z or Cmd+Z takes back your latest change")
+  expect tab.has_text(css(".help .shortcuts"), "Undo")
+}
