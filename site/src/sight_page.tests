@@ -220,12 +220,45 @@ test "on a phone, the three buttons under the chart can be in sight together, in
   tab = open_window(width, height)
   load_guild(tab, 1, [])
   scroll_to(tab, furthest(tab, height).floor())
-  [undo, rub_out, check] = ["Undo", "Rub out", "Check my chart"].map(it => tab.bounding_box(it)) else panic("three buttons")
+  [undo, rub_out, check] = ["Undo", "Rub out", "Check my chart"].map(it => tab.bounding_box(it))
+    else panic("three buttons")
   covers = tab.bounding_boxes(css(".controls, .advice"))
   for box in [undo, rub_out, check] {
     expect is_in_window(box, height) and not covers.any(cover => cover.overlaps(box))
   }
 
-  expect undo.y == rub_out.y and undo.x + undo.width <= rub_out.x and rub_out.x + rub_out.width <= check.x
+  expect undo.y == rub_out.y
+    and undo.x + undo.width <= rub_out.x
+    and rub_out.x + rub_out.width <= check.x
   expect not tab.overflows_horizontally(css("html, .paper"))
+}
+
+// Whether the bench's robe and "Close" are both wholly inside the wardrobe, with the robe below it.
+fn is_open_robe_in_sight(tab: BrowserTab, height: Int) -> Bool {
+  (wardrobe, header) =
+    (tab.bounding_box(css(".wardrobe")), tab.bounding_box(css(".wardrobe > header")))
+  (robe, close) = (tab.bounding_box(css(".hanger[aria-current=true]")), tab.bounding_box("Close"))
+  is_in_window(wardrobe, height)
+    and close.y >= wardrobe.y
+    and robe.y >= header.y + header.height - slack
+    and robe.y + robe.height <= wardrobe.y + wardrobe.height + slack
+}
+
+test "the wardrobe opens with the bench's robe whole and in sight, and so is Close" {
+  set_time_limit(300s)
+  (width, height) = each((360, 740), (1280, 800), (320, 568), (568, 320))
+  tab = open_window(width, height)
+  for label in ["G1", "G40", "1", "5", "300"] {
+    number = RobeNumber((label.strip_prefix("G") else label).to_int() else panic("no number"))
+    if label.starts_with("G") { load_guild(tab, number, []) } else { load(tab, number, []) }
+    for _ in 0..2 {
+      tab.click("Robes")
+      wait(1s)
+      expect tab.texts(css(".hanger[aria-current=true] b")).join("").starts_with("{label}. ")
+      expect is_open_robe_in_sight(tab, height) and scrolled(tab) == 0.0
+      tab.scroll_by(css(".wardrobe"), 0.0, 5000.0)
+      expect is_in_window(tab.bounding_box("Close"), height)
+      tab.click("Close")
+    }
+  }
 }

@@ -1,4 +1,5 @@
 // A dialog with every robe, torn or mended, to choose from.
+import browser
 import widgets/dialog
 import ../bench
 import ../rules/moves { replay }
@@ -45,6 +46,7 @@ view Hanger(id: RobeId, on.choose) {
   <button
     class="plain hanger dye-{@robe.dye.name}"
     aria-current={id == bench.id}
+    on.mount={if id == bench.id { element.scroll_into_view(block: :center) }}
     on.click={on.choose()}
   >
     <RobePicture
