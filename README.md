@@ -62,6 +62,8 @@ These are proved for every loom, chart and game, in site/src/rules.
 | No move changes the puzzle, or takes back a row or a lost seal. An accepted chart stays as it is. "Start over" isn't a move, and wipes them all. | `Game`, `replay` |
 | The chart and the rows use only pedals that the loom has. | `Game` |
 | Marking the chart changes just that mark, and rubbing it out leaves it blank. Neither costs anything. | `Game.set_frame`, `Game.toggle_tie`, `Game.clear_chart` |
+| Each change to the chart is one step, and nothing else is. Undoing puts back the chart from before the latest step that's left, exactly, and forgets that step. | `is_step`, `Game.undo`, and the claims on each move |
+| Undoing costs nothing, and gives back no row, yarn or seal. It's possible just while the study has a step left, and then it always changes the chart. | `Game.undo`, `Game` |
 | Each new row in the study costs one row of yarn. Nobody pays twice for the same pedals, or borrows while they have yarn left. | `Game`, `Game.weave_sample`, `Game.yarn_left` |
 | Checking a wrong chart is free, and loses no seal, exactly when it has one of the faults listed above. Otherwise it costs one row, which proves it wrong, and the seal for insight. The first version's checks go by the same rule, with only the first three faults. | `Game.present_chart`, `Game.shows_fault` |
 | A fault that's pointed out is really there, and a frame with no threads is never said to go against a note. | `Game`, `Game.broken_note` |
@@ -96,6 +98,8 @@ The proofs start from a puzzle and a list of moves, and stop at the `Game` and i
 - **That a robe's number always gives the same puzzle.** A save holds only numbers and moves, so with another loom a mended robe would come back torn. That rules out changing a village puzzle, adding an eighth, or changing what rules/invent.stet or rules/invent_guild.stet draws. Tests pin robes 1 to 300, and G1 to G300.
 - That the first version's saves come back as they were. Tests load two of them, and pin the rows, the yarn and the seal for insight in 500 games of its moves.
 - That a save from before the guild comes back as it was, and that the two series keep their work apart.
+- That the steps last through a reload, count in a save from before "Undo", belong to one robe and go with "Start over". Random games are also compared with a model that strikes out each undone step and plays the rest afresh.
+- That the button and the keys undo, a double click undoes twice, and the keys do nothing behind any of the four dialogs.
 - That each click makes the right move, and that `replay` hands each move to the right rule.
 - All that the page shows and says. Page tests read back the cloth, the robe, the chart, the advice, the yarn and the seals, measure the frames' labels, and mend the first eight robes, G1 and G2 from start to finish.
 - That the page shows no row before it's woven, and no frame before the chart is accepted.
@@ -104,6 +108,7 @@ The proofs start from a puzzle and a list of moves, and stop at the `Game` and i
 - That the guild finds a puzzle for a number, within the limits above. Robes up to G300 are tried, and others at random. G3 to G102 are also tried for their variety and for being made within a second of the tests' reckoned time, and are compared with a slow model of the count, the yarn and the guild's first answer.
 - That a woven row is in sight, and that the page moves only for that. Each kind of row is tried on robe 7, in five sizes of window, and a study row on G2 in three.
 - That at 360 by 740 the notes and the rows fit together, with the hints folded, on G2 and on a robe as tall as any.
+- That "Undo", "Rub out" and "Check my chart" fit together on a phone, and that "Robes" opens with the bench's robe and "Close" in sight. Five robes are tried, in four sizes of window.
 - That a double click on the strip's last row doesn't sew, and that one on "Sew it into the robe" doesn't land on "Next robe".
 - Saving, the notice about a save that can't be read, two tabs at once, the keys, which tune is played, and fitting a phone.
 
@@ -114,6 +119,6 @@ site/src/rules has the rules, with no vars or views. For the guild, clues.stet f
 
 The page uses Stet's look, icons, dialogs, shortcuts and list keys. It leaves out these parts:
 - extra/data_table, since the chart is a grid of marks that has to line up with the cloth, and has no records to sort or filter.
-- extra/undo, since a second click takes a mark back, and spent yarn mustn't come back.
+- extra/undo, since the steps have to come from a save's moves and be covered by the game's claims, and there's no redo and no limit. `Game` keeps a plain list of earlier charts.
 - Tabs for the two series, since the wardrobe shows both at once, as sections.
 - Toasts and tooltips, since the advice and the hints have to stay in sight while you think, on a touch screen too. The notice about a save is the look's `alert`, since on a phone a toast that stayed would cover the pedals or the advice.

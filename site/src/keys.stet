@@ -16,7 +16,10 @@ fn commands_for(pedals: [Pedal]) -> List<Command<Shortcut>> {
     keys: pedal.name,
   })
 
-  choosing + [Command { id: Shortcut.weave, label: "Weave a row", keys: "w" }, Command { id: Shortcut.undo, label: "Undo", keys: "mod+z" }]
+  choosing + [
+    Command { id: Shortcut.weave, label: "Weave a row", keys: "w" },
+    Command { id: Shortcut.undo, label: "Undo", keys: "mod+z" },
+  ]
 }
 
 pub fn press(event: KeyEvent) {

@@ -59,6 +59,10 @@ pub type Game {
       and every tied in earlier.ties { @puzzle.pedals.includes(tied) }
   }
 
+  // Each step changed the chart.
+  claim @earlier_charts.last() != @chart
+  claim every at in 1..@earlier_charts.size { @earlier_charts[at - 1] != @earlier_charts[at] }
+
   // Nobody pays twice for the same pedals.
   claim every later in 0..@sampler.size {
     every earlier in 0..later { @sampler[earlier] != @sampler[later] }
@@ -312,6 +316,9 @@ pub fn Game.undo(edit self) {
   } else {
     identical(self, old self)
   }
+
+  // Undoing is never on offer only to do nothing, and never off when it could do something.
+  claim old @can_undo() == (@chart != old @chart)
 
   if @stage != :studying { return }
   @chart = @earlier_charts.pop() else return

@@ -18,7 +18,9 @@ pub view Paper() {
     </Draft>
     if bench.game.stage == :studying {
       <footer>
-        <button class="ghost" disabled={not bench.game.can_undo()} on.click={bench.undo()}>"Undo"</button>
+        <button class="ghost" disabled={not bench.game.can_undo()} on.click={bench.undo()}>
+          "Undo"
+        </button>
         <button class="ghost" on.click={await ask_to_clear()}>"Rub out"</button>
         <button class="primary large" on.click={bench.present_chart()}>"Check my chart"</button>
       </footer>
