@@ -49,7 +49,9 @@ G1, G2 and so on are a harder series, in which the cloth is the evidence. They h
 - **A save that can't be read** gives a new game, and a notice that stays until it's dismissed or the page is reloaded. The next move sets the old save aside under the key "covered-loom.unread", so a reload before then shows the notice again. A tab that's already open keeps the game that it has, with no notice. Only a save from a later version, or one edited by hand, is unreadable.
 
 ## The rules, and what's proved
-These are proved for every loom, chart and game, in site/src/rules.
+These are proved for every loom, chart and game, in site/src/rules. The *study* is the part of a game before its chart is accepted. A mended robe can earn three *seals*: thrift, insight and care.
+
+The proofs are about the rules alone. That a click makes the right move, that the page shows the right result, and that a note's words match its rule (`Note.allows`) are only tested.
 
 | Rule | Where |
 |-|-|
@@ -62,37 +64,38 @@ These are proved for every loom, chart and game, in site/src/rules.
 | No move changes the puzzle, or takes back a row or a lost seal. An accepted chart stays as it is. "Start over" isn't a move, and wipes them all. | `Game`, `replay` |
 | The chart and the rows use only pedals that the loom has. | `Game` |
 | Marking the chart changes just that mark, and rubbing it out leaves it blank. Neither costs anything. | `Game.set_frame`, `Game.toggle_tie`, `Game.clear_chart` |
-| Each change to the chart is one step, and nothing else is. Undoing puts back the chart from before the latest step that's left, exactly, and forgets that step. | `is_step`, `Game.undo`, and the claims on each move |
-| Undoing costs nothing, and gives back no row, yarn or seal. It's possible just while the study has a step left, and then it always changes the chart. | `Game.undo`, `Game` |
+| Each mark or rub-out that changes the chart is one step, and nothing else is. Undoing takes back the latest step, and leaves the chart exactly as it was before it. | `is_step`, `Game.undo`, and the claims on each move |
+| Undoing costs nothing, and gives back no row, yarn or seal. It's possible exactly when the study has a step to take back, and then it always changes the chart. | `Game.undo`, `Game` |
 | Each new row in the study costs one row of yarn. Nobody pays twice for the same pedals, or borrows while they have yarn left. | `Game`, `Game.weave_sample`, `Game.yarn_left` |
-| Checking a wrong chart is free, and loses no seal, exactly when it has one of the faults listed above. Otherwise it costs one row, which proves it wrong, and the seal for insight. The first version's checks go by the same rule, with only the first three faults. | `Game.present_chart`, `Game.shows_fault` |
+| Checking a wrong chart is free, and loses no seal, exactly when it has a *free fault*: one of the four under "What the brief left open", or of the guild's two. For checks in the first version's saves, only the first three count. | `Game.present_chart`, `Game.shows_fault` |
+| Checking any other wrong chart costs the seal for insight, and one row that proves it wrong. That this is the row of the first wrong pedal is only tested. | `Game.present_chart` |
 | A fault that's pointed out is really there, and a frame with no threads is never said to go against a note. | `Game`, `Game.broken_note` |
-| A pedal is named for too few marks only if the chart has none of the other three faults, and it's the first such pedal. The order of those three is only tested. | `Game.present_chart` |
+| A pedal is named for too few marks only if the chart has none of the first three free faults, and it's the first such pedal. The order of those three is only tested. | `Game.present_chart` |
 | When a row is said to prove the chart wrong, it has a cross. No thread that the chart gets right is crossed. | `crossed_threads` |
 | On a robe from the village or the market, the yarn is enough, without luck. It pays for the *thrifty rows*, which are those in the notes' hints and one for each pedal that no note mentions. Any finished chart that gets them right and follows the notes is accepted. | `yarn_is_enough`, `thrifty_rows_show_every_fault` |
 | On those robes, a player who weaves just the thrifty rows, and all of them before checking, borrows no yarn and keeps the seal for insight, however they mark the chart. | `replay` |
-| A mended robe has each seal unless the player made the slip that it names. | `is_earned`, and the claims on each move |
+| A mended robe has the seal for thrift unless yarn was borrowed, for insight unless a check was paid for or the guild was asked, and for care unless a row of the strip was wrong. | `is_earned`, and the claims on each move |
 | Replaying saved moves never panics or hangs, whatever they are. | `replay` |
 
 These are proved for every guild robe, whichever possible loom is under the cloth.
 
 | Rule | Where |
 |-|-|
-| The count has each possible loom once, and nothing else. The hidden loom is always among them. | `Game.possible_looms`, `Clues.allow`, `the_hidden_loom_is_possible` |
-| The yarn is sure to be enough to leave one, and no less would be. | `Evidence` |
-| While several are left the guild has an answer, and it begins a shortest plan from there. How ties are broken is only tested. | `Game.guild_answer` |
+| The count of possible looms includes each of them once, and nothing else. The hidden loom is always among them. | `Game.possible_looms`, `Clues.allow`, `the_hidden_loom_is_possible` |
+| The yarn is sure to be enough to leave one possible loom. The fewest rows that would do are worked out exactly, but that the player is given no more than that is only tested. | `Evidence`, `follow_the_guild` |
+| While several looms are left the guild has an answer, and it begins a shortest plan from there. How ties are broken is only tested. | `Game.guild_answer` |
 | From the start, the rows that the guild names leave just the hidden loom, with no yarn borrowed. | `follow_the_guild` |
 | With one loom left, a chart that has no free fault is accepted. | `one_loom_shows_every_fault` |
-| If two looms could be under one robe, and the rows so far came out alike on both, then the count, the yarn, the guild's answer, the ticks and any free fault are the same on both. | `only_rows_tell_looms_apart`, `Puzzle.for_guild`, `Game.present_chart` |
+| The count, the yarn, the guild's answer, the ticks and any free fault give nothing away. They depend only on the robe, its notes, your chart and the rows that have been woven. A paid check does tell you more, as "The guild's robes" says. | `only_rows_tell_looms_apart`, `Puzzle.for_guild`, `Game.present_chart` |
 | Asking costs no yarn and loses the seal for insight. With one loom left, after the study, or on another kind of robe, it does nothing. | `Game.ask_guild`, `is_earned` |
 | A robe row has a tick exactly when some pedals would weave it on the chart. | `Game.is_ticked` |
 | The guild's two faults are named only on its robes, after the other four and in their order, and each names the first that there is. | `Game.present_chart` |
 
-On the page, it's proved that `bench.start_over` and `bench.clear_chart` are only called after a yes in a dialog (app.stet). That rests on Stet's experimental model of pages. What the dialogs ask is only tested. So is that nothing else in bench.stet wipes a save. It's also proved that `bench.play` saves no check on the first version's terms.
+Two things are proved of the page itself, and rest on Stet's experimental model of pages:
+- "Start over" and "Rub out" happen only after a yes in a dialog (app.stet). What the dialogs ask is only tested, and so is that nothing else wipes a save.
+- A new check is never saved as one of the first version's, which had fewer free faults (`bench.play`).
 
-That the notes are true, that each pedal lifts at least two frames and that each frame has a thread are checked whenever a puzzle is made. So is that each of a guild robe's pedals wove one of its rows. It's proved that no puzzle gets round that check.
-
-The proofs start from a puzzle and a list of moves, and stop at the `Game` and its crosses. They take a note to mean what `Note.allows` says.
+Every puzzle is checked as it's made: its notes are true, each pedal lifts at least two frames, each frame has a thread, and on a guild robe each pedal wove one of the rows. It's proved that no puzzle gets round that check.
 
 ## What's only tested
 - **That a robe's number always gives the same puzzle.** A save holds only numbers and moves, so with another loom a mended robe would come back torn. That rules out changing a village puzzle, adding an eighth, or changing what rules/invent.stet or rules/invent_guild.stet draws. Tests pin robes 1 to 300, and G1 to G300.
