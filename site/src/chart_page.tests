@@ -196,6 +196,21 @@ test "rubbing out asks first, and keeps the rows" {
   expect marks(tab) == 0 and tab.count(css(".sampler li")) == 1
 }
 
+test "rubbing out is off while the chart is blank, and the keys still work once it's gone off" {
+  tab = open_tab("/")
+  expect tab.is_disabled("Rub out")
+  (threading, ties) = each(("", "A"), ("1", ""))
+  fill_in(tab, threading, ties)
+  tab.click("Rub out")
+  tab.click("Rub it out")
+  expect tab.is_disabled("Rub out") and tab.is_enabled("Undo")
+
+  // Only a real browser has a layout, or drops the keys.
+  expect tab.bounding_box("Rub out").width > 0.0
+  tab.press("ctrl+z")
+  expect marks(tab) == 1 and tab.is_enabled("Rub out")
+}
+
 test "the arrow keys move about the chart, and stop at its edges" {
   tab = open_tab("/")
   tab.focus("Thread 1 in frame 1")
