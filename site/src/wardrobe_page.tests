@@ -1,6 +1,8 @@
 import test_tabs { BrowserTab, css, open_tab }
 import ./sound { Speaker }
-import ./playing { Silence, chart_the_coat, cloth_in, fill_in, finish, open_robe, weave }
+import ./playing {
+  Silence, chart_the_coat, cloth_in, fill_in, finish, marks, open_guild_robe, open_robe, weave,
+}
 import ./rules/market { RobeNumber }
 
 with test_tabs, Speaker = Silence {}
@@ -150,4 +152,38 @@ test "the widest loom fits a phone, a tablet and a laptop, with its pedals on th
   // The last thread's squares stand over its place in the row.
   (square, row) = (tab.bounding_box("Thread 17 in frame 1"), tab.bounding_box(css(".sampler svg")))
   expect (square.x + square.width - (row.x + row.width)).abs() < 1.0
+}
+
+// Tries each button that's on, with one square for each grid, and each kind of key.
+fn press_any(tab: BrowserTab) {
+  others = ".bench button:enabled:not(.square)"
+  buttons = tab.texts(css(others)).map(text => css(others, text: text))
+    + [css("#threading-0-0"), css("#ties-0-0")]
+  if each(true, false) {
+    tab.click(buttons[each(0..buttons.size)])
+  } else {
+    tab.press(each("a", "w", "ctrl+z"))
+  }
+}
+
+test "whatever is pressed on an untouched robe, it's begun just if its paper has changed" {
+  set_time_limit(120s)
+  (tab, other) = (open_tab("/"), open_tab("/"))
+  if each(false, true) { open_guild_robe(tab, 1) }
+  untouched = (tab.texts(css(".paper")), marks(tab))
+
+  // Another tab may also make the robe untouched again, between a question and its answer.
+  is_wiped_meanwhile = each(false, true)
+  if is_wiped_meanwhile { fill_in(other, ".2", "") }
+  press_any(tab)
+  if is_wiped_meanwhile {
+    if tab.count(css("dialog")) == 0 { return }
+    other.click("Start over")
+    other.click("Yes, start over")
+  }
+
+  if tab.count(css("dialog")) == 1 { tab.click(css(".confirm-buttons :is(.primary, .danger)")) }
+  has_changed = (tab.texts(css(".paper")), marks(tab)) != untouched
+  tab.click("Robes")
+  expect (tab.texts(css(".hanger[aria-current=true] small")) == ["Begun"]) == has_changed
 }
