@@ -20,7 +20,7 @@ It's written in Stet, and needs Node 22.15 or later. Stet's pages are experiment
 
 ## Undo
 - **"Undo", Ctrl+Z or Cmd+Z takes back the latest step** on the open robe, without asking and at no cost, and then the one before. There's no redo. The keys do nothing while a dialog is open, and holding them takes back only one step.
-- **A step is a change to the chart:** a mark that's made, moved or taken off, or the whole of a "Rub out". Rubbing out a blank chart changes nothing, so it isn't one.
+- **A step is a change to the chart:** a mark that's made, moved or taken off, or the whole of a "Rub out". "Rub out" is off while the chart is blank.
 - **Rows, yarn, lost seals and the chosen pedals stay as they are.** The ticks, the crosses and the advice follow the chart, as they do after any mark.
 - **The button is beside "Rub out",** and is off when there's no step to take back. Once the chart is accepted both buttons go, and the keys do nothing.
 - **Each robe has its own steps,** with no limit. They last through a reload, and those in saves from before "Undo" count too. "Start over" wipes them, and can't be undone.
@@ -63,7 +63,7 @@ The proofs are about the rules alone. That a click makes the right move, that th
 | Every robe can be mended, with all three seals, by a player who marks the right chart. | `mend_flawlessly` |
 | No move changes the puzzle, or takes back a row or a lost seal. An accepted chart stays as it is. "Start over" isn't a move, and wipes them all. | `Game`, `replay` |
 | The chart and the rows use only pedals that the loom has. | `Game` |
-| Marking the chart changes just that mark, and rubbing it out leaves it blank. Neither costs anything. | `Game.set_frame`, `Game.toggle_tie`, `Game.clear_chart` |
+| Marking the chart changes just that mark, and rubbing it out leaves it blank. Neither costs anything. Rubbing out is possible exactly when it would change the chart. | `Game.set_frame`, `Game.toggle_tie`, `Game.clear_chart` |
 | Each mark or rub-out that changes the chart is one step, and nothing else is. Undoing takes back the latest step, and leaves the chart exactly as it was before it. | `is_step`, `Game.undo`, and the claims on each move |
 | Undoing costs nothing, and gives back no row, yarn or seal. It's possible exactly when the study has a step to take back, and then it always changes the chart. | `Game.undo`, `Game` |
 | Each new row in the study costs one row of yarn. Nobody pays twice for the same pedals, or borrows while they have yarn left. | `Game`, `Game.weave_sample`, `Game.yarn_left` |
@@ -103,6 +103,7 @@ Every puzzle is checked as it's made: its notes are true, each pedal lifts at le
 - That a save from before the guild comes back as it was, and that the two series keep their work apart.
 - That the steps last through a reload, count in a save from before "Undo", belong to one robe and go with "Start over". Random games are also compared with a model that strikes out each undone step and plays the rest afresh.
 - That the button and the keys undo, a double click undoes twice, and the keys do nothing behind any of the four dialogs.
+- That a press on an untouched robe makes it "Begun" only if it changes what's on the paper.
 - That each click makes the right move, and that `replay` hands each move to the right rule.
 - All that the page shows and says. Page tests read back the cloth, the robe, the chart, the advice, the yarn and the seals, measure the frames' labels, and mend the first eight robes, G1 and G2 from start to finish.
 - That the page shows no row before it's woven, and no frame before the chart is accepted.

@@ -121,9 +121,11 @@ pub fn mark_thread(thread: Size, frame: Size) {
 
 pub fn mark_tie(frame: Size, pedal: Pedal) { play(:toggle_tie(frame, pedal)) }
 
-pub fn clear_chart() { play(:clear_chart) }
+// With nothing to rub out or take back no move is saved, or an untouched robe would count as begun.
+pub fn clear_chart() {
+  if @game.can_clear_chart() { play(:clear_chart) }
+}
 
-// With nothing to take back no move is saved, or an untouched robe would count as begun.
 pub fn undo() {
   if @game.can_undo() { play(:undo) }
 }

@@ -140,6 +140,7 @@ test "a question that's left open can't wipe a robe that another tab has opened 
   (ask, agree) = each(("Rub out", "Rub it out"), ("Start over", "Yes, start over"))
   (first, second) = (open_tab("/"), open_tab("/"))
   weave(first, "A")
+  fill_in(first, "1", "")
   first.click(ask)
   open_robe(second, 2)
   fill_in(second, "1", "")
@@ -171,6 +172,7 @@ test "a question says what a yes will throw away" {
   tab = open_tab("/")
   open_robe(tab, 2)
   weave(tab, "A")
+  fill_in(tab, "1", "")
   tab.click(ask)
   expect tab.is_visible(question) and tab.is_visible(detail)
 }

@@ -61,6 +61,7 @@ test "a question that's left open on robe 1 can't wipe G1, which another tab has
   (ask, agree) = each(("Rub out", "Rub it out"), ("Start over", "Yes, start over"))
   (first, second) = (open_tab("/"), open_tab("/"))
   weave(first, "A")
+  fill_in(first, "1", "")
   first.click(ask)
   open_guild_robe(second, 1)
   fill_in(second, "1", "")

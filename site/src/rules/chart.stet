@@ -15,7 +15,7 @@ pub fn Chart.blank(threads: Size, frames: Size) -> Chart {
   Chart { threading: List.filled(threads, none), ties: List.filled(frames, Pedals {}) }
 }
 
-pub spec fn Chart.is_blank(self) -> Bool {
+pub fn Chart.is_blank(self) -> Bool {
   @threading.all(entry => entry is none) and @ties.all(tied => tied == Pedals {})
 }
 

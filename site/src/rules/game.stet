@@ -272,9 +272,14 @@ pub fn Game.toggle_tie(edit self, frame: Size, pedal: Pedal) {
   @step_to(marked)
 }
 
+pub fn Game.can_clear_chart(self) -> Bool { @stage == :studying and not @chart.is_blank() }
+
 pub fn Game.clear_chart(edit self) {
   claim if @stage == :studying { @chart.is_blank() }
   claim is_step(old self, self)
+
+  // Rubbing out is on offer just when it would change the chart.
+  claim old @can_clear_chart() == (@chart != old @chart)
 
   if @stage != :studying { return }
   @step_to(Chart.blank(@chart.width(), @chart.ties.size))
