@@ -15,6 +15,13 @@ with Speaker = WebAudio {}
 claim before bench.start_over(_) { dialog.confirm returned true }
 claim before bench.clear_chart() { dialog.confirm returned true }
 
+// No screen puts a question to the guild without a yes, unless there's no seal left for it to cost.
+claim before bench.play(move) {
+  if move == :ask_guild {
+    dialog.confirm returned true or bench.has_insight() returned false
+  }
+}
+
 view Page() {
   <div class="workshop dark dye-{bench.robe.dye.name}" on.keydown={keys.press(event)}>
     <Masthead/>

@@ -130,6 +130,8 @@ pub fn undo() {
   if @game.can_undo() { play(:undo) }
 }
 
+pub fn has_insight() -> Bool { @game.has_insight() }
+
 pub fn ask_guild() { play(:ask_guild) }
 
 // A chart that's sent back comes with a row, so the loom is shown weaving it.

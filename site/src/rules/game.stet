@@ -191,6 +191,9 @@ pub fn Game.possible_looms(self) -> List<Stringing> {
   evidence.looms.filter(loom => @sampler.all(pressed => loom.weaves_like(hidden, pressed)))
 }
 
+// Whether the seal for insight is still there to earn.
+pub fn Game.has_insight(self) -> Bool { not @was_chart_returned and not @was_guild_asked }
+
 pub fn Game.can_ask_guild(self) -> Bool { @stage == :studying and @possible_looms().size > 1 }
 
 // The news leaves out the answer, so that replaying a save doesn't plan again for each question.

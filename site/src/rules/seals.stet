@@ -24,7 +24,7 @@ pub fn is_earned(seal: Seal, game: Game) -> Bool {
 
   game.stage == :sewn and match seal {
     :thrift => game.yarn_borrowed() == 0
-    :insight => not game.was_chart_returned and not game.was_guild_asked
+    :insight => game.has_insight()
     :care => not game.was_row_flawed
   }
 }

@@ -21,7 +21,11 @@ pub view Paper() {
         <button class="ghost" disabled={not bench.game.can_undo()} on.click={bench.undo()}>
           "Undo"
         </button>
-        <button class="ghost" disabled={not bench.game.can_clear_chart()} on.click={await ask_to_clear()}>
+        <button
+          class="ghost"
+          disabled={not bench.game.can_clear_chart()}
+          on.click={await ask_to_clear()}
+        >
           "Rub out"
         </button>
         <button class="primary large" on.click={bench.present_chart()}>"Check my chart"</button>
