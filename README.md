@@ -31,7 +31,8 @@ G1, G2 and so on are a harder series, in which the cloth is the evidence. They h
 - **The robe's rows are on the paper** throughout the study, without their pedals. Each pedal, pressed alone, wove one of them, and any other row took several. A row has a tick while some pedals would weave it on your chart. The notes' hints say what to look for, and name no row to weave.
 - **A possible loom** is a way to give each pedal one of the robe's rows, such that the notes hold, every robe row can be woven, and every row of the study comes out as it did. The study counts them, beside the yarn. Two pedals could have the same row, but no robe is offered on which that's possible.
 - **The yarn** is the fewest rows that are sure to leave one possible loom, when each may be chosen after seeing the last.
-- **"Ask the guild"** names the first row of a shortest such plan from here, whatever yarn is left. Ties go to fewer pedals, and then by the alphabet. It costs no yarn, loses the seal for insight, and is off once one loom is left. The answer is the paper's advice until the next move, and asking again loses nothing more.
+- **"Ask the guild"** names the first row of a shortest such plan from here, whatever yarn is left. Ties go to fewer pedals, and then by the alphabet. It costs no yarn, loses the seal for insight, and is off once one loom is left. The answer is the paper's advice until the next move.
+- **While you have the seal for insight, the guild asks first,** and says what you'll lose. Anything but a yes changes nothing, and shows no answer. Once the seal is lost, by asking or by a paid check, it answers at once.
 - **Two more faults are free to check,** after the four below and in this order: a pedal alone weaves none of the robe's rows, or no pedals would weave one of them. The first such pedal or row is named.
 - **A paid check spends its row on the first pedal that the chart gets wrong,** as on any robe. So a player who knows that learns that the earlier pedals were right. The count and the guild's answer go only by the woven rows.
 - **From G3 on,** a robe has five or six pedals, one or two notes, 8 to 48 possible looms, and yarn for one or two rows. It has at most 17 threads, 8 frames and 8 rows. Its rows all differ, some take several pedals, and every thread is up in one and down in another. The hidden loom is drawn evenly from the possible ones.
@@ -91,8 +92,9 @@ These are proved for every guild robe, whichever possible loom is under the clot
 | A robe row has a tick exactly when some pedals would weave it on the chart. | `Game.is_ticked` |
 | The guild's two faults are named only on its robes, after the other four and in their order, and each names the first that there is. | `Game.present_chart` |
 
-Two things are proved of the page itself, and rest on Stet's experimental model of pages:
+Three things are proved of the page itself, and rest on Stet's experimental model of pages:
 - "Start over" and "Rub out" happen only after a yes in a dialog (app.stet). What the dialogs ask is only tested, and so is that nothing else wipes a save.
+- A question to the guild is saved only after a yes in a dialog, or after finding that the seal for insight is lost already (app.stet). That the yes and the seal are the same robe's is only tested.
 - A new check is never saved as one of the first version's, which had fewer free faults (`bench.play`).
 
 Every puzzle is checked as it's made: its notes are true, each pedal lifts at least two frames, each frame has a thread, and on a guild robe each pedal wove one of the rows. It's proved that no puzzle gets round that check.
@@ -102,7 +104,7 @@ Every puzzle is checked as it's made: its notes are true, each pedal lifts at le
 - That the first version's saves come back as they were. Tests load two of them, and pin the rows, the yarn and the seal for insight in 500 games of its moves.
 - That a save from before the guild comes back as it was, and that the two series keep their work apart.
 - That the steps last through a reload, count in a save from before "Undo", belong to one robe and go with "Start over". Random games are also compared with a model that strikes out each undone step and plays the rest afresh.
-- That the button and the keys undo, a double click undoes twice, and the keys do nothing behind any of the four dialogs.
+- That the button and the keys undo, a double click undoes twice, and the keys do nothing behind a dialog.
 - That a press on an untouched robe makes it "Begun" only if it changes what's on the paper.
 - That each click makes the right move, and that `replay` hands each move to the right rule.
 - All that the page shows and says. Page tests read back the cloth, the robe, the chart, the advice, the yarn and the seals, measure the frames' labels, and mend the first eight robes, G1 and G2 from start to finish.

@@ -1,7 +1,7 @@
 // Asking the guild loses the seal for insight, so it takes a yes.
-import test_tabs { BrowserTab, css, open_tab }
+import test_tabs { BrowserTab, css, open_blank_tab, open_tab, wait }
 import ./sound { Speaker }
-import ./playing { Silence, advice, fill_in, finish, open_guild_robe, weave }
+import ./playing { Silence, advice, fill_in, finish, load_guild, open_guild_robe, weave }
 
 with test_tabs, Speaker = Silence {}
 
@@ -53,4 +53,49 @@ test "the guild answers after a yes, and at once when the seal has been lost eit
   expect advice(tab).contains("spent a row on pedal C")
   tab.click("Ask the guild")
   expect not is_asking(tab) and advice(tab) == "Weave A."
+}
+
+test "a second Enter or Space says no, and the keys do nothing from behind the question" {
+  tab = open_smock()
+  before = advice(tab)
+  key = each("enter", "space")
+  tab.press_in("Ask the guild", key)
+  expect is_asking(tab)
+  wait(1s)
+  for next in ["a", "w", key] { tab.press(next) }
+  expect not is_asking(tab) and advice(tab) == before and tab.is_disabled("Start over")
+}
+
+test "a double click doesn't say yes, even if that's where the question puts its button" {
+  set_time_limit(120s)
+  tab = open_blank_tab()
+  tab.resize(360, 740)
+  tab.visit("/")
+  load_guild(tab, 3, [])
+  tab.click("Ask the guild")
+  wait(1s)
+  yes = tab.bounding_box("Yes, ask")
+  tab.click("Cancel")
+  tab.scroll_by(css("html"), 0.0, (tab.bounding_box("Ask the guild").y - yes.y).round())
+  button = tab.bounding_box("Ask the guild")
+  tab.point_at("Ask the guild", yes.x + 10.0 - button.x, yes.y + 10.0 - button.y)
+  tab.double_click("Ask the guild")
+  wait(1s)
+  expect is_asking(tab) and advice(tab).starts_with("Read the robe before you weave.")
+}
+
+test "a yes isn't spent on a robe that another tab has opened since" {
+  (first, second) = (open_smock(), open_tab("/"))
+  first.click("Ask the guild")
+  open_guild_robe(second, 2)
+  if is_asking(first) { first.click("Yes, ask") }
+  expect second.is_visible("The Journeyman’s Cloak") and second.is_disabled("Start over")
+}
+
+test "a tab that has missed a start over still asks first" {
+  tab = open_tab("/")
+  load_guild(tab, 1, [:ask_guild])
+  tab.store(:local, "covered-loom", `{"series":"guild"}`, is_heard: false)
+  tab.click("Ask the guild")
+  expect is_asking(tab)
 }

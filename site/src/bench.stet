@@ -130,7 +130,11 @@ pub fn undo() {
   if @game.can_undo() { play(:undo) }
 }
 
-pub fn has_insight() -> Bool { @game.has_insight() }
+// This tab may have missed another's "Start over", which gives the seal back.
+pub fn has_insight() -> Bool {
+  @workbook.read_again()
+  @game.has_insight()
+}
 
 pub fn ask_guild() { play(:ask_guild) }
 

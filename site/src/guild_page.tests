@@ -20,6 +20,7 @@ fn looms_and_yarn(tab: BrowserTab) -> Text { tab.texts(css(".looms, .yarn p")).j
 
 fn ask(tab: BrowserTab) -> Text {
   tab.click("Ask the guild")
+  if tab.is_visible("Yes, ask") { tab.click("Yes, ask") }
   advice(tab)
 }
 

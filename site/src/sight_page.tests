@@ -201,6 +201,7 @@ test "on a guild robe, the guild's answer is in sight, and so is a row wherever 
   }
 
   tab.click("Ask the guild")
+  tab.click("Yes, ask")
   expect is_in_window(tab.bounding_box(css(".advice", text: "Weave B + D.")), height)
 }
 
