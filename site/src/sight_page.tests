@@ -1,33 +1,14 @@
 // A row that's woven has to be seen. These tests weave by the keys, since a test's click scrolls.
-import test_tabs { BoundingBox, BrowserTab, css, open_blank_tab, wait }
+import test_tabs { BoundingBox, BrowserTab, css, wait }
 import ./sound { Speaker }
 import ./playing { Silence, chart_the_coat, cloth_in, load, load_guild, right_marks, weave }
+import ./windows { furthest, is_in_window, open_window, scroll_to, scrolled, slack, type_keys }
 import ./rules/guild { guild_robe }
 import ./rules/market { RobeNumber, robe_numbered }
 import ./rules/moves { Move }
 import ./rules/pedals { Pedal, Pedals }
 
 with test_tabs, Speaker = Silence {}
-
-// Layout is exact only to a fraction of a pixel.
-const slack = 0.05
-
-fn open_window(width: Int, height: Int) -> BrowserTab {
-  tab = open_blank_tab()
-  tab.resize(width, height)
-  tab.visit("/")
-  tab
-}
-
-fn type_keys(tab: BrowserTab, keys: Str) {
-  for key in keys.chars { tab.press("{key}") }
-}
-
-fn scrolled(tab: BrowserTab) -> F64 { -tab.bounding_box(css(".masthead")).y }
-
-fn is_in_window(box: BoundingBox, height: Int) -> Bool {
-  box.y >= -slack and box.y + box.height <= F64(height) + slack
-}
 
 fn are_pedals_in_sight(tab: BrowserTab, height: Int) -> Bool {
   tab.bounding_boxes(css(".treadle, .shuttle-bar button")).all(box => is_in_window(box, height))
@@ -91,15 +72,6 @@ fn samples(count: Int) -> List<Move> {
       Pedals.of(Pedal.all.filter(pedal => ((at + 1) >> Int(pedal)) % 2 == 1))
     ),
   )
-}
-
-fn scroll_to(tab: BrowserTab, top: F64) {
-  tab.scroll_by(css("html"), 0.0, top - scrolled(tab))
-  expect scrolled(tab) == top
-}
-
-fn furthest(tab: BrowserTab, height: Int) -> F64 {
-  tab.bounding_box(css("body")).height - F64(height)
 }
 
 test "however a row is woven, the page moves just if it has to, and shows it with the pedals" {

@@ -39,12 +39,13 @@ pub view AskButton() {
 
 fn ask_guild() {
   id = bench.id
-  is_sure = not bench.has_insight() or await dialog.confirm(
-    "Ask the guild for the next row?",
-    detail: "You’ll lose this robe’s seal for insight. It costs no yarn.",
-    accept: "Yes, ask",
-    is_destructive: true,
-  )
+  is_sure = not bench.has_insight()
+    or await dialog.confirm(
+      "Ask the guild for the next row?",
+      detail: "You’ll lose this robe’s seal for insight. It costs no yarn.",
+      accept: "Yes, ask",
+      is_destructive: true,
+    )
 
   // Another tab may have opened another robe while the question was showing.
   if is_sure and bench.id == id { bench.ask_guild() }
