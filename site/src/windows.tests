@@ -29,3 +29,7 @@ pub fn scroll_to(tab: BrowserTab, top: F64) {
 pub fn furthest(tab: BrowserTab, height: Int) -> F64 {
   tab.bounding_box(css("body")).height - F64(height)
 }
+
+// A test can't set the browser's font. But the page is laid out in rems, so 360 by 740 with a font
+// of 24 pixels is this window, magnified.
+pub const large_font_phone = (240, 493)
