@@ -1,6 +1,7 @@
 // Steps and readings that the page's tests share.
 import json
 import test_tabs { BrowserTab, css }
+import ./rules/loom { Loom }
 import ./rules/market { RobeNumber, robe_numbered }
 import ./rules/moves { Move }
 import ./sound { Speaker }
@@ -100,8 +101,9 @@ pub fn load_guild(tab: BrowserTab, number: RobeNumber, played: [Move]) {
 }
 
 // The moves that mark a robe's chart as its loom is strung.
-pub fn right_marks(number: RobeNumber) -> List<Move> {
-  loom = robe_numbered(number).puzzle.loom
+pub fn right_marks(number: RobeNumber) -> List<Move> { marks_for(robe_numbered(number).puzzle.loom) }
+
+pub fn marks_for(loom: Loom) -> List<Move> {
   var played = List<Move>()
   for thread, frame in loom.threading { played.push(:set_frame(thread, frame)) }
   for frame, tied in loom.ties {

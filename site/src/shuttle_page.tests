@@ -1,8 +1,13 @@
 // The button for weaving has to fit its room, whichever pedals it names.
+import random { Rng }
 import test_tabs { BrowserTab, css }
 import ./sound { Speaker }
-import ./playing { Silence, load }
+import ./playing { Silence, load, load_guild, marks_for }
 import ./windows { is_in_window, large_font_phone, open_window, slack, type_keys }
+import ./rules/moves { Move }
+import ./rules/pedals { Pedals }
+import ./rules/puzzle { Puzzle }
+import ./rules/series { RobeId, Series }
 
 with test_tabs, Speaker = Silence {}
 
@@ -36,4 +41,31 @@ test "on robe 6, the button has room for each of its pedals in turn" {
 
   tab.click(css("#weave"))
   expect tab.is_visible("Yarn for 3 rows")
+}
+
+// The yarn has different words with some left, none left and some borrowed, and in the strip.
+fn any_start(edit rng: Rng, puzzle: Puzzle) -> List<Move> {
+  if rng.below(4) == 0 { return marks_for(puzzle.loom) + [Move.check_chart] }
+  rows = ["A", "B", "C", "AB", "AC", "BC", "ABC"][..rng.below(puzzle.yarn() + 2)]
+  rows.map(letters => Move.weave_sample(Pedals.named(letters)))
+}
+
+test "on any robe and in any window, choosing pedals leaves the button room" {
+  set_time_limit(300s)
+  (series, width) = (each(Series.all), each(large_font_phone.0, 290, 320, 360, 767, 768, 1152))
+  tab = open_window(width, 568)
+  var rng = random.new(width)
+  for _ in 0..5 {
+    id = RobeId { series, number: 1 + rng.below(20) }
+    puzzle = id.robe().puzzle
+    played = any_start(edit rng, puzzle)
+    if series == :guild { load_guild(tab, id.number, played) } else { load(tab, id.number, played) }
+    var pedals = puzzle.pedals.list()
+    rng.shuffle(edit pedals)
+    for at, pedal in pedals {
+      type_keys(tab, pedal.name)
+      expect tab.texts(css("#weave")) == ["Weave with {Pedals.of(pedals[..at + 1]).label()}"]
+      expect_room(tab, width, 568)
+    }
+  }
 }
