@@ -45,6 +45,7 @@ G1, G2 and so on are a harder series, in which the cloth is the evidence. They h
 - **A wrong row of the strip** is unpicked by the next try, and loses the seal for care. You weave the pattern once, and it's repeated there and back for the robe's length.
 - **"Start over" gives another try at the seals,** on the same loom, and wipes the old ones.
 - **A row that's just been woven is in sight,** whole, on the loom or on the paper. That includes a repeated row, and one that a check spends. If it's in sight already the page doesn't move. Otherwise it scrolls to the nearer copy, and the pedals come too.
+- **The button for weaving is whole,** names the chosen pedals, covers nothing and never widens the page, in windows from 320 pixels wide, or from 360 with a font of 24 pixels. It keeps its size as they're chosen, and goes below the yarn if there's no room beside it.
 - **"Sew it into the robe" takes the place of the button for weaving** after the strip's last row. The second click of a double click doesn't press it, however slow.
 - **"Robes" opens with the bench's robe in sight,** whole, and "Close" stays in sight however far the robes are scrolled.
 - **A save that can't be read** gives a new game, and a notice that stays until it's dismissed or the page is reloaded. The next move sets the old save aside under the key "covered-loom.unread", so a reload before then shows the notice again. A tab that's already open keeps the game that it has, with no notice. Only a save from a later version, or one edited by hand, is unreadable.
@@ -115,6 +116,7 @@ Every puzzle is checked as it's made: its notes are true, each pedal lifts at le
 - That a woven row is in sight, and that the page moves only for that. Each kind of row is tried on robe 7, in five sizes of window, and a study row on G2 in three.
 - That at 360 by 740 the notes and the rows fit together, with the hints folded, on G2 and on a robe as tall as any.
 - That "Undo", "Rub out" and "Check my chart" fit together on a phone, and that "Robes" opens with the bench's robe and "Close" in sight. Five robes are tried, in four sizes of window.
+- That the button for weaving has room. Robe 6 is tried in six windows, and drawn robes, stages and pedals in seven widths. A test can't set the browser's font, so a window of two thirds the size stands in for one of 24 pixels.
 - That a double click on the strip's last row doesn't sew, and that one on "Sew it into the robe" doesn't land on "Next robe".
 - Saving, the notice about a save that can't be read, two tabs at once, the keys, which tune is played, and fitting a phone.
 

@@ -29,6 +29,7 @@ button.large { min-height: 2.9rem; padding-inline: 1.3rem; font-size: 1rem; }
 /* Whatever takes the focus is scrolled clear of the advice and the pedals, where they stick. */
 html:has(.guild-study) { scroll-padding-top: 5rem; }
 @media (width < 48rem) { html { scroll-padding-block: 5rem 9rem; } }
+@media (width < 20rem) { html { scroll-padding-bottom: 12rem; } }
 
 @media (prefers-reduced-motion: reduce) {
   *, ::before, ::after { animation: none !important; transition: none !important; }

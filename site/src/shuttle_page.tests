@@ -50,7 +50,7 @@ fn any_start(edit rng: Rng, puzzle: Puzzle) -> List<Move> {
   rows.map(letters => Move.weave_sample(Pedals.named(letters)))
 }
 
-test "on any robe and in any window, choosing pedals leaves the button room" {
+test "on any robe and in any window, choosing pedals leaves the button room, and moves nothing" {
   set_time_limit(300s)
   (series, width) = (each(Series.all), each(large_font_phone.0, 290, 320, 360, 767, 768, 1152))
   tab = open_window(width, 568)
@@ -60,12 +60,14 @@ test "on any robe and in any window, choosing pedals leaves the button room" {
     puzzle = id.robe().puzzle
     played = any_start(edit rng, puzzle)
     if series == :guild { load_guild(tab, id.number, played) } else { load(tab, id.number, played) }
+    at_rest = tab.bounding_boxes(css(".treadle, .yarn, #weave"))
     var pedals = puzzle.pedals.list()
     rng.shuffle(edit pedals)
     for at, pedal in pedals {
       type_keys(tab, pedal.name)
       expect tab.texts(css("#weave")) == ["Weave with {Pedals.of(pedals[..at + 1]).label()}"]
       expect_room(tab, width, 568)
+      expect tab.bounding_boxes(css(".treadle, .yarn, #weave")) == at_rest
     }
   }
 }

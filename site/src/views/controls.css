@@ -32,12 +32,17 @@
 }
 .treadle.down span { translate: 0 1.7rem; box-shadow: 0 0.1rem 0 #3c2310; }
 
-.shuttle-bar { display: flex; justify-content: space-between; align-items: center; gap: 1rem; margin-top: 0.6rem; }
+/* The button has room for all six pedals on two lines, so choosing them moves nothing. If that
+   leaves too little for the yarn, the button goes below it. */
+.shuttle-bar { display: flex; flex-wrap: wrap; align-items: center; gap: 0.3rem 0.5rem; margin-top: 0.6rem; }
+.shuttle-bar button { flex: 1 1 10rem; min-width: 0; padding: 0.2rem 0.5rem; line-height: 1.15; white-space: normal; }
+.yarn { flex: 3 1 7rem; }
 
 .yarn p { margin: 0.3rem 0 0; font-size: 0.9rem; color: var(--muted-foreground); }
 .bobbins { display: flex; gap: 0.45rem; }
 .looms { align-self: center; font-size: 0.9rem; font-weight: 600; line-height: 1.1; color: var(--gold); }
 .bobbin {
+  flex: none;
   width: 1.3rem;
   height: 1.8rem;
   border-block: 3px solid var(--wood);
@@ -47,10 +52,6 @@
 .bobbin.full {
   background: repeating-linear-gradient(170deg, var(--weft) 0 3px, color-mix(in srgb, var(--weft) 55%, white) 3px 4px) center / 84% 100% no-repeat;
 }
-
-/* The count takes some of the room that the button needs to name many pedals on one line. */
-.shuttle-bar:has(.looms) .bobbin { flex: none; }
-.shuttle-bar:has(.looms) button { flex: 0 1 auto; padding: 0.2rem 0.9rem; line-height: 1.15; white-space: normal; }
 
 @media (width < 48rem) {
   .treadles { padding: 0; }
