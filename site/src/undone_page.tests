@@ -1,8 +1,12 @@
 // What an undo changes may be off the screen, so a line by the button says what it was.
+import random { Rng }
 import test_tabs { BrowserTab, css, open_tab }
 import ./sound { Speaker }
-import ./playing { Silence, fill_in, load_guild, marks }
-import ./windows { furthest, is_in_window, open_window, scroll_to }
+import ./playing { Silence, fill_in, load, load_guild, marks, marks_for }
+import ./windows { furthest, is_in_window, large_font_phone, open_window, scroll_to }
+import ./rules/moves { Move, replay }
+import ./rules/puzzle { Puzzle }
+import ./rules/series { RobeId, Series }
 
 with test_tabs, Speaker = Silence {}
 
@@ -48,4 +52,60 @@ test "the keys bring back a rubbed-out chart and say so, even of one mark, until
   expect marks(tab) == 1 and line(tab) == "The rubbed-out chart is back."
   tab.reload()
   expect marks(tab) == 1 and line(tab) == ""
+}
+
+// A few steps of any kind, each with the words for undoing it. They follow the right chart, and a
+// row, so that the advice changes too.
+fn any_steps(edit rng: Rng, puzzle: Puzzle, edit played: List<Move>) -> List<Text> {
+  var words = List<Text>()
+  while words.size < 5 {
+    chart = replay(puzzle, played).chart
+    (thread, frame) = (rng.below(chart.width()), rng.below(chart.ties.size))
+    pedal = puzzle.pedals.list()[rng.below(puzzle.pedals.list().size)]
+    (move, said): (Move, Text) = match rng.below(7) {
+      0 => (:clear_chart, "The rubbed-out chart is back.")
+      1..=3 => (
+        :set_frame(thread, if rng.below(2) == 0 { frame } else { none }),
+        if chart.threading[thread] is some(was) {
+          "Thread {thread + 1} is back in frame {was + 1}."
+        } else {
+          "Thread {thread + 1} has no frame now."
+        },
+      )
+      else => (
+        :toggle_tie(frame, pedal),
+        if chart.ties[frame].has(pedal) {
+          "Pedal {pedal.letter} lifts frame {frame + 1} again."
+        } else {
+          "Pedal {pedal.letter} no longer lifts frame {frame + 1}."
+        },
+      )
+    }
+
+    played.push(move)
+    if replay(puzzle, played).chart != chart { words.push(said) }
+  }
+
+  words
+}
+
+test "whatever is undone, in any window, it's named in sight and the button stays put" {
+  set_time_limit(300s)
+  (width, height) = each((360, 740), (320, 568), large_font_phone, (768, 400), (1280, 800))
+  id = RobeId { series: each(Series.all), number: 7 }
+  puzzle = id.robe().puzzle
+  tab = open_window(width, height)
+  var rng = random.new(width + Int(id.series))
+  for _ in 0..3 {
+    var played = marks_for(puzzle.loom) + [Move.weave_sample(puzzle.treadling[0])]
+    words = any_steps(edit rng, puzzle, edit played)
+    if id.series == :guild { load_guild(tab, 7, played) } else { load(tab, 7, played) }
+    scroll_to(tab, max(0.0, furthest(tab, height).floor()))
+    spot = tab.bounding_box("Undo")
+    for said in reverse words {
+      if rng.below(2) == 0 { tab.tap("Undo") } else { tab.press("ctrl+z") }
+      expect line(tab) == said and is_line_in_sight(tab, height)
+      expect (tab.bounding_box("Undo").y - spot.y).abs() < 1.0
+    }
+  }
 }
