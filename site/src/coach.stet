@@ -36,8 +36,9 @@ pub fn advise(game: Game) -> Advice {
     :row_matched(_) if game.stage == :weaving => plain(next_in_strip(game))
     :row_matched(_) =>
       good("That’s the whole pattern. Repeated there and back, it makes the length of the strip.")
-    :nothing | :sampled(_) if game.puzzle.is_guilds() => plain(next_in_guild_study(game))
-    :nothing | :sampled(_) => plain(next_in_study(game))
+    :nothing | :undone(_) | :sampled(_) if game.puzzle.is_guilds() =>
+      plain(next_in_guild_study(game))
+    :nothing | :undone(_) | :sampled(_) => plain(next_in_study(game))
   }
 }
 

@@ -5,6 +5,7 @@ import ./notes { Note, all_allow }
 import ./pedals { Pedal, Pedals }
 import ./plan { enough_for_fewer, is_enough, more_rows_are_enough, opens_plan, shortest_plan }
 import ./puzzle { Puzzle, can_press, yarn_is_enough }
+import ./step { Change, Step }
 import ./stringing { Stringing }
 
 pub type Stage = studying | weaving | woven | sewn
@@ -19,6 +20,7 @@ pub type News =
   | sampled(pressed: Pedals)
   | sampled_before(pressed: Pedals)
   | guild_asked
+  | undone(change: Change)
   | chart_unfinished
   | chart_against_row(pressed: Pedals)
   | chart_against_note(note: Note, frame: Size)
@@ -32,11 +34,11 @@ pub type News =
 
 // `sampler` and `strip` hold the pedals that were pressed for each of their rows. The strip has
 // yarn of its own, so only the sampler's rows count as spent. A step is a change to the chart, and
-// `earlier_charts` has the chart as it was before each step that hasn't been undone, oldest first.
+// `steps` has those that haven't been undone, oldest first.
 pub type Game {
   pub readonly puzzle: Puzzle,
   pub readonly chart: Chart,
-  pub readonly earlier_charts: List<Chart> = [],
+  pub readonly steps: List<Step> = [],
   pub readonly stage: Stage = :studying,
   pub readonly sampler: List<Pedals> = [],
   pub readonly strip: List<Pedals> = [],
@@ -53,15 +55,15 @@ pub type Game {
   claim every pressed in @strip { can_press(@puzzle.pedals, pressed) }
 
   // Any earlier chart could be put back.
-  claim every earlier in @earlier_charts {
-    earlier.width() == @chart.width()
-      and earlier.ties.size == @chart.ties.size
-      and every tied in earlier.ties { @puzzle.pedals.includes(tied) }
+  claim every step in @steps {
+    step.before.width() == @chart.width()
+      and step.before.ties.size == @chart.ties.size
+      and every tied in step.before.ties { @puzzle.pedals.includes(tied) }
   }
 
-  // Each step changed the chart.
-  claim @earlier_charts.last() != @chart
-  claim every at in 1..@earlier_charts.size { @earlier_charts[at - 1] != @earlier_charts[at] }
+  // Each step changed the chart, in the way that it says.
+  claim if @steps.last() is some(latest) { latest.leads_to(@chart) }
+  claim every at in 1..@steps.size { @steps[at - 1].leads_to(@steps[at].before) }
 
   // Nobody pays twice for the same pedals.
   claim every later in 0..@sampler.size {
@@ -81,7 +83,7 @@ pub type Game {
 
   // What the player is told about their latest move is true.
   claim match @news {
-    :nothing => @stage == :studying
+    :nothing | :undone(_) => @stage == :studying
     :sampled(pressed) | :sampled_before(pressed) => @stage == :studying and @sampler.has(pressed)
     :guild_asked => @was_guild_asked and @can_ask_guild()
     :chart_unfinished => @chart.threading.has(none)
@@ -127,7 +129,7 @@ pub type Game {
 pub fn Game.new(take puzzle: Puzzle) -> Game {
   claim identical(result.puzzle, puzzle)
   claim result.stage == :studying and result.sampler.is_empty() and result.chart.is_blank()
-  claim result.earlier_charts.is_empty()
+  claim result.steps.is_empty()
   claim not result.was_chart_returned and not result.was_guild_asked and not result.was_row_flawed
 
   chart = Chart.blank(puzzle.loom.width(), puzzle.loom.ties.size)
@@ -248,13 +250,13 @@ pub fn Game.set_frame(edit self, thread: Size, frame: Size?) {
   }
 
   claim @chart.ties == old @chart.ties
-  claim is_step(old self, self)
+  claim is_step(old self, self, :thread(thread))
 
   if @stage != :studying or thread >= @chart.width() { return }
   if frame is some(chosen) and chosen >= @chart.ties.size { return }
   var marked = @chart
   marked.set_frame(thread, frame)
-  @step_to(marked)
+  @step_to(marked, :thread(thread))
 }
 
 pub fn Game.toggle_tie(edit self, frame: Size, pedal: Pedal) {
@@ -267,70 +269,74 @@ pub fn Game.toggle_tie(edit self, frame: Size, pedal: Pedal) {
   }
 
   claim @chart.threading == old @chart.threading
-  claim is_step(old self, self)
+  claim is_step(old self, self, :tie(frame, pedal))
 
   if @stage != :studying or frame >= @chart.ties.size or not @puzzle.pedals.has(pedal) { return }
   var marked = @chart
   marked.toggle_tie(frame, pedal)
-  @step_to(marked)
+  @step_to(marked, :tie(frame, pedal))
 }
 
 pub fn Game.can_clear_chart(self) -> Bool { @stage == :studying and not @chart.is_blank() }
 
 pub fn Game.clear_chart(edit self) {
   claim if @stage == :studying { @chart.is_blank() }
-  claim is_step(old self, self)
+  claim is_step(old self, self, :rub_out)
 
   // Rubbing out is on offer just when it would change the chart.
   claim old @can_clear_chart() == (@chart != old @chart)
 
   if @stage != :studying { return }
-  @step_to(Chart.blank(@chart.width(), @chart.ties.size))
+  @step_to(Chart.blank(@chart.width(), @chart.ties.size), :rub_out)
 }
 
 // A chart that's the same makes no step, since undoing it would seem to do nothing.
-fn Game.step_to(edit self, take chart: Chart) {
+fn Game.step_to(edit self, take chart: Chart, change: Change) {
   proved require @stage == :studying
   proved require chart.width() == @chart.width() and chart.ties.size == @chart.ties.size
   proved require every tied in chart.ties { @puzzle.pedals.includes(tied) }
+  proved require chart == @chart or Step { before: @chart, change }.leads_to(chart)
 
-  if chart != @chart { @earlier_charts.push(replace(edit @chart, chart)) }
+  if chart != @chart { @steps.push(Step { before: replace(edit @chart, chart), change }) }
   @news = :nothing
 }
 
 // Whether a move cost nothing, and kept the chart for undoing just if it changed it.
-spec fn is_step(before: Game, after: Game) -> Bool {
-  (chart, earlier_charts, news) = (after.chart, after.earlier_charts, after.news)
-  identical(after, Game { ..before, chart, earlier_charts, news })
-    and earlier_charts
+spec fn is_step(before: Game, after: Game, change: Change) -> Bool {
+  (chart, steps, news) = (after.chart, after.steps, after.news)
+  identical(after, Game { ..before, chart, steps, news })
+    and steps
       == if chart == before.chart {
-        before.earlier_charts
+        before.steps
       } else {
-        before.earlier_charts + [before.chart]
+        before.steps + [Step { before: before.chart, change }]
       }
 }
 
-pub fn Game.can_undo(self) -> Bool { @stage == :studying and not @earlier_charts.is_empty() }
+pub fn Game.can_undo(self) -> Bool { @stage == :studying and not @steps.is_empty() }
 
 // Takes back the latest step. The rows that have been woven since then stay, and stay paid for.
 pub fn Game.undo(edit self) {
-  claim if old (@stage == :studying and @earlier_charts.size > 0) {
-    @earlier_charts + [@chart] == old @earlier_charts and identical(self, Game {
-      ..old self,
-      chart: @chart,
-      earlier_charts: @earlier_charts,
-      news: :nothing,
-    })
+  claim if old (@stage == :studying and @steps.size > 0) {
+    @news is :undone(change)
+      and @steps + [Step { before: @chart, change }] == old @steps
+      and identical(self, Game { ..old self, chart: @chart, steps: @steps, news: @news })
   } else {
     identical(self, old self)
+  }
+
+  // What the player is told was undone is all that has changed.
+  claim if old @can_undo() and @news is :undone(change) {
+    Step { before: @chart, change }.leads_to(old @chart)
   }
 
   // Undoing is never on offer only to do nothing, and never off when it could do something.
   claim old @can_undo() == (@chart != old @chart)
 
   if @stage != :studying { return }
-  @chart = @earlier_charts.pop() else return
-  @news = :nothing
+  Step { before, change } = @steps.pop() else return
+  @chart = before
+  @news = :undone(change)
 }
 
 // Tries the chart against the loom. A fault that the player could have seen is pointed out for
@@ -338,7 +344,7 @@ pub fn Game.undo(edit self) {
 pub fn Game.present_chart(edit self, terms: Terms = :current) {
   claim if old @stage == :studying { (@stage == :weaving) == old @chart.fits(old @puzzle.loom) }
   claim identical(@chart, old @chart) and @was_row_flawed == old @was_row_flawed
-  claim @was_guild_asked == old @was_guild_asked and @earlier_charts == old @earlier_charts
+  claim @was_guild_asked == old @was_guild_asked and @steps == old @steps
   claim if old @stage != :studying { identical(self, old self) }
 
   // A wrong chart costs a row and the seal for insight, unless its fault could have been seen.
@@ -500,7 +506,7 @@ pub fn Game.weave_strip(edit self, pressed: Pedals) {
   spec is_match = is_tried and old (@row(pressed) == @puzzle.pattern[@strip.size])
   claim @strip == if is_match { old @strip + [pressed] } else { old @strip }
   claim @sampler == old @sampler and @was_chart_returned == old @was_chart_returned
-  claim @was_guild_asked == old @was_guild_asked and @earlier_charts == old @earlier_charts
+  claim @was_guild_asked == old @was_guild_asked and @steps == old @steps
   claim if not is_tried { identical(self, old self) }
   claim if is_tried {
     @news == if is_match { News.row_matched(pressed) } else { :row_flawed(pressed) }

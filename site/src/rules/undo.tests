@@ -24,7 +24,8 @@ test "undoing passes over a row, a question and a paid check, and gives none of 
   game.ask_guild()
   game.present_chart()
   game.undo()
-  expect game.chart == charted("21234543212", "AD A AC BC B") and game.news == :nothing
+  expect game.chart == charted("21234543212", "AD A AC BC B")
+  expect game.news == :undone(:tie(4, :d))
   expect game.sampler.map(pressed => pressed.letters()) == ["AB", "C"] and game.yarn_borrowed() == 1
   expect game.was_guild_asked and game.was_chart_returned
 }
