@@ -6,7 +6,7 @@ A puzzle. A robe has lost a strip, and the loom that wove it has its workings un
 2. **Fill in the chart** of threads, frames and pedals, and check it. If it's right, the cloth comes off.
 3. **Weave the missing strip,** and see it sewn between its neighbors.
 
-There are seven robes from the village, which bring in five kinds of note, and then as many as you like from the market. The guild has a harder series of its own. The keys A to F choose pedals, and W weaves. "Undo", Ctrl+Z or Cmd+Z takes back the latest change to the chart. Your work is saved in the browser.
+There are seven robes from the village, which bring in five kinds of note, and then as many as you like from the market. The guild has a harder series of its own. The keys A to F choose pedals, and W weaves. They go by the letter typed, so a layout without those letters needs Tab and Space. "Undo", Ctrl+Z or Cmd+Z takes back the latest change to the chart. Your work is saved in the browser.
 
     stet run --watch    # serves it at http://127.0.0.1:8080
     stet prove          # proves the rules
@@ -15,13 +15,11 @@ There are seven robes from the village, which bring in five kinds of note, and t
 
 It's written in Stet, and needs Node 22.15 or later. Stet's pages are experimental, and this one has been tried only in Chromium.
 
-## A question for the owner
-**Should "Undo" ever take back more than a change to the chart?** The ticket says "the latest step", and doesn't say whether a woven row, a check or a question to the guild is one. But no move may take back a row or a lost seal, or change an accepted chart: a player could weave a row, read it and have the yarn back. So "Undo" passes over those, to the latest change to the chart.
-
 ## Undo
 - **"Undo", Ctrl+Z or Cmd+Z takes back the latest step** on the open robe, without asking and at no cost, and then the one before. There's no redo. The keys do nothing while a dialog is open, and holding them takes back only one step.
 - **A step is a change to the chart:** a mark that's made, moved or taken off, or the whole of a "Rub out". "Rub out" is off while the chart is blank.
-- **Rows, yarn, lost seals and the chosen pedals stay as they are.** The ticks, the crosses and the advice follow the chart, as they do after any mark.
+- **"Undo" takes back only changes to the chart.** It passes over a woven row, a check and a question to the guild, so rows, yarn, lost seals and the chosen pedals stay as they are. The ticks, the crosses and the advice follow the chart, as they do after any mark.
+- **A line above the button says what the latest undo did,** for the keys too: "Thread 2 is back in frame 1.", "Thread 2 has no frame now.", "Pedal A lifts frame 1 again.", "Pedal A no longer lifts frame 1." or "The rubbed-out chart is back." It goes at the next move, reload or change of robe. Choosing a pedal isn't a move. The button stays where it is on the screen, even if the advice changes its height.
 - **The button is beside "Rub out",** and is off when there's no step to take back. Once the chart is accepted both buttons go, and the keys do nothing.
 - **Each robe has its own steps,** with no limit. They last through a reload, and those in saves from before "Undo" count too. "Start over" wipes them, and can't be undone.
 
@@ -67,6 +65,7 @@ The proofs are about the rules alone. That a click makes the right move, that th
 | The chart and the rows use only pedals that the loom has. | `Game` |
 | Marking the chart changes just that mark, and rubbing it out leaves it blank. Neither costs anything. Rubbing out is possible exactly when it would change the chart. | `Game.set_frame`, `Game.toggle_tie`, `Game.clear_chart` |
 | Each mark or rub-out that changes the chart is one step, and nothing else is. Undoing takes back the latest step, and leaves the chart exactly as it was before it. | `is_step`, `Game.undo`, and the claims on each move |
+| An undo reports the thread, the pedal and frame, or the rub-out that its step changed, and nothing else on the chart changes. The words for it are only tested. | `Step.leads_to`, `Game.undo` |
 | Undoing costs nothing, and gives back no row, yarn or seal. It's possible exactly when the study has a step to take back, and then it always changes the chart. | `Game.undo`, `Game` |
 | Each new row in the study costs one row of yarn. Nobody pays twice for the same pedals, or borrows while they have yarn left. | `Game`, `Game.weave_sample`, `Game.yarn_left` |
 | Checking a wrong chart is free, and loses no seal, exactly when it has a *free fault*: one of the four under "What the brief left open", or of the guild's two. For checks in the first version's saves, only the first three count. | `Game.present_chart`, `Game.shows_fault` |
@@ -106,6 +105,7 @@ Every puzzle is checked as it's made: its notes are true, each pedal lifts at le
 - That a save from before the guild comes back as it was, and that the two series keep their work apart.
 - That the steps last through a reload, count in a save from before "Undo", belong to one robe and go with "Start over". Random games are also compared with a model that strikes out each undone step and plays the rest afresh.
 - That the button and the keys undo, a double click undoes twice, and the keys do nothing behind a dialog.
+- That the line by "Undo" has the right words, is in sight, goes when it should and leaves the button still. Drawn steps are tried in five windows.
 - That a press on an untouched robe makes it "Begun" only if it changes what's on the paper.
 - That each click makes the right move, and that `replay` hands each move to the right rule.
 - All that the page shows and says. Page tests read back the cloth, the robe, the chart, the advice, the yarn and the seals, measure the frames' labels, and mend the first eight robes, G1 and G2 from start to finish.
@@ -127,6 +127,6 @@ site/src/rules has the rules, with no vars or views. For the guild, clues.stet f
 
 The page uses Stet's look, icons, dialogs, shortcuts and list keys. It leaves out these parts:
 - extra/data_table, since the chart is a grid of marks that has to line up with the cloth, and has no records to sort or filter.
-- extra/undo, since the steps have to come from a save's moves and be covered by the game's claims, and there's no redo and no limit. `Game` keeps a plain list of earlier charts.
+- extra/undo, since the steps have to come from a save's moves and be covered by the game's claims, and there's no redo and no limit. `Game` keeps a plain list of steps.
 - Tabs for the two series, since the wardrobe shows both at once, as sections.
 - Toasts and tooltips, since the advice and the hints have to stay in sight while you think, on a touch screen too. The notice about a save is the look's `alert`, since on a phone a toast that stayed would cover the pedals or the advice.

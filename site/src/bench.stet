@@ -30,8 +30,11 @@ fn Workbook.moves_in(self, series: Series) -> edit Map<RobeNumber, List<Move>> {
 // stay down until the player begins to choose again.
 type Feet = choosing(Pedals) | pressing(Pedals)
 
-live workbook = storage.slot("covered-loom", Workbook {}, on.outside_change: lift_feet())
+live workbook = storage.slot("covered-loom", Workbook {}, on.outside_change: sit_down())
 var feet = Feet.choosing(Pedals {})
+
+// A game's news comes back with its save, but an undo is only told of where it was made.
+var has_undone = false
 
 // The next move replaces a save that can't be read, and the notice has to outlast that.
 pub var shows_unread_notice = @workbook.is_unreadable
@@ -40,6 +43,8 @@ pub live id = RobeId { series: @workbook.value.series, number: @workbook.value.o
 pub live robe = @id.robe()
 pub live game = replay(@robe.puzzle, moves_on(@id))
 pub live can_weave = @game.stage == :studying or @game.stage == :weaving
+
+pub live undone = if @has_undone and @game.news is :undone(change) { some(change) } else { none }
 
 pub live is_guild_study = @game.stage == :studying and @game.puzzle.is_guilds()
 
@@ -64,7 +69,7 @@ pub fn open(robe_id: RobeId) {
     it.open = robe_id.number
   })
 
-  lift_feet()
+  sit_down()
 }
 
 // Goes on to the first later robe of the same series that hasn't been mended.
@@ -76,7 +81,7 @@ pub fn open_next() {
 
 pub fn start_over(robe_id: RobeId) {
   @workbook.change(it => it.moves_in(robe_id.series).retain((key, _) => key != robe_id.number))
-  lift_feet()
+  sit_down()
 }
 
 fn play(move: Move) {
@@ -85,6 +90,12 @@ fn play(move: Move) {
 
   robe_id = @id
   @workbook.change(it => it.moves_in(robe_id.series).get_or_insert(robe_id.number, []).push(move))
+}
+
+// The game on the bench isn't the one that the player was just working on.
+fn sit_down() {
+  lift_feet()
+  @has_undone = false
 }
 
 fn lift_feet() { @feet = :choosing(Pedals {}) }
@@ -127,7 +138,10 @@ pub fn clear_chart() {
 }
 
 pub fn undo() {
-  if @game.can_undo() { play(:undo) }
+  if not @game.can_undo() { return }
+  play(:undo)
+  @has_undone = true
+  sight.hold_undo_still()
 }
 
 // This tab may have missed another's "Start over", which gives the seal back.

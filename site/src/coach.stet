@@ -1,6 +1,8 @@
 // What the page says to the player after each move.
 import ./note_words
+import ./rules/chart { Chart }
 import ./rules/game { Game }
+import ./rules/step { Change }
 
 pub type Tone = plain | good | bad
 
@@ -39,6 +41,19 @@ pub fn advise(game: Game) -> Advice {
     :nothing | :undone(_) | :sampled(_) if game.puzzle.is_guilds() =>
       plain(next_in_guild_study(game))
     :nothing | :undone(_) | :sampled(_) => plain(next_in_study(game))
+  }
+}
+
+// `chart` is as the undo has left it.
+pub fn describe_undo(change: Change, chart: Chart) -> Text {
+  match change {
+    :thread(thread) if chart.threading[thread] is some(frame) =>
+      "Thread {thread + 1} is back in frame {frame + 1}."
+    :thread(thread) => "Thread {thread + 1} has no frame now."
+    :tie(frame, pedal) if chart.ties[frame].has(pedal) =>
+      "Pedal {pedal.letter} lifts frame {frame + 1} again."
+    :tie(frame, pedal) => "Pedal {pedal.letter} no longer lifts frame {frame + 1}."
+    :rub_out => "The rubbed-out chart is back."
   }
 }
 

@@ -1,5 +1,5 @@
-// Keeps the row that's just been woven in sight. The views mark its copies, on the loom and on the
-// paper, with the class `just-woven`.
+// Scrolls the page after a move. A row that's just been woven is kept in sight, and the views mark
+// its copies, on the loom and on the paper, with the class `just-woven`.
 import browser
 import page { Rect }
 
@@ -42,6 +42,18 @@ pub action show_row() {
 
   best = rooms.min_by(room => (room.above + room.below < 0.0, room.scroll().abs())) else return
   window.scroll_by(0, best.scroll())
+}
+
+// In a narrow window the advice can gain or lose a line at an undo, and the button has to stay
+// under the finger for the next one.
+pub action hold_undo_still() {
+  restart if running
+
+  before = page.rect("#undo") else return
+  if bottom(before) <= 0.0 or before.y >= F64(Window.size().1) { return }
+  await next_draw()
+  after = page.rect("#undo") else return
+  window.scroll_by(0, after.y - before.y)
 }
 
 fn bottom(box: Rect) -> F64 { box.y + box.height }

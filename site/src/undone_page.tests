@@ -2,7 +2,7 @@
 import random { Rng }
 import test_tabs { BrowserTab, css, open_tab }
 import ./sound { Speaker }
-import ./playing { Silence, fill_in, load, load_guild, marks, marks_for }
+import ./playing { Silence, advice, fill_in, load, load_guild, marks, marks_for, open_robe, weave }
 import ./windows { furthest, is_in_window, large_font_phone, open_window, scroll_to }
 import ./rules/moves { Move, replay }
 import ./rules/puzzle { Puzzle }
@@ -108,4 +108,27 @@ test "whatever is undone, in any window, it's named in sight and the button stay
       expect (tab.bounding_box("Undo").y - spot.y).abs() < 1.0
     }
   }
+}
+
+test "the line goes at the next move or change of robe, here or in another tab, and not before" {
+  (tab, other) = (open_tab("/"), open_tab("/"))
+  fill_in(tab, "1", "")
+  before = advice(tab)
+  fill_in(tab, ".2", "")
+  tab.click("Undo")
+  for key in ["a", "a"] { tab.press(key) }
+  tab.click("Rub out")
+  tab.press("escape")
+  expect line(tab) == "Thread 2 has no frame now." and advice(tab) == before and line(other) == ""
+
+  mover = if each(true, false) { tab } else { other }
+  match each("mark", "weave", "check", "start over", "leave and return") {
+    "mark" => fill_in(mover, "", "B")
+    "weave" => weave(mover, "B")
+    "check" => mover.click("Check my chart")
+    "start over" => for label in ["Start over", "Yes, start over"] { mover.click(label) }
+    else => for number in [2, 1] { open_robe(mover, number) }
+  }
+
+  expect line(tab) == ""
 }

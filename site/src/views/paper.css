@@ -23,6 +23,9 @@
 @container (width < 31rem) { .advice { min-height: 4.8rem; font-size: 0.97rem; } }
 
 footer { display: flex; flex-wrap: wrap; align-items: center; gap: 0.25rem; }
+
+/* It's above "Undo", clear of the finger, and has its one line even when it's empty. */
+.undone { width: 100%; height: 1.2rem; margin: -0.5rem 0 0; padding-inline: 0.65rem; font: italic min(0.95rem, 6cqw) / 1.2rem var(--font-heading); white-space: nowrap; }
 footer .ghost { padding-inline: 0.65rem; touch-action: manipulation; }
 footer .primary { margin-inline-start: auto; background: var(--weft); color: white; }
 

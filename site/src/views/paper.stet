@@ -18,7 +18,10 @@ pub view Paper() {
     </Draft>
     if bench.game.stage == :studying {
       <footer>
-        <button class="ghost" disabled={not bench.game.can_undo()} on.click={bench.undo()}>
+        <p class="undone" aria-live="polite">
+          if bench.undone is some(change) { {coach.describe_undo(change, bench.game.chart)} }
+        </p>
+        <button id="undo" class="ghost" disabled={not bench.game.can_undo()} on.click={bench.undo()}>
           "Undo"
         </button>
         <button
