@@ -36,7 +36,7 @@
    leaves too little for the yarn, the button goes below it. */
 .shuttle-bar { display: flex; flex-wrap: wrap; align-items: center; gap: 0.3rem 0.5rem; margin-top: 0.6rem; }
 .shuttle-bar button { flex: 1 1 10rem; min-width: 0; padding: 0.2rem 0.5rem; line-height: 1.15; white-space: normal; }
-.yarn { flex: 3 1 7rem; }
+.yarn { flex: 20 1 7rem; }
 
 .yarn p { margin: 0.3rem 0 0; font-size: 0.9rem; color: var(--muted-foreground); }
 .bobbins { display: flex; gap: 0.45rem; }
