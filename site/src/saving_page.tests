@@ -1,6 +1,7 @@
-import test_tabs { css, open_blank_tab, open_tab }
+import test_tabs { css, open_blank_tab, open_tab, role, wait }
 import ./sound { Speaker }
 import ./playing { Silence, advice, chart_the_coat, cloth_in, fill_in, finish, open_robe, weave }
+import ./windows { is_in_window, open_window }
 
 with test_tabs, Speaker = Silence {}
 
@@ -175,4 +176,13 @@ test "a question says what a yes will throw away" {
   fill_in(tab, "1", "")
   tab.click(ask)
   expect tab.is_visible(question) and tab.is_visible(detail)
+}
+
+test "on a phone, the notice about an unreadable save is whole in the window after a reload" {
+  set_time_limit(120s)
+  tab = open_window(360, 740)
+  tab.store(:local, "covered-loom", "moths")
+  tab.reload()
+  wait(1s)
+  expect is_in_window(tab.bounding_box(role(:alert)), 740)
 }
