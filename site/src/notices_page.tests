@@ -1,0 +1,39 @@
+// A notice about a save has to be seen, wherever the page was before it was reloaded.
+import test_tabs { css, wait }
+import ./sound { Speaker }
+import ./playing { Silence, load, right_marks }
+import ./windows { furthest, is_in_window, large_font_phone, open_window, scroll_to, scrolled }
+import ./rules/moves { Move }
+
+with test_tabs, Speaker = Silence {}
+
+test "every notice about a save opens whole in sight, from anywhere on the page" {
+  set_time_limit(300s)
+  (width, height) = each((360, 740), (320, 568), large_font_phone, (844, 390))
+  tab = open_window(width, height)
+  for share in [0.0, 0.5, 1.0] {
+    load(tab, 1, [])
+    scroll_to(tab, (furthest(tab, height) * share).floor())
+    tab.store(:local, "covered-loom", "moths")
+    tab.reload()
+    wait(1s)
+    notices = tab.bounding_boxes(css(".alert"))
+    expect notices.all(box => is_in_window(box, height))
+    expect not tab.overflows_horizontally(css("html, .alert"))
+    if width < 768 {
+      expect not notices.any(box => box.overlaps(tab.bounding_box(css(".controls"))))
+    }
+  }
+}
+
+test "without a notice, a reload leaves the page where it was" {
+  set_time_limit(120s)
+  tab = open_window(360, 740)
+  tab.store(:local, "covered-loom", "moths")
+  tab.reload()
+  load(tab, 1, [])
+  scroll_to(tab, 300.0)
+  tab.reload()
+  wait(1s)
+  expect (scrolled(tab) - 300.0).abs() <= 1.0
+}
