@@ -47,6 +47,7 @@ G1, G2 and so on are a harder series, in which the cloth is the evidence. They h
 - **"Sew it into the robe" takes the place of the button for weaving** after the strip's last row. The second click of a double click doesn't press it, however slow.
 - **"Robes" opens with the bench's robe in sight,** whole, and "Close" stays in sight however far the robes are scrolled.
 - **A save that can't be read** gives a new game, and a notice that stays until it's dismissed or the page is reloaded. The next move sets the old save aside under the key "covered-loom.unread", so a reload before then shows the notice again. A tab that's already open keeps the game that it has, with no notice. Only a save from a later version, or one edited by hand, is unreadable.
+- **A notice about a save opens whole in sight.** It's at the top of the page, and the page opens there.
 
 ## The rules, and what's proved
 These are proved for every loom, chart and game, in site/src/rules. The *study* is the part of a game before its chart is accepted. A mended robe can earn three *seals*: thrift, insight and care.

@@ -1,6 +1,7 @@
 import widgets/dialog
 import ./bench
 import ./keys
+import ./sight
 import ./sound { Speaker, WebAudio }
 import ./views/commission { Commission }
 import ./views/controls { ShuttleBar, Treadles }
@@ -32,7 +33,7 @@ view Page() {
 }
 
 view UnreadNotice() {
-  <div class="alert warning unread" role="alert">
+  <div class="alert warning unread" role="alert" on.mount={sight.show_notices()}>
     <p>"Your saved work couldn't be read, so this is a new game. The old save has been kept."</p>
     <button class="ghost" on.click={bench.dismiss_unread_notice()}>"Dismiss"</button>
   </div>

@@ -1,5 +1,5 @@
-// Scrolls the page after a move. A row that's just been woven is kept in sight, and the views mark
-// its copies, on the loom and on the paper, with the class `just-woven`.
+// Scrolls the page to what the player has to see. The views mark the copies of a row that's just
+// been woven, on the loom and on the paper, with the class `just-woven`.
 import browser
 import page { Rect }
 
@@ -54,6 +54,18 @@ pub action hold_undo_still() {
   await next_draw()
   after = page.rect("#undo") else return
   window.scroll_by(0, after.y - before.y)
+}
+
+// The notices about saves are at the top of the page. After a reload the browser would go back to
+// where the page was, at a time of its own choosing, so it's told not to until the page is left.
+pub action show_notices() {
+  restart if running
+
+  window.history.scroll_restoration = :manual
+  _ = await Window.next_frame()
+  window.scroll_to(0, 0)
+  await Window.wait_for(["pagehide"])
+  window.history.scroll_restoration = :auto
 }
 
 fn bottom(box: Rect) -> F64 { box.y + box.height }
