@@ -1,5 +1,6 @@
 // A save that another version set aside can be brought back.
-import json
+import json { Json }
+import random { Rng }
 import test_tabs { BrowserTab, css, open_blank_tab }
 import ./sound { Speaker }
 import ./playing { Silence, marks, marks_for, open_guild_robe, open_robe }
@@ -97,4 +98,83 @@ test "a robe that's mended now stays, and so does a kept save that still can't b
   expect has_only_mark(tab, "Thread 1 in frame 1")
   tab.reload()
   expect not has_notice(tab) and tab.stored(:local, "covered-loom.unread") == "moths"
+}
+
+// A save as it's stored, read without the page's own types.
+data Stored {
+  open: Int,
+  series: Series,
+  moves: Map<Int, List<Move>>,
+  guild_moves: Map<Int, List<Move>>,
+}
+
+Stored is Json
+
+// Robe 1 and G1 share a number.
+const robes = [coat, wrap, smock]
+
+// The moves on each of `robes`: none, a mark, all but the sewing, or a whole mending.
+fn any_work(edit rng: Rng) -> List<List<Move>> {
+  robes.map(id => {
+    whole = mending(id, has_flaw: rng.below(2) == 0)
+    match rng.below(5) {
+      0 | 1 => List<Move>()
+      2 => [Move.set_frame(rng.below(9), 0)]
+      3 => whole[..whole.size - 1]
+      else => whole
+    }
+  })
+}
+
+fn text_of(work: [List<Move>], open: RobeId) -> Text {
+  save_of(
+    List.filled_by(3, at => (robes[at], copy work[at])).filter(it => not it.1.is_empty()),
+    open: open,
+  )
+}
+
+fn expect_stored(tab: BrowserTab, work: [List<Move>], open: RobeId) {
+  stored = json.try_decode<Stored>(tab.stored(:local, "covered-loom") else "") else panic("no save")
+  expect (stored.series, stored.open) == (open.series, open.number)
+  expect stored.moves.size + stored.guild_moves.size == work.count(it => not it.is_empty())
+  for at, id in robes {
+    on_series = if id.series == :guild { stored.guild_moves } else { stored.moves }
+    expect (on_series.get(id.number) else []) == work[at]
+  }
+}
+
+test "whatever has been kept, each readable save comes back once, oldest first, around what's mended" {
+  set_time_limit(120s)
+  var rng = random.new(each(0..20))
+  open = robes[rng.below(3)]
+  var work = any_work(edit rng), readable = List<List<List<Move>>>(), kept = List<Text>()
+
+  // The tenth key comes before the second in the alphabet.
+  for at in 0..11 {
+    if rng.below(4) == 0 or at == 9 {
+      readable.push(any_work(edit rng))
+      kept.push(text_of(readable[readable.size - 1], robes[rng.below(3)]))
+    } else {
+      kept.push("moths {at}")
+    }
+  }
+
+  tab = open_with(text_of(work, open), kept)
+  for old_work in readable {
+    if rng.below(2) == 0 { tab.reload() }
+    expect tab.count("Bring it back") == 1
+    expect_stored(tab, work, open)
+    bring_back(tab)
+    for at, played in old_work {
+      if not played.is_empty() and work[at].last() != :sew { work[at] = played }
+    }
+  }
+
+  expect not has_notice(tab)
+  tab.reload()
+  expect not has_notice(tab)
+  expect_stored(tab, work, open)
+  for at, text in kept {
+    if text.starts_with("moths") { expect tab.stored(:local, kept_key(at)) == text }
+  }
 }
