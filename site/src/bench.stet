@@ -1,30 +1,13 @@
 // The state of the page: which robe is on the bench, how its mending stands, and where the
 // player's feet are.
-import json { Json }
 import storage
 import ./sight
 import ./sound
 import ./tunes
-import ./rules/game { Game }
-import ./rules/market { RobeNumber }
 import ./rules/moves { Move, replay }
 import ./rules/pedals { Pedal, Pedals }
 import ./rules/series { RobeId, Series }
-
-// `open` is a number in `series`. `moves` has the moves that have been made on each of the town's
-// robes, by its number, and `guild_moves` has the guild's.
-data Workbook {
-  open: RobeNumber = 1,
-  moves: Map<RobeNumber, List<Move>> = Map(),
-  series: Series = :town,
-  guild_moves: Map<RobeNumber, List<Move>> = Map(),
-}
-
-Workbook is Json
-
-fn Workbook.moves_in(self, series: Series) -> edit Map<RobeNumber, List<Move>> {
-  if series == :guild { @guild_moves } else { @moves }
-}
+import ./rules/workbook { Workbook }
 
 // Pedals are chosen first, which shows nothing and costs nothing. Weaving presses them, and they
 // stay down until the player begins to choose again.
@@ -57,11 +40,7 @@ pub live pressed = if @feet is :pressing(pedals) { pedals } else { Pedals {} }
 
 pub fn dismiss_unread_notice() { @shows_unread_notice = false }
 
-pub fn moves_on(robe_id: RobeId) -> List<Move> {
-  @workbook.value.moves_in(robe_id.series).get(robe_id.number) else []
-}
-
-fn game_on(robe_id: RobeId) -> Game { replay(robe_id.robe().puzzle, moves_on(robe_id)) }
+pub fn moves_on(robe_id: RobeId) -> List<Move> { @workbook.value.moves_on(robe_id) }
 
 pub fn open(robe_id: RobeId) {
   @workbook.change(it => {
@@ -75,7 +54,7 @@ pub fn open(robe_id: RobeId) {
 // Goes on to the first later robe of the same series that hasn't been mended.
 pub fn open_next() {
   var next = RobeId { ..@id, number: @id.number + 1 }
-  while game_on(next).stage == :sewn { next.number += 1 }
+  while @workbook.value.is_mended(next) { next.number += 1 }
   open(next)
 }
 

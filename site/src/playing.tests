@@ -101,7 +101,9 @@ pub fn load_guild(tab: BrowserTab, number: RobeNumber, played: [Move]) {
 }
 
 // The moves that mark a robe's chart as its loom is strung.
-pub fn right_marks(number: RobeNumber) -> List<Move> { marks_for(robe_numbered(number).puzzle.loom) }
+pub fn right_marks(number: RobeNumber) -> List<Move> {
+  marks_for(robe_numbered(number).puzzle.loom)
+}
 
 pub fn marks_for(loom: Loom) -> List<Move> {
   var played = List<Move>()

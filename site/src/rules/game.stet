@@ -297,7 +297,10 @@ fn Game.step_to(edit self, take chart: Chart, change: Change) {
   proved require every tied in chart.ties { @puzzle.pedals.includes(tied) }
   proved require chart == @chart or Step { before: @chart, change }.leads_to(chart)
 
-  if chart != @chart { @steps.push(Step { before: replace(edit @chart, chart), change }) }
+  if chart != @chart {
+    @steps.push(Step { before: replace(edit @chart, chart), change })
+  }
+
   @news = :nothing
 }
 

@@ -37,6 +37,7 @@ spec fn keeps_to(rows: [Pedals], moves: [Move]) -> Bool {
 
 pub fn replay(puzzle: Puzzle, moves: [Move]) -> Game {
   claim identical(result.puzzle, puzzle)
+  claim if moves.is_empty() { result.stage == :studying }
   claim never panics
   claim terminates
 

@@ -21,7 +21,12 @@ pub view Paper() {
         <p class="undone" aria-live="polite">
           if bench.undone is some(change) { {coach.describe_undo(change, bench.game.chart)} }
         </p>
-        <button id="undo" class="ghost" disabled={not bench.game.can_undo()} on.click={bench.undo()}>
+        <button
+          id="undo"
+          class="ghost"
+          disabled={not bench.game.can_undo()}
+          on.click={bench.undo()}
+        >
           "Undo"
         </button>
         <button
