@@ -36,6 +36,14 @@ G1, G2 and so on are a harder series, in which the cloth is the evidence. They h
 - **From G3 on,** a robe has five or six pedals, one or two notes, 8 to 48 possible looms, and yarn for one or two rows. It has at most 17 threads, 8 frames and 8 rows. Its rows all differ, some take several pedals, and every thread is up in one and down in another. The hidden loom is drawn evenly from the possible ones.
 - **On a phone** the notes are on the paper during the study, under the robe's rows, so that they can all be seen at once. In any window, the advice sticks to the top during that study.
 
+## Saves
+- **A save that can't be read** gives a new game, and a notice that stays until it's dismissed or the page is reloaded. The next move sets the old save aside under the key "covered-loom.unread", or ".unread.2" and so on if that's taken, so a reload before then shows the notice again. A tab that's already open keeps the game that it has, with no notice. Only a save from a later version, or one edited by hand, is unreadable.
+- **A kept save that can be read when the page opens is offered,** by a notice with "Bring it back", which asks first. One that still can't be read stays kept, and isn't offered.
+- **On a yes, each robe that's begun in the kept save comes back as it was there,** with its steps, unless it's mended now. Other robes, and which one is open, stay as they are.
+- **That save is never offered again,** in any tab, and its text is gone. But if the browser won't store the result, the save stays kept and on offer.
+- **Several are offered one at a time, oldest first,** each as soon as the last is back. "Dismiss" puts them all off until a reload.
+- **A notice about a save opens whole in sight.** It's at the top of the page, and the page opens there.
+
 ## What the brief left open
 - **Running out of yarn doesn't end the game.** You borrow more, and lose the seal for thrift. Repeating a row is free, and the strip has yarn of its own.
 - **Checking a chart is free if you could have seen its fault,** which on a robe from the village or the market means just these, looked for in this order: a thread has no frame, the chart goes against a row that you've woven, it goes against a note that names pedals, or a pedal has fewer than two marks. Every mark counts, even on a frame with no threads, and the first such pedal in the alphabet is named. Any other wrong chart costs the row that disproves it, and the seal for insight.
@@ -46,8 +54,6 @@ G1, G2 and so on are a harder series, in which the cloth is the evidence. They h
 - **The button for weaving is whole,** names the chosen pedals, covers nothing and never widens the page, in windows from 320 pixels wide, or from 360 with a font of 24 pixels. It keeps its size as they're chosen, and goes below the yarn if there's no room beside it.
 - **"Sew it into the robe" takes the place of the button for weaving** after the strip's last row. The second click of a double click doesn't press it, however slow.
 - **"Robes" opens with the bench's robe in sight,** whole, and "Close" stays in sight however far the robes are scrolled.
-- **A save that can't be read** gives a new game, and a notice that stays until it's dismissed or the page is reloaded. The next move sets the old save aside under the key "covered-loom.unread", so a reload before then shows the notice again. A tab that's already open keeps the game that it has, with no notice. Only a save from a later version, or one edited by hand, is unreadable.
-- **A notice about a save opens whole in sight.** It's at the top of the page, and the page opens there.
 
 ## The rules, and what's proved
 These are proved for every loom, chart and game, in site/src/rules. The *study* is the part of a game before its chart is accepted. A mended robe can earn three *seals*: thrift, insight and care.
@@ -77,6 +83,7 @@ The proofs are about the rules alone. That a click makes the right move, that th
 | On a robe from the village or the market, the yarn is enough, without luck. It pays for the *thrifty rows*, which are those in the notes' hints and one for each pedal that no note mentions. Any finished chart that gets them right and follows the notes is accepted. | `yarn_is_enough`, `thrifty_rows_show_every_fault` |
 | On those robes, a player who weaves just the thrifty rows, and all of them before checking, borrows no yarn and keeps the seal for insight, however they mark the chart. | `replay` |
 | A mended robe has the seal for thrift unless yarn was borrowed, for insight unless a check was paid for or the guild was asked, and for care unless a row of the strip was wrong. | `is_earned`, and the claims on each move |
+| Bringing back a save gives each robe that has moves there just those moves, unless it's mended now. It changes no other robe, nor which one is open, and a robe that's mended in either save ends up mended. | `Workbook.bring_back`, `Workbook.is_mended` |
 | Replaying saved moves never panics or hangs, whatever they are. | `replay` |
 
 These are proved for every guild robe, whichever possible loom is under the cloth.
@@ -94,7 +101,7 @@ These are proved for every guild robe, whichever possible loom is under the clot
 | The guild's two faults are named only on its robes, after the other four and in their order, and each names the first that there is. | `Game.present_chart` |
 
 Three things are proved of the page itself, and rest on Stet's experimental model of pages:
-- "Start over" and "Rub out" happen only after a yes in a dialog (app.stet). What the dialogs ask is only tested, and so is that nothing else wipes a save.
+- "Start over", "Rub out" and "Bring it back" happen only after a yes in a dialog (app.stet). What the dialogs ask is only tested, and so is that nothing else wipes a save.
 - A question to the guild is saved only after a yes in a dialog, or after finding that the seal for insight is lost already (app.stet). That the yes and the seal are the same robe's is only tested.
 - A new check is never saved as one of the first version's, which had fewer free faults (`bench.play`).
 
@@ -104,6 +111,8 @@ Every puzzle is checked as it's made: its notes are true, each pedal lifts at le
 - **That a robe's number always gives the same puzzle.** A save holds only numbers and moves, so with another loom a mended robe would come back torn. That rules out changing a village puzzle, adding an eighth, or changing what rules/invent.stet or rules/invent_guild.stet draws. Tests pin robes 1 to 300, and G1 to G300.
 - That the first version's saves come back as they were. Tests load two of them, and pin the rows, the yarn and the seal for insight in 500 games of its moves.
 - That a save from before the guild comes back as it was, and that the two series keep their work apart.
+- Finding the kept saves, their order, and that each is offered until it's back and never after, with two tabs or full storage too. Drawn saves are compared with a plain model.
+- That a notice about a save opens whole in sight. Each kind is tried from three places on the page, in four windows.
 - That the steps last through a reload, count in a save from before "Undo", belong to one robe and go with "Start over". Random games are also compared with a model that strikes out each undone step and plays the rest afresh.
 - That the button and the keys undo, a double click undoes twice, and the keys do nothing behind a dialog.
 - That the line by "Undo" has the right words, is in sight, goes when it should and leaves the button still. Drawn steps are tried in five windows.
@@ -124,10 +133,10 @@ Every puzzle is checked as it's made: its notes are true, each pedal lifts at le
 No test listens to the sound or watches the animation. The hidden loom is in the page's script, so someone who wants to cheat can.
 
 ## The code
-site/src/rules has the rules, with no vars or views. For the guild, clues.stet finds the possible looms, plan.stet tells them apart, and fair_play.stet has the promises. bench.stet has the page's state, which is saved as a list of moves and replayed through those rules. coach.stet has what the page says, sight.stet scrolls to a woven row, and views/ has what it draws.
+site/src/rules has the rules, with no vars or views. For the guild, clues.stet finds the possible looms, plan.stet tells them apart, and fair_play.stet has the promises. bench.stet has the page's state, which is saved as a list of moves and replayed through those rules. coach.stet has what the page says, kept.stet finds the saves that were set aside, sight.stet scrolls to what has to be seen, and views/ has what it draws.
 
 The page uses Stet's look, icons, dialogs, shortcuts and list keys. It leaves out these parts:
 - extra/data_table, since the chart is a grid of marks that has to line up with the cloth, and has no records to sort or filter.
 - extra/undo, since the steps have to come from a save's moves and be covered by the game's claims, and there's no redo and no limit. `Game` keeps a plain list of steps.
 - Tabs for the two series, since the wardrobe shows both at once, as sections.
-- Toasts and tooltips, since the advice and the hints have to stay in sight while you think, on a touch screen too. The notice about a save is the look's `alert`, since on a phone a toast that stayed would cover the pedals or the advice.
+- Toasts and tooltips, since the advice and the hints have to stay in sight while you think, on a touch screen too. A notice about a save is the look's `alert`, since on a phone a toast that stayed would cover the pedals or the advice.

@@ -1,9 +1,5 @@
 .workshop { max-width: 90rem; margin-inline: auto; padding: 0 1.25rem 2rem; background: none; }
 
-.unread { display: flex; justify-content: space-between; align-items: center; gap: 0.75rem; margin-bottom: 0.75rem; padding-block: 0.4rem; }
-.unread p { margin: 0; }
-.unread button { flex: none; }
-
 .bench { display: grid; grid-template-columns: minmax(0, 17fr) minmax(0, 24fr) minmax(0, 37fr); justify-content: center; align-items: start; gap: 1.5rem; }
 
 /* A tall window has its spare room above the bench as well as below. */

@@ -63,6 +63,14 @@ pub fn start_over(robe_id: RobeId) {
   sit_down()
 }
 
+// Returns whether the result has been saved.
+pub fn bring_back(kept: Workbook) -> Bool {
+  before = moves_on(@id)
+  @workbook.change(it => it.bring_back(kept))
+  if moves_on(@id) != before { sit_down() }
+  not @workbook.has_failed
+}
+
 fn play(move: Move) {
   // No new check is made on the first version's terms.
   proved require move != :present_chart

@@ -1,34 +1,18 @@
 // A save that another version set aside can be brought back.
 import json { Json }
 import random { Rng }
-import test_tabs { BrowserTab, css, open_blank_tab }
+import test_tabs { BrowserTab, css, open_blank_tab, open_tab, role }
 import ./sound { Speaker }
-import ./playing { Silence, marks, marks_for, open_guild_robe, open_robe }
+import ./playing { Silence, coat, marks, mending, open_guild_robe, open_robe, save_of, weave }
 import ./rules/moves { Move }
 import ./rules/pedals { Pedals }
 import ./rules/series { RobeId, Series }
 
 with test_tabs, Speaker = Silence {}
 
-const coat = RobeId { series: :town, number: 1 }
 const wrap = RobeId { series: :town, number: 2 }
 const smock = RobeId { series: :guild, number: 1 }
 const row_a = Move.weave_sample(Pedals.named("A"))
-
-pub fn save_of(work: [(RobeId, List<Move>)], open: RobeId = coat) -> Text {
-  [town, guild] = Series.all.map(series => {
-    json.encode(work.filter(it => it.0.series == series).map(it => (it.0.number, copy it.1)))
-  }) else panic("two series")
-
-  "\{\"open\":{open.number},\"series\":\"{open.series.name}\",\"moves\":{town},\"guild_moves\":{guild}}"
-}
-
-// With a flaw, the robe misses the seal for care.
-pub fn mending(id: RobeId, has_flaw: Bool = false) -> List<Move> {
-  puzzle = id.robe().puzzle
-  rows = if has_flaw { [puzzle.treadling[1]] + puzzle.treadling } else { copy puzzle.treadling }
-  marks_for(puzzle.loom) + [Move.check_chart] + rows.map(it => Move.weave_strip(it)) + [Move.sew]
-}
 
 // These are the keys under which Stet sets saves aside, one after another.
 fn kept_key(at: Int) -> Text {
@@ -98,6 +82,82 @@ test "a robe that's mended now stays, and so does a kept save that still can't b
   expect has_only_mark(tab, "Thread 1 in frame 1")
   tab.reload()
   expect not has_notice(tab) and tab.stored(:local, "covered-loom.unread") == "moths"
+}
+
+fn mark_in(frame: Size) -> Text { save_of([(coat, [:set_frame(0, frame)])]) }
+
+test "a save that's kept after another has been brought back is still the newest" {
+  set_time_limit(120s)
+  tab = open_with(`{}`, [mark_in(0), mark_in(1)])
+  expect tab.has_text(role(:alert), "2 old saves were kept")
+  bring_back(tab)
+  expect tab.has_text(role(:alert), "An old save was kept")
+
+  // This version sets a save aside just as an older one would. It's then made readable.
+  tab.store(:local, "covered-loom", "moths")
+  tab.reload()
+  weave(tab, "A")
+  expect tab.stored(:local, kept_key(2)) == "moths"
+  tab.store(:local, kept_key(2), mark_in(2))
+  tab.reload()
+  for frame in [2, 3] {
+    bring_back(tab)
+    expect has_only_mark(tab, "Thread 1 in frame {frame}")
+  }
+}
+
+test "dismissing the oldest offers none of the others" {
+  tab = open_with(`{}`, [mark_in(0), mark_in(1)])
+  tab.click("Dismiss")
+  open_robe(tab, 2)
+  expect not has_notice(tab)
+}
+
+test "a kept save can be brought back over one that can't be read, which is kept in its turn" {
+  tab = open_with("moths", [mark_in(0)])
+  expect tab.count(css(".alert")) == 2
+  bring_back(tab)
+  expect has_only_mark(tab, "Thread 1 in frame 1") and tab.stored(:local, kept_key(1)) == "moths"
+}
+
+test "while nothing can be saved, a kept save stays kept" {
+  tab = open_with(mark_in(0), [mark_in(1)])
+  tab.set_storage_full(true)
+  bring_back(tab)
+  expect tab.stored(:local, kept_key(0)) == mark_in(1)
+  tab.set_storage_full(false)
+  if each(false, true) { tab.reload() }
+  bring_back(tab)
+  tab.reload()
+  expect has_only_mark(tab, "Thread 1 in frame 2") and not has_notice(tab)
+}
+
+test "a save that one tab brings back is no longer offered in another, even by an open question" {
+  (first, second) = (open_with(`{}`, [mark_in(0), mark_in(1)]), open_tab("/"))
+  second.click("Bring it back")
+  bring_back(first)
+  first.click("Thread 1 in frame 4")
+  if second.is_visible("Yes, bring it back") { second.click("Yes, bring it back") }
+  expect has_only_mark(second, "Thread 1 in frame 4")
+  bring_back(first)
+  expect has_only_mark(second, "Thread 1 in frame 2") and not has_notice(second)
+}
+
+test "a tab that has missed that brings nothing back twice" {
+  tab = open_with(mark_in(0), [mark_in(1)])
+  tab.store(:local, kept_key(0), "brought back", is_heard: false)
+  bring_back(tab)
+  expect has_only_mark(tab, "Thread 1 in frame 1") and not has_notice(tab)
+}
+
+test "the chosen pedals and the line by Undo go just if the open robe is replaced" {
+  (id, is_replaced) = each((coat, true), (wrap, false))
+  tab = open_with(mark_in(0), [save_of([(id, [:set_frame(1, 1), :undo])])])
+  tab.click("Undo")
+  tab.click("Pedal A")
+  bring_back(tab)
+  expect tab.is_visible("Weave with A") == not is_replaced
+  expect tab.has_text(css(".paper"), "has no frame now") == not is_replaced
 }
 
 // A save as it's stored, read without the page's own types.

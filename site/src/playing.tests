@@ -4,6 +4,7 @@ import test_tabs { BrowserTab, css }
 import ./rules/loom { Loom }
 import ./rules/market { RobeNumber, robe_numbered }
 import ./rules/moves { Move }
+import ./rules/series { RobeId, Series }
 import ./sound { Speaker }
 import ./tunes { Pluck }
 
@@ -113,4 +114,21 @@ pub fn marks_for(loom: Loom) -> List<Move> {
   }
 
   played
+}
+
+pub const coat = RobeId { series: :town, number: 1 }
+
+pub fn save_of(work: [(RobeId, List<Move>)], open: RobeId = coat) -> Text {
+  [town, guild] = Series.all.map(series => {
+    json.encode(work.filter(it => it.0.series == series).map(it => (it.0.number, copy it.1)))
+  }) else panic("two series")
+
+  "\{\"open\":{open.number},\"series\":\"{open.series.name}\",\"moves\":{town},\"guild_moves\":{guild}}"
+}
+
+// With a flaw, the robe misses the seal for care.
+pub fn mending(id: RobeId, has_flaw: Bool = false) -> List<Move> {
+  puzzle = id.robe().puzzle
+  rows = if has_flaw { [puzzle.treadling[1]] + puzzle.treadling } else { copy puzzle.treadling }
+  marks_for(puzzle.loom) + [Move.check_chart] + rows.map(it => Move.weave_strip(it)) + [Move.sew]
 }

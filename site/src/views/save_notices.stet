@@ -1,0 +1,44 @@
+// The notices about a save that can't be read, and about one that's been kept and can be.
+import widgets/dialog
+import ../bench
+import ../kept
+import ../sight
+
+pub view SaveNotices() {
+  if bench.shows_unread_notice {
+    <Notice words="Your saved work couldn't be read, so this is a new game. The old save has been kept.">
+      <button class="ghost" on.click={bench.dismiss_unread_notice()}>"Dismiss"</button>
+    </Notice>
+  }
+  if kept.offers.first() is some(oldest) {
+    <Notice key={oldest} words={offer(kept.offers.size)}>
+      <button on.click={await ask_to_bring_back(oldest)}>"Bring it back"</button>
+      <button class="ghost" on.click={kept.dismiss()}>"Dismiss"</button>
+    </Notice>
+  }
+}
+
+view Notice(words: Str, children: view()) {
+  <div class="alert warning" role="alert" on.mount={sight.show_notices()}>
+    <p>{words}</p>
+    <div class="answers">children()</div>
+  </div>
+}
+
+fn offer(saves: Int) -> Text {
+  if saves == 1 {
+    "An old save was kept, and can be read now."
+  } else {
+    "{saves} old saves were kept, and can be read now. The oldest comes first."
+  }
+}
+
+fn ask_to_bring_back(key: Text) {
+  is_sure = await dialog.confirm(
+    "Bring back the kept save?",
+    detail: "Each robe that’s begun there comes back in place of your work on it, unless it’s mended now.",
+    accept: "Yes, bring it back",
+    is_destructive: true,
+  )
+  if is_sure { kept.bring_back(key) }
+}
