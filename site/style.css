@@ -21,7 +21,8 @@ body { min-height: 100dvh; background: #1b1722 radial-gradient(70rem 42rem at 45
 .dye-midnight { --warp: #f6cd68; --weft: #2c2f78; --weft-accent: #962c52; --trim: #962c52; }
 
 dialog { background: #27202b; }
-dialog h2 { margin: 0; font: 700 1.5rem var(--font-heading); }
+dialog h2 { font: 700 1.5rem var(--font-heading); }
+dialog > header h2 { margin: 0; }
 dialog > header { display: flex; justify-content: space-between; align-items: center; margin-bottom: 0.75rem; }
 
 button.large { min-height: 2.9rem; padding-inline: 1.3rem; font-size: 1rem; }
