@@ -11,3 +11,6 @@ ol.robe-rows { margin-bottom: 0.8rem; }
 
 .ask { display: grid; grid-template-columns: auto; gap: 0; height: auto; margin: 0.7rem 0 0 var(--gutter); padding: 0.35rem 0.8rem; border: 1px solid var(--rule); background: #fffaf0; color: var(--ink); text-align: start; white-space: normal; }
 .ask small { font-size: 0.78rem; font-weight: 400; color: var(--faint-ink); }
+
+/* While its question is open, the look's spinner would take a line and push the chart down. */
+.ask[aria-busy]::before { display: none; }
