@@ -42,7 +42,7 @@ G1, G2 and so on are a harder series, in which the cloth is the evidence. They h
 - **On a yes, each robe that's begun in the kept save comes back as it was there,** with its steps, unless it's mended now. Other robes, and which one is open, stay as they are.
 - **That save is never offered again,** in any tab, and its text is gone. But if the browser won't store the result, the save stays kept and on offer.
 - **Several are offered one at a time, oldest first,** each as soon as the last is back. "Dismiss" puts them all off until a reload.
-- **A notice about a save opens whole in sight.** It's at the top of the page, and the page opens there.
+- **A notice about a save opens whole in sight.** These two are at the top of the page, and the page opens there. Stet's own, that a change couldn't be saved, is at the foot of the window.
 
 ## What the brief left open
 - **Running out of yarn doesn't end the game.** You borrow more, and lose the seal for thrift. Repeating a row is free, and the strip has yarn of its own.
@@ -112,7 +112,7 @@ Every puzzle is checked as it's made: its notes are true, each pedal lifts at le
 - That the first version's saves come back as they were. Tests load two of them, and pin the rows, the yarn and the seal for insight in 500 games of its moves.
 - That a save from before the guild comes back as it was, and that the two series keep their work apart.
 - Finding the kept saves, their order, and that each is offered until it's back and never after, with two tabs or full storage too. Drawn saves are compared with a plain model.
-- That a notice about a save opens whole in sight. Each kind is tried from three places on the page, in four windows.
+- That a notice about a save opens whole in sight. The page's own two are tried from three places on the page, in four windows.
 - That the steps last through a reload, count in a save from before "Undo", belong to one robe and go with "Start over". Random games are also compared with a model that strikes out each undone step and plays the rest afresh.
 - That the button and the keys undo, a double click undoes twice, and the keys do nothing behind a dialog.
 - That the line by "Undo" has the right words, is in sight, goes when it should and leaves the button still. Drawn steps are tried in five windows.
