@@ -42,11 +42,13 @@ G1, G2 and so on are a harder series, in which the cloth is the evidence. They h
 - **On a yes, each robe that's begun in the kept save comes back as it was there,** with its steps, unless it's mended now. Other robes, and which one is open, stay as they are.
 - **That save is never offered again,** in any tab, and its text is gone. But if the browser won't store the result, the save stays kept and on offer.
 - **Several are offered one at a time, oldest first,** each as soon as the last is back. "Dismiss" puts them all off until a reload.
+- **A save under "covered-loom.replaced" isn't offered.** A version from before the guild would leave one there, when it dropped the guild's work.
 - **A notice about a save opens whole in sight.** These two are at the top of the page, and the page opens there. Stet's own, that a change couldn't be saved, is at the foot of the window.
 
 ## What the brief left open
 - **Running out of yarn doesn't end the game.** You borrow more, and lose the seal for thrift. Repeating a row is free, and the strip has yarn of its own.
 - **Checking a chart is free if you could have seen its fault,** which on a robe from the village or the market means just these, looked for in this order: a thread has no frame, the chart goes against a row that you've woven, it goes against a note that names pedals, or a pedal has fewer than two marks. Every mark counts, even on a frame with no threads, and the first such pedal in the alphabet is named. Any other wrong chart costs the row that disproves it, and the seal for insight.
+- **Checking a blank chart makes a robe "Begun",** since it changes the advice.
 - **A check that's been paid for stays paid for.** The first version charged for a pedal with too few marks, so the checks in its saves are replayed on its terms.
 - **A wrong row of the strip** is unpicked by the next try, and loses the seal for care. You weave the pattern once, and it's repeated there and back for the robe's length.
 - **"Start over" gives another try at the seals,** on the same loom, and wipes the old ones.
