@@ -99,3 +99,16 @@ test "a tab that has missed a start over still asks first" {
   tab.click("Ask the guild")
   expect is_asking(tab)
 }
+
+test "a yes costs nothing if another tab has left one loom since" {
+  set_time_limit(120s)
+  (first, second) = (open_smock(), open_tab("/"))
+  first.click("Ask the guild")
+  weave(second, "BC")
+  first.click("Yes, ask")
+  expect first.is_visible("Possible looms: 1") and not advice(first).starts_with("Weave")
+  fill_in(first, "21234543212", "AC A AD BD BC")
+  first.click("Check my chart")
+  finish(first, "D A C BC B BD")
+  expect first.texts(css(".earned b")) == ["Thrift", "Insight", "Care"]
+}

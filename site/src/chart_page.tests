@@ -84,6 +84,16 @@ test "an unfinished chart, or one that goes against a row, costs nothing to chec
   expect tab.is_visible("Yarn for 2 rows")
 }
 
+test "checking a blank chart costs nothing and is no step, but begins the robe" {
+  tab = open_tab("/")
+  tab.click("Check my chart")
+  expect advice(tab) == "The chart isn’t finished: 9 threads have no frame yet."
+  expect tab.is_visible("Yarn for 3 rows") and tab.is_enabled("Start over")
+  expect tab.is_disabled("Undo") and tab.is_disabled("Rub out")
+  tab.click("Robes")
+  expect tab.texts(css(".hanger[aria-current=true] small")) == ["Begun"]
+}
+
 test "a pedal that's been forgotten, or marked only once, costs nothing to check" {
   tab = open_tab("/")
   for letters in ["A", "B"] { weave(tab, letters) }

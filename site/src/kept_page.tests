@@ -3,7 +3,9 @@ import json { Json }
 import random { Rng }
 import test_tabs { BrowserTab, css, open_blank_tab, open_tab, role }
 import ./sound { Speaker }
-import ./playing { Silence, coat, marks, mending, open_guild_robe, open_robe, save_of, weave }
+import ./playing {
+  Silence, advice, coat, marks, mending, open_guild_robe, open_robe, save_of, weave,
+}
 import ./rules/moves { Move }
 import ./rules/pedals { Pedals }
 import ./rules/series { RobeId, Series }
@@ -82,6 +84,28 @@ test "a robe that's mended now stays, and so does a kept save that still can't b
   expect has_only_mark(tab, "Thread 1 in frame 1")
   tab.reload()
   expect not has_notice(tab) and tab.stored(:local, "covered-loom.unread") == "moths"
+}
+
+test "a robe that comes back has its seal for insight again, and one from the market is listed" {
+  kept = save_of([(RobeId { series: :town, number: 20 }, [row_a]), (smock, [:set_frame(0, 1)])])
+  tab = open_with(save_of([(smock, [:ask_guild])], open: smock), [kept])
+  expect advice(tab) == "Weave A + C."
+  bring_back(tab)
+  expect has_only_mark(tab, "Thread 1 in frame 2") and not advice(tab).starts_with("Weave")
+  tab.click("Robes")
+  titles = tab.texts(css(".hanger b"))
+  expect titles.map(title => copy title.cut('.').0).join(" ") == "1 2 3 4 5 6 7 8 20 G1 G2"
+  expect titles[8] == "20. The Tea Seller’s Robe" and tab.texts(css(".hanger small"))[8] == "Begun"
+  tab.click("Close")
+  tab.click("Ask the guild")
+  expect tab.is_visible("Ask the guild for the next row?")
+}
+
+test "a save under the key for replaced ones isn't offered" {
+  tab = open_tab("/")
+  tab.store(:local, "covered-loom.replaced", mark_in(0))
+  tab.reload()
+  expect not has_notice(tab)
 }
 
 fn mark_in(frame: Size) -> Text { save_of([(coat, [:set_frame(0, frame)])]) }

@@ -1,6 +1,8 @@
 import test_tabs { css, open_blank_tab, open_tab, role, wait }
 import ./sound { Speaker }
-import ./playing { Silence, advice, chart_the_coat, cloth_in, fill_in, finish, open_robe, weave }
+import ./playing {
+  Silence, advice, chart_the_coat, cloth_in, fill_in, finish, marks, open_robe, weave,
+}
 import ./windows { is_in_window, open_window }
 
 with test_tabs, Speaker = Silence {}
@@ -185,4 +187,35 @@ test "on a phone, the notice about an unreadable save is whole in the window aft
   tab.reload()
   wait(1s)
   expect is_in_window(tab.bounding_box(role(:alert)), 740)
+}
+
+test "after another tab opens robe 2, a yes starts robe 1 over, but rubs out neither" {
+  (ask, agree, marks_left, yarn) = each(
+    ("Start over", "Yes, start over", 0, "Yarn for 3 rows"),
+    ("Rub out", "Rub it out", 1, "Yarn for 2 rows"),
+  )
+  (first, second) = (open_tab("/"), open_tab("/"))
+  weave(first, "A")
+  fill_in(first, "1", "")
+  first.click(ask)
+  open_robe(second, 2)
+  fill_in(second, ".2", "")
+  first.click(agree)
+  for tab in [first, second] {
+    expect tab.texts(css("h2")) == ["The Baker’s Wrap"] and marks(tab) == 1
+    expect tab.attribute("Thread 2 in frame 2", "aria-pressed") == "true"
+  }
+
+  open_robe(first, 1)
+  expect marks(first) == marks_left and first.is_visible(yarn)
+  expect first.is_disabled("Start over") == (marks_left == 0)
+}
+
+test "a yes doesn't rub out a chart that's been accepted in another tab since" {
+  (first, second) = (open_tab("/"), open_tab("/"))
+  fill_in(first, "212343212", "A AB BC C")
+  first.click("Rub out")
+  second.click("Check my chart")
+  first.click("Rub it out")
+  expect marks(first) == 15 and first.is_visible("0 of 5 rows woven")
 }

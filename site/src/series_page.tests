@@ -101,3 +101,20 @@ test "a save from before the guild comes back as it was, and then holds both ser
   tab.click("Robes")
   expect tab.texts(css(".hanger[aria-current=true] b")) == ["9. The Storyteller’s Mantle"]
 }
+
+test "the next robe after G1 is G3, if G2 is mended" {
+  set_time_limit(120s)
+  tab = open_tab("/")
+  for place in [1, 2] { open_guild_robe(tab, place) }
+  fill_in(tab, "1234345656712", "AC BCE E DE D ABD ABDE")
+  tab.click("Check my chart")
+  finish(tab, "C A AC B D BD E")
+  open_guild_robe(tab, 1)
+  fill_in(tab, "21234543212", "AC A AD BD BC")
+  tab.click("Check my chart")
+  finish(tab, "D A C BC B BD")
+  tab.click("Next robe")
+  expect tab.is_visible("Possible looms: 12") and tab.is_visible("Yarn for 2 rows")
+  tab.click("Robes")
+  expect tab.texts(css(".hanger[aria-current=true] b")) == ["G3. The Spinner’s Gown"]
+}

@@ -132,3 +132,17 @@ test "the line goes at the next move or change of robe, here or in another tab, 
 
   expect line(tab) == ""
 }
+
+test "an undo takes the guild's answer off the paper, and asking again takes the line off" {
+  tab = open_tab("/")
+  load_guild(tab, 1, [])
+  fill_in(tab, "2", "")
+  tab.click("Ask the guild")
+  tab.click("Yes, ask")
+  expect advice(tab) == "Weave A + C."
+  tab.click("Undo")
+  expect line(tab) == "Thread 1 has no frame now."
+  expect advice(tab).starts_with("Read the robe before you weave.")
+  tab.click("Ask the guild")
+  expect tab.count(css("dialog")) == 0 and advice(tab) == "Weave A + C." and line(tab) == ""
+}
