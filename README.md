@@ -65,7 +65,7 @@ The proofs are about the rules alone. That a click makes the right move, that th
 | Rule | Where |
 |-|-|
 | A thread rises exactly when a pressed pedal lifts its frame. | `Loom.weave` |
-| A chart is accepted exactly when each thread has a frame, and it weaves the loom's row for every combination of pedals. | `Chart.fits`, `Game.present_chart` |
+| A chart is accepted exactly when each thread has a frame, and it weaves the loom's row for every combination of pedals. | `Chart.fits`, `Game.check_chart` |
 | So the loom's own chart is accepted however its frames are numbered. | `any_numbering_fits` |
 | The missing strip can always be woven: once the chart is accepted, and whatever has been tried since, some of the loom's pedals weave its next row. | `Puzzle`, `never_stuck` |
 | The strip keeps a row exactly when it matches the robe's, and the strip that's sewn in equals the robe's pattern. | `Game.weave_strip`, `Game.strip_rows` |
@@ -77,10 +77,10 @@ The proofs are about the rules alone. That a click makes the right move, that th
 | An undo reports the thread, the pedal and frame, or the rub-out that its step changed, and nothing else on the chart changes. The words for it are only tested. | `Step.leads_to`, `Game.undo` |
 | Undoing costs nothing, and gives back no row, yarn or seal. It's possible exactly when the study has a step to take back, and then it always changes the chart. | `Game.undo`, `Game` |
 | Each new row in the study costs one row of yarn. Nobody pays twice for the same pedals, or borrows while they have yarn left. | `Game`, `Game.weave_sample`, `Game.yarn_left` |
-| Checking a wrong chart is free, and loses no seal, exactly when it has a *free fault*: one of the four under "What the brief left open", or of the guild's two. For checks in the first version's saves, only the first three count. | `Game.present_chart`, `Game.shows_fault` |
-| Checking any other wrong chart costs the seal for insight, and one row that proves it wrong. That this is the row of the first wrong pedal is only tested. | `Game.present_chart` |
+| Checking a wrong chart is free, and loses no seal, exactly when it has a *free fault*: one of the four under "What the brief left open", or of the guild's two. For checks in the first version's saves, only the first three count. | `Game.check_chart`, `Game.shows_fault` |
+| Checking any other wrong chart costs the seal for insight, and one row that proves it wrong. That this is the row of the first wrong pedal is only tested. | `Game.check_chart` |
 | A fault that's pointed out is really there, and a frame with no threads is never said to go against a note. | `Game`, `Game.broken_note` |
-| A pedal is named for too few marks only if the chart has none of the first three free faults, and it's the first such pedal. The order of those three is only tested. | `Game.present_chart` |
+| A pedal is named for too few marks only if the chart has none of the first three free faults, and it's the first such pedal. The order of those three is only tested. | `Game.check_chart` |
 | When a row is said to prove the chart wrong, it has a cross. No thread that the chart gets right is crossed. | `crossed_threads` |
 | On a robe from the village or the market, the yarn is enough, without luck. It pays for the *thrifty rows*, which are those in the notes' hints and one for each pedal that no note mentions. Any finished chart that gets them right and follows the notes is accepted. | `yarn_is_enough`, `thrifty_rows_show_every_fault` |
 | On those robes, a player who weaves just the thrifty rows, and all of them before checking, borrows no yarn and keeps the seal for insight, however they mark the chart. | `replay` |
@@ -97,10 +97,10 @@ These are proved for every guild robe, whichever possible loom is under the clot
 | While several looms are left the guild has an answer, and it begins a shortest plan from there. How ties are broken is only tested. | `Game.guild_answer` |
 | From the start, the rows that the guild names leave just the hidden loom, with no yarn borrowed. | `follow_the_guild` |
 | With one loom left, a chart that has no free fault is accepted. | `one_loom_shows_every_fault` |
-| The count, the yarn, the guild's answer, the ticks and any free fault give nothing away. They depend only on the robe, its notes, your chart and the rows that have been woven. A paid check does tell you more, as "The guild's robes" says. | `only_rows_tell_looms_apart`, `Puzzle.for_guild`, `Game.present_chart` |
+| The count, the yarn, the guild's answer, the ticks and any free fault give nothing away. They depend only on the robe, its notes, your chart and the rows that have been woven. A paid check does tell you more, as "The guild's robes" says. | `only_rows_tell_looms_apart`, `Puzzle.for_guild`, `Game.check_chart` |
 | Asking costs no yarn and loses the seal for insight. With one loom left, after the study, or on another kind of robe, it does nothing. | `Game.ask_guild`, `is_earned` |
 | A robe row has a tick exactly when some pedals would weave it on the chart. | `Game.is_ticked` |
-| The guild's two faults are named only on its robes, after the other four and in their order, and each names the first that there is. | `Game.present_chart` |
+| The guild's two faults are named only on its robes, after the other four and in their order, and each names the first that there is. | `Game.check_chart` |
 
 Three things are proved of the page itself, and rest on Stet's experimental model of pages:
 - "Start over", "Rub out" and "Bring it back" happen only after a yes in a dialog (app.stet). What the dialogs ask is only tested, and so is that nothing else wipes a save.

@@ -73,7 +73,7 @@ pub fn bring_back(kept: Workbook) -> Bool {
 
 fn play(move: Move) {
   // No new check is made on the first version's terms.
-  proved require move != :present_chart
+  proved require move != :first_version_check
 
   robe_id = @id
   @workbook.change(it => it.moves_in(robe_id.series).get_or_insert(robe_id.number, []).push(move))
@@ -140,7 +140,7 @@ pub fn has_insight() -> Bool {
 pub fn ask_guild() { play(:ask_guild) }
 
 // A chart that's sent back comes with a row, so the loom is shown weaving it.
-pub fn present_chart() {
+pub fn check_chart() {
   play(:check_chart)
   match @game.news {
     :chart_returned(pedal) => press(Pedals.of([pedal]))

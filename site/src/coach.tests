@@ -42,7 +42,7 @@ test "each way of turning a chart down is bad news, and its acceptance is good" 
   )
   var game = after_weaving("A")
   mark_chart(edit game, threading, ties)
-  game.present_chart()
+  game.check_chart()
   expect advise(game).tone == tone
 }
 

@@ -12,7 +12,7 @@ pub fn mend_flawlessly(puzzle: Puzzle) -> Game {
 
   var game = Game(puzzle)
   copy_loom(edit game)
-  game.present_chart()
+  game.check_chart()
   for at, pressed in puzzle.treadling {
     invariant identical(game.puzzle, puzzle) and game.strip.size == at
     invariant game.stage == :weaving or game.stage == :woven

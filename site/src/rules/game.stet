@@ -79,7 +79,7 @@ pub type Game {
   claim (@strip.size == @puzzle.pattern.size) == (@stage == :woven or @stage == :sewn)
 
   // Only a guild robe can lose a seal by asking.
-  claim if @was_guild_asked { @puzzle.evidence is not none }
+  claim if @was_guild_asked { @puzzle.is_guilds() }
 
   // What the player is told about their latest move is true.
   claim match @news {
@@ -344,7 +344,7 @@ pub fn Game.undo(edit self) {
 
 // Tries the chart against the loom. A fault that the player could have seen is pointed out for
 // free. Any other costs a row, in which the loom shows where the chart is wrong.
-pub fn Game.present_chart(edit self, terms: Terms = :current) {
+pub fn Game.check_chart(edit self, terms: Terms = :current) {
   claim if old @stage == :studying { (@stage == :weaving) == old @chart.fits(old @puzzle.loom) }
   claim identical(@chart, old @chart) and @was_row_flawed == old @was_row_flawed
   claim @was_guild_asked == old @was_guild_asked and @steps == old @steps
@@ -423,7 +423,7 @@ pub spec fn Game.shows_fault(self, terms: Terms) -> Bool {
       any note in @puzzle.notes { not note.allows(@chart.raisers(thread)) }
     })
     or (terms == :current and any pedal in @puzzle.pedals.list() { @chart.marks(pedal) < 2 })
-    or (terms == :current and @puzzle.evidence is not none and @goes_against_robe())
+    or (terms == :current and @puzzle.is_guilds() and @goes_against_robe())
 }
 
 spec fn Game.goes_against_robe(self) -> Bool {
@@ -432,7 +432,7 @@ spec fn Game.goes_against_robe(self) -> Bool {
 }
 
 spec fn Game.has_only_guild_faults(self) -> Bool {
-  @puzzle.evidence is not none
+  @puzzle.is_guilds()
     and not @shows_fault(:first_version)
     and every pedal in @puzzle.pedals.list() { @chart.marks(pedal) >= 2 }
 }
@@ -560,7 +560,7 @@ pub proof fn thrifty_rows_show_every_fault(game: Game) {
 
 // A player who weaves no other rows borrows no yarn, unless the robe is the guild's.
 pub proof fn thrifty_rows_are_paid_for(game: Game) {
-  spec are_thrifty = game.puzzle.evidence is none
+  spec are_thrifty = not game.puzzle.is_guilds()
     and every pressed in game.sampler { game.puzzle.thrifty_rows().has(pressed) }
   claim if are_thrifty { game.yarn_borrowed() == 0 }
 

@@ -20,7 +20,7 @@ test "a fault that the player could have seen costs nothing" {
   var game = new_game()
   game.weave_sample(Pedals.named("A"))
   mark_chart(edit game, threading, ties)
-  game.present_chart()
+  game.check_chart()
   expect game.news == news
   expect game.stage == :studying and game.sampler.size == 1 and not game.was_chart_returned
 }
@@ -28,9 +28,9 @@ test "a fault that the player could have seen costs nothing" {
 test "a wrong guess costs the row that disproves it, and only once" {
   var game = new_game()
   mark_chart(edit game, "12341", "ACD AB BC D")
-  game.present_chart()
+  game.check_chart()
   expect game.news == :chart_returned(:c) and game.was_chart_returned
-  game.present_chart()
+  game.check_chart()
   expect game.sampler == [Pedals.named("C")]
 }
 
@@ -38,7 +38,7 @@ test "a wrong guess costs the row that disproves it, and only once" {
 test "a chart that fits is accepted, even if a pedal has only one mark" {
   var game = Game(Puzzle.drafted("12", "A A", [], "A") else panic("unfair"))
   mark_chart(edit game, "11", "A -")
-  game.present_chart()
+  game.check_chart()
   expect game.news == :chart_accepted
 }
 
@@ -66,14 +66,14 @@ test "a frame with no threads goes against no note" {
   var game = new_game()
   mark_chart(edit game, "12331", "AD AB BC BCD")
   expect game.broken_note() is none
-  game.present_chart()
+  game.check_chart()
   expect game.news == :chart_returned(:b) and game.sampler == [Pedals.named("B")]
 }
 
 test "the frame that's blamed is one with threads, even if an empty one comes first" {
   var game = new_game()
   mark_chart(edit game, "22342", "- AB BC C")
-  game.present_chart()
+  game.check_chart()
   expect game.news == :chart_against_note(:opposite(:b, :d), 3) and game.sampler.is_empty()
 }
 
@@ -103,7 +103,7 @@ test "asking the guild costs no yarn, and only counts while there's something to
 test "a right guess is accepted while several looms are possible, and then it's too late to ask" {
   var game = guild_game(1, "")
   mark_chart(edit game, "21234543212", "AC A AD BD BC")
-  game.present_chart()
+  game.check_chart()
   game.ask_guild()
   expect game.stage == :weaving and not game.was_guild_asked
 }
@@ -122,7 +122,7 @@ test "on a guild robe, two more faults cost nothing, and come after the others" 
   )
   var game = guild_game(1, rows)
   mark_chart(edit game, "21234543212", ties)
-  game.present_chart()
+  game.check_chart()
   expect game.news == news
   expect game.sampler == guild_game(1, rows).sampler and not game.was_chart_returned
 }
@@ -131,6 +131,6 @@ test "the same chart is paid for on a robe that isn't the guild's" {
   puzzle = Puzzle.drafted("21234543212", "AC A AD BD BC", [:opposite(:a, :b)], "D A C BC B BD")
   var game = Game(puzzle else panic("unfair"))
   mark_chart(edit game, "21234543212", each("AC AC AD BD BC", "AC A AD BD BCD"))
-  game.present_chart()
+  game.check_chart()
   expect game.was_chart_returned and game.sampler.size == 1
 }

@@ -53,7 +53,7 @@ pub fn mark_chart(edit game: Game, threading: Str, ties: Str) {
 pub fn charted_game() -> Game {
   var game = new_game()
   mark_chart(edit game, "43214", "CD BC AB AD")
-  game.present_chart()
+  game.check_chart()
   game
 }
 

@@ -5,21 +5,20 @@ import ./game { Game, thrifty_rows_are_paid_for, thrifty_rows_show_every_fault }
 import ./pedals { Pedal, Pedals }
 import ./puzzle { Puzzle }
 
-// `present_chart` is the first version's check. It's only found in saves, where it has to go on
-// costing what it did, so the page now makes a `check_chart`.
+// A `first_version_check` is only found in saves, where it has to go on costing what it did.
 pub type Move =
   | weave_sample(pressed: Pedals)
   | set_frame(thread: Size, frame: Size?)
   | toggle_tie(frame: Size, pedal: Pedal)
   | clear_chart
-  | present_chart
+  | first_version_check
   | check_chart
   | weave_strip(pressed: Pedals)
   | sew
   | ask_guild
   | undo
 
-pub Move is Json
+pub Move is Json { first_version_check as "present_chart" }
 
 // Whether the player weaves only these rows, and all of them before checking the chart. They may
 // repeat them, take them in any order, and mark and check the chart as wildly as they like.
@@ -27,7 +26,7 @@ spec fn keeps_to(rows: [Pedals], moves: [Move]) -> Bool {
   every at, move in moves {
     match move {
       :weave_sample(pressed) => rows.has(pressed)
-      :present_chart | :check_chart => every pressed in rows {
+      :first_version_check | :check_chart => every pressed in rows {
         moves[..at].has(:weave_sample(pressed))
       }
       else => true
@@ -45,7 +44,7 @@ pub fn replay(puzzle: Puzzle, moves: [Move]) -> Game {
   // robe is the guild's.
   spec thrifty = puzzle.thrifty_rows()
   claim if keeps_to(thrifty, moves) {
-    not result.was_chart_returned and if puzzle.evidence is none { result.yarn_borrowed() == 0 }
+    not result.was_chart_returned and if not puzzle.is_guilds() { result.yarn_borrowed() == 0 }
   }
 
   var game = Game(puzzle)
@@ -66,8 +65,8 @@ pub fn replay(puzzle: Puzzle, moves: [Move]) -> Game {
       :set_frame(thread, frame) => game.set_frame(thread, frame)
       :toggle_tie(frame, pedal) => game.toggle_tie(frame, pedal)
       :clear_chart => game.clear_chart()
-      :present_chart => game.present_chart(terms: :first_version)
-      :check_chart => game.present_chart()
+      :first_version_check => game.check_chart(terms: :first_version)
+      :check_chart => game.check_chart()
       :weave_strip(pressed) => game.weave_strip(pressed)
       :sew => game.sew()
       :ask_guild => game.ask_guild()

@@ -37,7 +37,7 @@ fn careless_moves(edit rng: Rng, puzzle: Puzzle) -> List<Move> {
   for pedal in pedals {
     for frame, tied in puzzle.loom.ties {
       if tied.has(pedal) and rng.below(10) > 0 { played.push(:toggle_tie(frame, pedal)) }
-      if rng.below(4) == 0 { played.push(:present_chart) }
+      if rng.below(4) == 0 { played.push(:first_version_check) }
     }
   }
 

@@ -114,7 +114,7 @@ pub proof fn yarn_is_enough(puzzle: Puzzle, chart: Chart) {
     chart.weave(pressed) == puzzle.loom.weave(pressed)
   }
 
-  claim if puzzle.evidence is none { puzzle.thrifty_rows().size <= puzzle.yarn() }
+  claim if not puzzle.is_guilds() { puzzle.thrifty_rows().size <= puzzle.yarn() }
   claim every pressed in puzzle.thrifty_rows() { can_press(puzzle.pedals, pressed) }
   claim chart.fits(puzzle.loom)
 

@@ -22,7 +22,7 @@ test "undoing passes over a row, a question and a paid check, and gives none of 
   mark_chart(edit game, "21234543212", "AD A AC BC BD")
   game.weave_sample(Pedals.named("AB"))
   game.ask_guild()
-  game.present_chart()
+  game.check_chart()
   game.undo()
   expect game.chart == charted("21234543212", "AD A AC BC B")
   expect game.news == :undone(:tie(4, :d))

@@ -36,7 +36,7 @@ pub view Paper() {
         >
           "Rub out"
         </button>
-        <button class="primary large" on.click={bench.present_chart()}>"Check my chart"</button>
+        <button class="primary large" on.click={bench.check_chart()}>"Check my chart"</button>
       </footer>
     }
   </section>
