@@ -1,9 +1,10 @@
 // A game is saved as the moves that were made in it, and loaded by making them again. So whatever
 // is in the browser's storage, the game that comes out of it keeps the rules.
 import json { Json }
-import ./game { Game, thrifty_rows_are_paid_for, thrifty_rows_show_every_fault }
+import ./game { Game }
 import ./pedals { Pedal, Pedals }
 import ./puzzle { Puzzle }
+import ./thrift { thrifty_rows_are_paid_for, thrifty_rows_show_every_fault }
 
 // A `first_version_check` is only found in saves, where it has to go on costing what it did.
 pub type Move =

@@ -1,13 +1,4 @@
-import ./helpers { charted, charted_game, guild_game, mark_chart, new_game }
-import ./market { RobeNumber }
-
-test "each new row costs yarn, until more has to be borrowed" {
-  var game = new_game()
-  for letters in ["A", "AB", "A", "", "E"] { game.weave_sample(Pedals.named(letters)) }
-  expect (game.yarn_left(), game.yarn_borrowed()) == (1, 0)
-  for letters in ["B", "C", "D"] { game.weave_sample(Pedals.named(letters)) }
-  expect (game.yarn_left(), game.yarn_borrowed()) == (0, 2)
-}
+import ../helpers { charted, charted_game, guild_game, mark_chart, new_game }
 
 test "a fault that the player could have seen costs nothing" {
   (threading, ties, news) = each(
@@ -50,17 +41,6 @@ test "an accepted chart can't be changed, and costs no more yarn" {
   expect game.chart == charted("43214", "CD BC AB AD")
 }
 
-test "the strip keeps only rows that match, by any pedals, and is sewn when it's whole" {
-  var game = charted_game()
-  for letters in ["A", "B", "BC"] { game.weave_strip(Pedals.named(letters)) }
-  game.sew()
-  expect game.stage == :weaving and game.was_row_flawed
-  game.weave_strip(Pedals.named("BD"))
-  game.sew()
-  expect game.stage == :sewn
-  expect game.strip.map(pressed => pressed.label()) == ["A", "B + C", "B + D"]
-}
-
 // If it had threads, the fourth frame would break the note that B and D are opposites.
 test "a frame with no threads goes against no note" {
   var game = new_game()
@@ -75,37 +55,6 @@ test "the frame that's blamed is one with threads, even if an empty one comes fi
   mark_chart(edit game, "22342", "- AB BC C")
   game.check_chart()
   expect game.news == :chart_against_note(:opposite(:b, :d), 3) and game.sampler.is_empty()
-}
-
-fn looms_and_answer(number: RobeNumber, rows: Str) -> (Size, Text) {
-  game = guild_game(number, rows)
-  (game.possible_looms().size, if game.can_ask_guild() { game.guild_answer().label() } else { "" })
-}
-
-test looms_and_answer {
-  1, ""     => (4, "A + C")
-  1, "BC"   => (1, "")
-  1, "AB"   => (4, "A + C")
-  1, "AB A" => (2, "C")
-  2, ""     => (12, "A")
-  2, "A"    => (4, "B + D")
-  2, "A BD" => (1, "")
-  2, "D"    => (6, "A")
-}
-
-test "asking the guild costs no yarn, and only counts while there's something to ask" {
-  (rows, is_asked) = each(("", true), ("A", true), ("BC", false))
-  var game = guild_game(1, rows)
-  game.ask_guild()
-  expect game.was_guild_asked == is_asked and game.sampler == guild_game(1, rows).sampler
-}
-
-test "a right guess is accepted while several looms are possible, and then it's too late to ask" {
-  var game = guild_game(1, "")
-  mark_chart(edit game, "21234543212", "AC A AD BD BC")
-  game.check_chart()
-  game.ask_guild()
-  expect game.stage == :weaving and not game.was_guild_asked
 }
 
 test "on a guild robe, two more faults cost nothing, and come after the others" {

@@ -1,11 +1,8 @@
 import random { Rng }
-import ./game { Game }
-import ./guild { guild_robe }
-import ./helpers { charted, charted_game, guild_game, mark_chart, new_game }
-import ./market { robe_numbered }
-import ./moves { Move, replay }
-import ./pedals { Pedals }
-import ./puzzle { Puzzle }
+import ../guild { guild_robe }
+import ../helpers { charted, charted_game, guild_game, mark_chart, new_game }
+import ../market { robe_numbered }
+import ../moves { Move, replay }
 
 test "rubbing out is one step, and is none if the chart is blank" {
   var game = new_game()
