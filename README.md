@@ -77,7 +77,7 @@ The proofs are about the rules alone. That a click makes the right move, that th
 | An undo reports the thread, the pedal and frame, or the rub-out that its step changed, and nothing else on the chart changes. The words for it are only tested. | `Step.leads_to`, `Game.undo` |
 | Undoing costs nothing, and gives back no row, yarn or seal. It's possible exactly when the study has a step to take back, and then it always changes the chart. | `Game.undo`, `Game` |
 | Each new row in the study costs one row of yarn. Nobody pays twice for the same pedals, or borrows while they have yarn left. | `Game`, `Game.weave_sample`, `Game.yarn_left` |
-| Checking a wrong chart is free, and loses no seal, exactly when it has a *free fault*: one of the four under "What the brief left open", or of the guild's two. For checks in the first version's saves, only the first three count. | `Game.check_chart`, `Game.shows_fault` |
+| Checking a wrong chart is free, and loses no seal, exactly when it has a *free fault*: one of the four under "What the brief left open", or of the guild's two. For checks in the first version's saves, only the first three count. | `Game.check_chart`, `Game.shows_free_fault` |
 | Checking any other wrong chart costs the seal for insight, and one row that proves it wrong. That this is the row of the first wrong pedal is only tested. | `Game.check_chart` |
 | A fault that's pointed out is really there, and a frame with no threads is never said to go against a note. | `Game`, `Game.broken_note` |
 | A pedal is named for too few marks only if the chart has none of the first three free faults, and it's the first such pedal. The order of those three is only tested. | `Game.check_chart` |

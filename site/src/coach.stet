@@ -1,6 +1,7 @@
 // What the page says to the player after each move.
 import ./note_words
 import ./rules/chart { Chart }
+import ./rules/fault { Fault }
 import ./rules/game { Game }
 import ./rules/step { Change }
 
@@ -13,21 +14,7 @@ pub fn advise(game: Game) -> Advice {
     :sampled_before(pressed) =>
       plain("You’ve already woven {pressed.label()}, so that cost no yarn.")
     :guild_asked => plain("Weave {game.guild_answer().label()}.")
-    :chart_unfinished => {
-      threads_have = game.chart.loose_threads().with_noun("thread has", "threads have")
-      bad("The chart isn’t finished: {threads_have} no frame yet.")
-    }
-    :chart_against_row(pressed) =>
-      bad("Your chart wouldn’t weave the row that {pressed.label()} wove. The crosses show where.")
-    :chart_against_note(note, frame) =>
-      bad("Frame {frame + 1} goes against a note: “{note_words.wording(note)}”")
-    :chart_short_of_marks(pedal, marks) => {
-      frames = if marks == 0 { "no frame" } else { "only one frame" }
-      bad("Pedal {pedal.letter} lifts {frames} in your chart, but each pedal lifts several.")
-    }
-    :chart_with_stray_pedal(pedal) =>
-      bad("In your chart, pedal {pedal.letter} alone weaves none of the robe's rows.")
-    :chart_against_robe(at) => bad("No pedals would weave row {at + 1} of the robe on your chart.")
+    :chart_faulted(fault) => bad(describe_fault(fault, game.chart))
     :chart_returned(pedal) =>
       bad("Not quite. The loom spent a row on pedal {pedal.letter} to show you where you’re wrong.")
     :chart_accepted => good(
@@ -41,6 +28,26 @@ pub fn advise(game: Game) -> Advice {
     :nothing | :undone(_) | :sampled(_) if game.puzzle.is_guilds() =>
       plain(next_in_guild_study(game))
     :nothing | :undone(_) | :sampled(_) => plain(next_in_study(game))
+  }
+}
+
+fn describe_fault(fault: Fault, chart: Chart) -> Text {
+  match fault {
+    :unfinished => {
+      threads_have = chart.loose_threads().with_noun("thread has", "threads have")
+      "The chart isn’t finished: {threads_have} no frame yet."
+    }
+    :against_row(pressed) =>
+      "Your chart wouldn’t weave the row that {pressed.label()} wove. The crosses show where."
+    :against_note(note, frame) =>
+      "Frame {frame + 1} goes against a note: “{note_words.wording(note)}”"
+    :short_of_marks(pedal, marks) => {
+      frames = if marks == 0 { "no frame" } else { "only one frame" }
+      "Pedal {pedal.letter} lifts {frames} in your chart, but each pedal lifts several."
+    }
+    :stray_pedal(pedal) =>
+      "In your chart, pedal {pedal.letter} alone weaves none of the robe's rows."
+    :against_robe(at) => "No pedals would weave row {at + 1} of the robe on your chart."
   }
 }
 

@@ -11,7 +11,7 @@ pub fn crossed_threads(game: Game, pressed: Pedals) -> List<Size> {
 
   // A player who's told that a row proves their chart wrong is shown where.
   claim match game.news {
-    :chart_against_row(blamed) => pressed != blamed or not result.is_empty()
+    :chart_faulted(:against_row(blamed)) => pressed != blamed or not result.is_empty()
     :chart_returned(pedal) => pressed != Pedals.of([pedal]) or not result.is_empty()
     else => true
   }
@@ -19,6 +19,6 @@ pub fn crossed_threads(game: Game, pressed: Pedals) -> List<Size> {
   // Until a pedal is charted every raised thread would be crossed, which would only discourage a
   // player who hasn't asked.
   is_compared = game.chart.ties.any(tied => not tied.is_empty())
-    or game.news is :chart_against_row(_) | :chart_returned(_)
+    or game.news is :chart_faulted(:against_row(_)) | :chart_returned(_)
   if is_compared { game.chart.disagreements(pressed, game.row(pressed)) } else { [] }
 }

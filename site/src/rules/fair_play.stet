@@ -1,6 +1,7 @@
 // The guild's promises: its robes never need luck, and give nothing away. The page never calls
 // these. They're here for their claims.
-import ./game { Game, Terms }
+import ./fault { Terms }
+import ./game { Game }
 import ./plan { enough_for_fewer, is_enough, left_after }
 import ./puzzle { Puzzle }
 
@@ -50,7 +51,7 @@ pub proof fn the_hidden_loom_is_possible(game: Game) {
 
 // With one loom left, a chart that has no free fault fits, and so is accepted.
 pub proof fn one_loom_shows_every_fault(game: Game) {
-  require game.possible_looms().size == 1 and not game.shows_fault(:current)
+  require game.possible_looms().size == 1 and not game.shows_free_fault(:current)
   claim game.chart.fits(game.puzzle.loom)
 
   prove game.possible_looms().has(game.possible_looms()[0])
@@ -74,7 +75,7 @@ pub proof fn only_rows_tell_looms_apart(one: Game, other: Game, terms: Terms) {
     other.can_ask_guild() and one.guild_answer() == other.guild_answer()
   }
 
-  claim one.visible_fault(terms) == other.visible_fault(terms)
+  claim one.free_fault(terms) == other.free_fault(terms)
   claim every at in 0..one.puzzle.pattern.size { one.is_ticked(at) == other.is_ticked(at) }
 
   (first, second) = (one.puzzle.loom.stringing(), other.puzzle.loom.stringing())

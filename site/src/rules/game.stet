@@ -1,6 +1,7 @@
 // The mending of one robe, from the first row that's tried to the last stitch. This file has the
 // game's state and what's always true of it, and its parts have the moves.
 import ./chart { Chart }
+import ./fault { Fault, FaultKind, Terms }
 import ./loom { Row }
 import ./notes { Note, all_allow }
 import ./pedals { Pedal, Pedals }
@@ -9,13 +10,9 @@ import ./puzzle { Puzzle, can_press }
 import ./step { Change, Step }
 import ./stringing { Stringing }
 
-part game/sampler, game/marking, game/checking, game/asking, game/strip
+part game/sampler, game/marking, game/checking, game/faults, game/asking, game/strip
 
 pub type Stage = studying | weaving | woven | sewn
-
-// What a check charges for. On the first version's terms, a pedal with too few marks wasn't a fault
-// that could be seen. A saved check keeps the terms that it was made on.
-pub type Terms = first_version | current
 
 // What came of the latest move, for the page to tell the player.
 pub type News =
@@ -24,12 +21,7 @@ pub type News =
   | sampled_before(pressed: Pedals)
   | guild_asked
   | undone(change: Change)
-  | chart_unfinished
-  | chart_against_row(pressed: Pedals)
-  | chart_against_note(note: Note, frame: Size)
-  | chart_short_of_marks(pedal: Pedal, marks: Size)
-  | chart_with_stray_pedal(pedal: Pedal)
-  | chart_against_robe(row: Size)
+  | chart_faulted(fault: Fault)
   | chart_returned(pedal: Pedal)
   | chart_accepted
   | row_matched(pressed: Pedals)
@@ -89,17 +81,7 @@ pub type Game {
     :nothing | :undone(_) => @stage == :studying
     :sampled(pressed) | :sampled_before(pressed) => @stage == :studying and @sampler.has(pressed)
     :guild_asked => @was_guild_asked and @can_ask_guild()
-    :chart_unfinished => @chart.threading.has(none)
-    :chart_against_row(pressed) =>
-      @sampler.has(pressed) and @chart.weave(pressed) != @puzzle.loom.weave(pressed)
-    :chart_against_note(note, frame) => @puzzle.notes.has(note)
-      and @chart.threading.has(frame)
-      and not note.allows(@chart.ties[frame])
-    :chart_short_of_marks(pedal, marks) => @puzzle.pedals.has(pedal)
-      and marks == @chart.ties.count(tied => tied.has(pedal))
-      and marks < 2
-    :chart_with_stray_pedal(pedal) => @is_stray(pedal)
-    :chart_against_robe(at) => at < @puzzle.pattern.size and not @is_ticked(at)
+    :chart_faulted(fault) => @has_fault(fault)
     :chart_returned(pedal) => @sampler.last() == Pedals.of([pedal])
       and @chart.weave(Pedals.of([pedal])) != @puzzle.loom.weave(Pedals.of([pedal]))
     :chart_accepted => @stage == :weaving and @strip.is_empty()
@@ -109,7 +91,7 @@ pub type Game {
   }
 
   // A row is only held against a chart that's finished.
-  claim if @news is :chart_against_row(_) | :chart_returned(_) { @chart.is_complete() }
+  claim if @news is :chart_faulted(:against_row(_)) | :chart_returned(_) { @chart.is_complete() }
 
   // No move changes the puzzle.
   claim every method { identical(@puzzle, old @puzzle) }

@@ -4,14 +4,13 @@ import ./game { Game }
 import ./puzzle { yarn_is_enough }
 
 // Once the thrifty rows are woven, a wrong chart always shows its fault, so checking it is free.
-// That holds even on the first version's terms, which count fewer faults.
+// The fault is of a kind that's free on any terms.
 pub proof fn thrifty_rows_show_every_fault(game: Game) {
   spec are_woven = every pressed in game.puzzle.thrifty_rows() { game.sampler.has(pressed) }
-  claim if are_woven {
-    game.chart.fits(game.puzzle.loom) or game.shows_fault(:first_version)
-  }
+  spec is_shown = game.shows(:unfinished) or game.shows(:against_row) or game.shows(:against_note)
+  claim if are_woven { game.chart.fits(game.puzzle.loom) or is_shown }
 
-  if are_woven and not game.shows_fault(:first_version) { yarn_is_enough(game.puzzle, game.chart) }
+  if are_woven and not is_shown { yarn_is_enough(game.puzzle, game.chart) }
 }
 
 // A player who weaves no other rows borrows no yarn, unless the robe is the guild's.

@@ -1,18 +1,18 @@
 import ../helpers { charted, charted_game, guild_game, mark_chart, new_game }
 
 test "a fault that the player could have seen costs nothing" {
-  (threading, ties, news) = each(
-    ("1234.", "AD AB BC CD", News.chart_unfinished),
-    ("12343", "AD AB BC CD", News.chart_against_row(Pedals.named("A"))),
-    ("12341", "AD ABD BC CD", News.chart_against_note(:opposite(:b, :d), 1)),
-    ("12341", "AD AB BC D", News.chart_short_of_marks(:c, 1)),
-    ("12341", "AD AD BC D", News.chart_short_of_marks(:b, 1)),
+  (threading, ties, fault) = each(
+    ("1234.", "AD AB BC CD", Fault.unfinished),
+    ("12343", "AD AB BC CD", Fault.against_row(Pedals.named("A"))),
+    ("12341", "AD ABD BC CD", Fault.against_note(:opposite(:b, :d), 1)),
+    ("12341", "AD AB BC D", Fault.short_of_marks(:c, 1)),
+    ("12341", "AD AD BC D", Fault.short_of_marks(:b, 1)),
   )
   var game = new_game()
   game.weave_sample(Pedals.named("A"))
   mark_chart(edit game, threading, ties)
   game.check_chart()
-  expect game.news == news
+  expect game.news == :chart_faulted(fault)
   expect game.stage == :studying and game.sampler.size == 1 and not game.was_chart_returned
 }
 
@@ -54,25 +54,26 @@ test "the frame that's blamed is one with threads, even if an empty one comes fi
   var game = new_game()
   mark_chart(edit game, "22342", "- AB BC C")
   game.check_chart()
-  expect game.news == :chart_against_note(:opposite(:b, :d), 3) and game.sampler.is_empty()
+  expect game.news == :chart_faulted(:against_note(:opposite(:b, :d), 3))
+    and game.sampler.is_empty()
 }
 
 test "on a guild robe, two more faults cost nothing, and come after the others" {
-  (rows, ties, news) = each(
-    ("", "AC AC AD BD BC", News.chart_with_stray_pedal(:c)),
-    ("", "AC AC AD BD BCD", News.chart_with_stray_pedal(:c)),
-    ("", "ACD AC AD BD BCD", News.chart_with_stray_pedal(:c)),
-    ("", "AC A AD BD BCD", News.chart_against_robe(0)),
-    ("", "AD A A BD BCD", News.chart_short_of_marks(:c, 1)),
-    ("", "AC AC AD BD ABC", News.chart_against_note(:opposite(:a, :b), 4)),
-    ("C", "AC AC AD BD BC", News.chart_against_row(Pedals.named("C"))),
-    ("", "ACD A A B BCD", News.chart_against_robe(0)),
-    ("", "A A ACD BCD B", News.chart_against_robe(2)),
+  (rows, ties, fault) = each(
+    ("", "AC AC AD BD BC", Fault.stray_pedal(:c)),
+    ("", "AC AC AD BD BCD", Fault.stray_pedal(:c)),
+    ("", "ACD AC AD BD BCD", Fault.stray_pedal(:c)),
+    ("", "AC A AD BD BCD", Fault.against_robe(0)),
+    ("", "AD A A BD BCD", Fault.short_of_marks(:c, 1)),
+    ("", "AC AC AD BD ABC", Fault.against_note(:opposite(:a, :b), 4)),
+    ("C", "AC AC AD BD BC", Fault.against_row(Pedals.named("C"))),
+    ("", "ACD A A B BCD", Fault.against_robe(0)),
+    ("", "A A ACD BCD B", Fault.against_robe(2)),
   )
   var game = guild_game(1, rows)
   mark_chart(edit game, "21234543212", ties)
   game.check_chart()
-  expect game.news == news
+  expect game.news == :chart_faulted(fault)
   expect game.sampler == guild_game(1, rows).sampler and not game.was_chart_returned
 }
 
