@@ -1,7 +1,9 @@
 // Asking the guild loses the seal for insight, so it takes a yes.
 import test_tabs { BrowserTab, css, open_blank_tab, open_tab, wait }
+import ./playing { Silence, advice, fill_in, finish, open_guild_robe, weave }
+import ./saves { load }
+import ./solved { in_guild, smock }
 import ./sound { Speaker }
-import ./playing { Silence, advice, fill_in, finish, load_guild, open_guild_robe, weave }
 
 with test_tabs, Speaker = Silence {}
 
@@ -71,7 +73,7 @@ test "a double click doesn't say yes, even if that's where the question puts its
   tab = open_blank_tab()
   tab.resize(360, 740)
   tab.visit("/")
-  load_guild(tab, 3, [])
+  load(tab, in_guild(3), [])
   tab.click("Ask the guild")
   wait(1s)
   yes = tab.bounding_box("Yes, ask")
@@ -94,7 +96,7 @@ test "a yes isn't spent on a robe that another tab has opened since" {
 
 test "a tab that has missed a start over still asks first" {
   tab = open_tab("/")
-  load_guild(tab, 1, [:ask_guild])
+  load(tab, smock.id, [:ask_guild])
   tab.store(:local, "covered-loom", `{"series":"guild"}`, is_heard: false)
   tab.click("Ask the guild")
   expect is_asking(tab)

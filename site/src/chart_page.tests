@@ -1,6 +1,7 @@
 import test_tabs { css, open_tab }
-import ./sound { Speaker }
 import ./playing { Silence, advice, cloth_in, fill_in, finish, marks, open_robe, weave }
+import ./saves { reload_with }
+import ./sound { Speaker }
 
 with test_tabs, Speaker = Silence {}
 
@@ -178,8 +179,7 @@ test "a row that the loom spent has its crosses, even if no pedal is charted" {
   fill_in(tab, "212343212", "")
   tab.click("Check my chart")
   saved = tab.stored(:local, "covered-loom") else ""
-  tab.store(:local, "covered-loom", saved.replace("check_chart", "present_chart"))
-  tab.reload()
+  reload_with(tab, saved.replace("check_chart", "present_chart"))
   expect advice(tab).ends_with("a row on pedal A to show you where you’re wrong.")
   expect tab.name_of(css(".sampler svg"))
     == "threads up: 1, 2, 3, 7, 8, 9; wrong at 1, 2, 3, 7, 8, 9"

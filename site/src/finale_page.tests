@@ -1,16 +1,15 @@
 import test_tabs { css, open_tab, wait }
-import ./sound { Speaker }
 import ./playing { Silence, chart_the_coat, cloth_in, fill_in, finish, open_robe, weave }
+import ./solved { coat }
+import ./sound { Speaker }
 
 with test_tabs, Speaker = Silence {}
-
-const coat = "AB A B C BC"
 
 test "the new strip is sewn in, and matches its neighbors" {
   tab = open_tab("/")
   for letters in ["A", "B", "C"] { weave(tab, letters) }
   chart_the_coat(tab)
-  finish(tab, coat)
+  finish(tab, coat.treadling)
   expected = "####.#### ###...### #.##.##.# ...###... #.#####.# ...###... #.##.##.# ###...###"
   for drawing in [".new-strip", ".left-neighbor", ".right-neighbor", ".mend", "#old-0"] {
     expect cloth_in(tab, drawing).join(" ") == expected
@@ -23,7 +22,7 @@ test "the new strip is sewn in, and matches its neighbors" {
 test "the new strip fills the gap, with the colors of its neighbors" {
   tab = open_tab("/")
   chart_the_coat(tab)
-  finish(tab, coat)
+  finish(tab, coat.treadling)
   expect tab.attribute(css(".mend > rect"), "fill") == "url(#new-0)"
   for name in ["x", "width", "height"] {
     expect tab.attribute(css(".mend > rect"), name) == tab.attribute(css(".gap"), name)
@@ -41,7 +40,7 @@ test "the new strip fills the gap, with the colors of its neighbors" {
 test "the owner gives thanks, and each seal says whether it was earned" {
   tab = open_tab("/")
   chart_the_coat(tab)
-  finish(tab, "C {coat}")
+  finish(tab, "C {coat.treadling}")
   expect tab.has_text(css("blockquote"), "Thirty years I’ve worn it")
   expect tab.texts(css(".seals .sr-only")) == [", earned:", ", earned:", ", missed:"]
 }
@@ -50,7 +49,7 @@ test "borrowing yarn loses only the seal for thrift" {
   tab = open_tab("/")
   for letters in ["A", "B", "C", "AB"] { weave(tab, letters) }
   chart_the_coat(tab)
-  finish(tab, coat)
+  finish(tab, coat.treadling)
   expect tab.texts(css(".earned b")) == ["Insight", "Care"]
 }
 
@@ -60,14 +59,14 @@ test "a chart that the loom proves wrong loses only the seal for insight" {
   tab.click("Check my chart")
   tab.click("Pedal C lifts frame 1")
   tab.click("Check my chart")
-  finish(tab, coat)
+  finish(tab, coat.treadling)
   expect tab.texts(css(".earned b")) == ["Thrift", "Care"]
 }
 
 test "a flawed row loses only the seal for care, and isn't in the robe" {
   tab = open_tab("/")
   chart_the_coat(tab)
-  finish(tab, "C {coat}")
+  finish(tab, "C {coat.treadling}")
   expect tab.texts(css(".earned b")) == ["Thrift", "Insight"]
   expect cloth_in(tab, ".mend") == cloth_in(tab, "#old-0")
 }
@@ -99,7 +98,7 @@ test "a double click on Sew doesn't skip the mended robe" {
 test "a slow double click on Sew doesn't skip it either" {
   tab = open_tab("/")
   chart_the_coat(tab)
-  finish(tab, coat)
+  finish(tab, coat.treadling)
   wait(900ms)
   tab.fire_event("Next robe", "click", detail: "2")
   expect tab.texts(css("h2")) == ["The Ferryman’s Coat, mended"]

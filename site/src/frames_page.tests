@@ -1,8 +1,8 @@
 // Once the cloth is off, a player reads each frame's pedals from its label to weave the strip.
 import test_tabs { BrowserTab, css, open_tab }
-import ./playing { load, right_marks }
+import ./saves { load, uncovering }
+import ./solved { in_town }
 import ./rules/market { RobeNumber, robe_numbered }
-import ./rules/moves { Move }
 import ./rules/pedals { Pedal }
 
 with test_tabs
@@ -10,7 +10,7 @@ with test_tabs
 // Opens a robe whose chart has been accepted.
 fn uncovered(number: RobeNumber) -> BrowserTab {
   tab = open_tab("/")
-  load(tab, number, right_marks(number) + [Move.check_chart])
+  load(tab, in_town(number), uncovering(in_town(number)))
   tab
 }
 

@@ -1,8 +1,9 @@
 import test_tabs { BrowserTab, css, open_tab }
-import ./sound { Speaker }
 import ./playing {
   Silence, advice, cloth_in, fill_in, finish, open_guild_robe, open_robe, ticked, weave,
 }
+import ./sound { Speaker }
+import ./rules/pedals { Pedal }
 
 with test_tabs, Speaker = Silence {}
 

@@ -2,18 +2,16 @@
 import json { Json }
 import random { Rng }
 import test_tabs { BrowserTab, css, open_blank_tab, open_tab, role }
+import ./playing { Silence, advice, marks, open_guild_robe, open_robe, weave }
+import ./saves { mending, reload_with, save_of }
+import ./solved { coat, in_town, smock, wrap }
 import ./sound { Speaker }
-import ./playing {
-  Silence, advice, coat, marks, mending, open_guild_robe, open_robe, save_of, weave,
-}
 import ./rules/moves { Move }
 import ./rules/pedals { Pedals }
 import ./rules/series { RobeId, Series }
 
 with test_tabs, Speaker = Silence {}
 
-const wrap = RobeId { series: :town, number: 2 }
-const smock = RobeId { series: :guild, number: 1 }
 const row_a = Move.weave_sample(Pedals.named("A"))
 
 // These are the keys under which Stet sets saves aside, one after another.
@@ -49,8 +47,8 @@ fn state_of_coat(tab: BrowserTab) -> Text {
 
 test "a kept save is offered until it's brought back, which takes a yes" {
   set_time_limit(120s)
-  present = save_of([(coat, [row_a]), (wrap, [:set_frame(0, 2)])], open: wrap)
-  kept = save_of([(coat, mending(coat)), (smock, [:set_frame(0, 1)])])
+  present = save_of([(coat.id, [row_a]), (wrap.id, [:set_frame(0, 2)])], open: wrap.id)
+  kept = save_of([(coat.id, mending(coat.id)), (smock.id, [:set_frame(0, 1)])])
   tab = open_with(present, [kept])
   tab.click("Bring it back")
   expect tab.has_text(css("dialog"), "in place of your work on it")
@@ -77,8 +75,11 @@ test "a kept save is offered until it's brought back, which takes a yes" {
 }
 
 test "a robe that's mended now stays, and so does a kept save that still can't be read" {
-  present = save_of([(coat, mending(coat, has_flaw: true)), (wrap, [:set_frame(1, 1)])], open: wrap)
-  tab = open_with(present, ["moths", save_of([(coat, [row_a]), (wrap, [:set_frame(0, 0)])])])
+  present = save_of(
+    [(coat.id, mending(coat.id, has_flaw: true)), (wrap.id, [:set_frame(1, 1)])],
+    open: wrap.id,
+  )
+  tab = open_with(present, ["moths", save_of([(coat.id, [row_a]), (wrap.id, [:set_frame(0, 0)])])])
   bring_back(tab)
   expect state_of_coat(tab) == "Mended, with 2 of 3 seals"
   expect has_only_mark(tab, "Thread 1 in frame 1")
@@ -87,8 +88,8 @@ test "a robe that's mended now stays, and so does a kept save that still can't b
 }
 
 test "a robe that comes back has its seal for insight again, and one from the market is listed" {
-  kept = save_of([(RobeId { series: :town, number: 20 }, [row_a]), (smock, [:set_frame(0, 1)])])
-  tab = open_with(save_of([(smock, [:ask_guild])], open: smock), [kept])
+  kept = save_of([(in_town(20), [row_a]), (smock.id, [:set_frame(0, 1)])])
+  tab = open_with(save_of([(smock.id, [:ask_guild])], open: smock.id), [kept])
   expect advice(tab) == "Weave A + C."
   bring_back(tab)
   expect has_only_mark(tab, "Thread 1 in frame 2") and not advice(tab).starts_with("Weave")
@@ -108,7 +109,7 @@ test "a save under the key for replaced ones isn't offered" {
   expect not has_notice(tab)
 }
 
-fn mark_in(frame: Size) -> Text { save_of([(coat, [:set_frame(0, frame)])]) }
+fn mark_in(frame: Size) -> Text { save_of([(coat.id, [:set_frame(0, frame)])]) }
 
 test "a save that's kept after another has been brought back is still the newest" {
   set_time_limit(120s)
@@ -118,8 +119,7 @@ test "a save that's kept after another has been brought back is still the newest
   expect tab.has_text(role(:alert), "An old save was kept")
 
   // This version sets a save aside just as an older one would. It's then made readable.
-  tab.store(:local, "covered-loom", "moths")
-  tab.reload()
+  reload_with(tab, "moths")
   weave(tab, "A")
   expect tab.stored(:local, kept_key(2)) == "moths"
   tab.store(:local, kept_key(2), mark_in(2))
@@ -175,7 +175,7 @@ test "a tab that has missed that brings nothing back twice" {
 }
 
 test "the chosen pedals and the line by Undo go just if the open robe is replaced" {
-  (id, is_replaced) = each((coat, true), (wrap, false))
+  (id, is_replaced) = each((coat.id, true), (wrap.id, false))
   tab = open_with(mark_in(0), [save_of([(id, [:set_frame(1, 1), :undo])])])
   tab.click("Undo")
   tab.click("Pedal A")
@@ -195,7 +195,7 @@ data Stored {
 Stored is Json
 
 // Robe 1 and G1 share a number.
-const robes = [coat, wrap, smock]
+const robes = [coat.id, wrap.id, smock.id]
 
 // The moves on each of `robes`: none, a mark, all but the sewing, or a whole mending.
 fn any_work(edit rng: Rng) -> List<List<Move>> {

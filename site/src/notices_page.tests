@@ -1,7 +1,9 @@
 // A notice about a save has to be seen, wherever the page was before it was reloaded.
 import test_tabs { css, wait }
+import ./playing { Silence }
+import ./saves { load, mending, reload_with, save_of }
+import ./solved { coat }
 import ./sound { Speaker }
-import ./playing { Silence, coat, load, mending, save_of }
 import ./windows { furthest, is_in_window, large_font_phone, open_window, scroll_to, scrolled }
 
 with test_tabs, Speaker = Silence {}
@@ -12,11 +14,15 @@ test "every notice about a save opens whole in sight, from anywhere on the page"
   tab = open_window(width, height)
 
   // A mended robe takes the focus, which is far down a phone's page.
-  (present, is_kept) =
-    each(("moths", false), (`{}`, true), ("moths", true), (save_of([(coat, mending(coat))]), true))
+  (present, is_kept) = each(
+    ("moths", false),
+    (`{}`, true),
+    ("moths", true),
+    (save_of([(coat.id, mending(coat.id))]), true),
+  )
   for share in [0.0, 0.5, 1.0] {
     tab.store(:local, "covered-loom.unread", none)
-    load(tab, 1, [])
+    load(tab, coat.id, [])
     scroll_to(tab, (furthest(tab, height) * share).floor())
     tab.store(:local, "covered-loom", present)
     if is_kept { tab.store(:local, "covered-loom.unread", `{}`) }
@@ -33,9 +39,8 @@ test "every notice about a save opens whole in sight, from anywhere on the page"
 test "without a notice, a reload leaves the page where it was" {
   set_time_limit(120s)
   tab = open_window(360, 740)
-  tab.store(:local, "covered-loom", "moths")
-  tab.reload()
-  load(tab, 1, [])
+  reload_with(tab, "moths")
+  load(tab, coat.id, [])
   scroll_to(tab, 300.0)
   tab.reload()
   wait(1s)

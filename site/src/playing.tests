@@ -1,10 +1,5 @@
 // Steps and readings that the page's tests share.
-import json
 import test_tabs { BrowserTab, css }
-import ./rules/loom { Loom }
-import ./rules/market { RobeNumber, robe_numbered }
-import ./rules/moves { Move }
-import ./rules/series { RobeId, Series }
 import ./sound { Speaker }
 import ./tunes { Pluck }
 
@@ -85,50 +80,4 @@ pub fn open_robe(tab: BrowserTab, number: Int) {
 pub fn open_guild_robe(tab: BrowserTab, place: Int) {
   tab.click("Robes")
   tab.click(css(".series-guild li:nth-child({place}) button"))
-}
-
-// Reloads the page with a save in which these moves have been made on the open robe.
-pub fn load(tab: BrowserTab, number: RobeNumber, played: [Move]) {
-  saved = "\{\"open\":{number},\"moves\":[[{number},{json.encode(played)}]]}"
-  tab.store(:local, "covered-loom", saved)
-  tab.reload()
-}
-
-// The same for one of the guild's robes.
-pub fn load_guild(tab: BrowserTab, number: RobeNumber, played: [Move]) {
-  moves = "\"guild_moves\":[[{number},{json.encode(played)}]]"
-  tab.store(:local, "covered-loom", "\{\"series\":\"guild\",\"open\":{number},{moves}}")
-  tab.reload()
-}
-
-// The moves that mark a robe's chart as its loom is strung.
-pub fn right_marks(number: RobeNumber) -> List<Move> {
-  marks_for(robe_numbered(number).puzzle.loom)
-}
-
-pub fn marks_for(loom: Loom) -> List<Move> {
-  var played = List<Move>()
-  for thread, frame in loom.threading { played.push(:set_frame(thread, frame)) }
-  for frame, tied in loom.ties {
-    for pedal in tied.list() { played.push(:toggle_tie(frame, pedal)) }
-  }
-
-  played
-}
-
-pub const coat = RobeId { series: :town, number: 1 }
-
-pub fn save_of(work: [(RobeId, List<Move>)], open: RobeId = coat) -> Text {
-  [town, guild] = Series.all.map(series => {
-    json.encode(work.filter(it => it.0.series == series).map(it => (it.0.number, copy it.1)))
-  }) else panic("two series")
-
-  "\{\"open\":{open.number},\"series\":\"{open.series.name}\",\"moves\":{town},\"guild_moves\":{guild}}"
-}
-
-// With a flaw, the robe misses the seal for care.
-pub fn mending(id: RobeId, has_flaw: Bool = false) -> List<Move> {
-  puzzle = id.robe().puzzle
-  rows = if has_flaw { [puzzle.treadling[1]] + puzzle.treadling } else { copy puzzle.treadling }
-  marks_for(puzzle.loom) + [Move.check_chart] + rows.map(it => Move.weave_strip(it)) + [Move.sew]
 }

@@ -1,8 +1,9 @@
 import test_tabs { css, open_blank_tab, open_tab, role, wait }
-import ./sound { Speaker }
 import ./playing {
   Silence, advice, chart_the_coat, cloth_in, fill_in, finish, marks, open_robe, weave,
 }
+import ./saves { reload_with }
+import ./sound { Speaker }
 import ./windows { is_in_window, open_window }
 
 with test_tabs, Speaker = Silence {}
@@ -12,8 +13,7 @@ const first_save: Str = embed "golden/first_save.json"
 
 test "a game that the first version saved comes back as it was left" {
   tab = open_tab("/")
-  tab.store(:local, "covered-loom", first_save)
-  tab.reload()
+  reload_with(tab, first_save)
   expect tab.texts(css("h2")) == ["The Glassblower’s Gown, mended"]
   expect tab.texts(css(".earned b")) == ["Thrift", "Care"]
 
@@ -30,8 +30,7 @@ const paid_check: Str = embed "golden/paid_check.json"
 
 test "a check that the first version charged for stays paid for" {
   tab = open_tab("/")
-  tab.store(:local, "covered-loom", paid_check)
-  tab.reload()
+  reload_with(tab, paid_check)
   expect tab.texts(css(".sampler b")) == ["A", "B", "C"]
   expect tab.is_visible("No yarn left, but you can borrow")
   tab.click("Check my chart")
@@ -79,8 +78,7 @@ const notice =
 test "the game can be played when its save is unreadable, and says so until it's reloaded" {
   tab = open_tab("/")
   expect not tab.is_visible(notice)
-  tab.store(:local, "covered-loom", "moths")
-  tab.reload()
+  reload_with(tab, "moths")
   expect tab.is_visible(notice) and tab.is_visible("The Ferryman’s Coat")
   weave(tab, "A")
   expect tab.is_visible("Yarn for 2 rows") and tab.is_visible(notice)
@@ -154,8 +152,7 @@ test "a question that's left open can't wipe a robe that another tab has opened 
 test "going from robe to robe leaves every robe's moves in the save" {
   moves = `"moves":[[2,["clear_chart"]],[9,["present_chart"]],[300,["clear_chart"]]`
   tab = open_tab("/")
-  tab.store(:local, "covered-loom", "\{\"open\":300,{moves}]}")
-  tab.reload()
+  reload_with(tab, "\{\"open\":300,{moves}]}")
   for place in [2, 9, 1] { open_robe(tab, place) }
   chart_the_coat(tab)
   finish(tab, "AB A B C BC")
@@ -183,8 +180,7 @@ test "a question says what a yes will throw away" {
 test "on a phone, the notice about an unreadable save is whole in the window after a reload" {
   set_time_limit(120s)
   tab = open_window(360, 740)
-  tab.store(:local, "covered-loom", "moths")
-  tab.reload()
+  reload_with(tab, "moths")
   wait(1s)
   expect is_in_window(tab.bounding_box(role(:alert)), 740)
 }

@@ -1,8 +1,8 @@
 // The puzzle is spoiled if the page shows a row that hasn't been paid for, or which pedals to
 // press.
 import test_tabs { css, open_tab }
-import ./sound { Speaker }
 import ./playing { Silence, chart_the_coat, fill_in, finish, open_robe, weave }
+import ./sound { Speaker }
 
 with test_tabs, Speaker = Silence {}
 

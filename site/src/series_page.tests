@@ -1,7 +1,8 @@
 // The guild's robes and the town's share a wardrobe and a save, and nothing else.
 import test_tabs { BrowserTab, css, open_tab }
-import ./sound { Speaker }
 import ./playing { Silence, cloth_in, fill_in, finish, open_guild_robe, open_robe, weave }
+import ./saves { reload_with }
+import ./sound { Speaker }
 
 with test_tabs, Speaker = Silence {}
 
@@ -76,8 +77,7 @@ const before_the_guild: Str = embed "golden/before_the_guild.json"
 test "a save from before the guild comes back as it was, and then holds both series" {
   set_time_limit(120s)
   tab = open_tab("/")
-  tab.store(:local, "covered-loom", before_the_guild)
-  tab.reload()
+  reload_with(tab, before_the_guild)
   expect tab.texts(css("h2")) == ["The Old Weaver’s Own"]
   open_guild_robe(tab, 1)
   weave(tab, "A")

@@ -1,12 +1,13 @@
 // The button for weaving has to fit its room, whichever pedals it names.
 import random { Rng }
 import test_tabs { BrowserTab, css }
+import ./playing { Silence, weave }
+import ./saves { load, uncovering }
+import ./solved { in_town }
 import ./sound { Speaker }
-import ./playing { Silence, load, load_guild, marks_for }
 import ./windows { is_in_window, large_font_phone, open_window, slack, type_keys }
 import ./rules/moves { Move }
 import ./rules/pedals { Pedals }
-import ./rules/puzzle { Puzzle }
 import ./rules/series { RobeId, Series }
 
 with test_tabs, Speaker = Silence {}
@@ -30,7 +31,7 @@ test "on robe 6, the button has room for each of its pedals in turn" {
   (width, height) =
     each((320, 568), (360, 740), (768, 1024), (844, 390), (1280, 800), large_font_phone)
   tab = open_window(width, height)
-  load(tab, 6, [])
+  load(tab, in_town(6), [])
   var chosen = List<Text>()
   for (key, letter) in [("a", "A"), ("b", "B"), ("c", "C"), ("d", "D"), ("e", "E"), ("f", "F")] {
     type_keys(tab, key)
@@ -44,9 +45,9 @@ test "on robe 6, the button has room for each of its pedals in turn" {
 }
 
 // The yarn has different words with some left, none left and some borrowed, and in the strip.
-fn any_start(edit rng: Rng, puzzle: Puzzle) -> List<Move> {
-  if rng.below(4) == 0 { return marks_for(puzzle.loom) + [Move.check_chart] }
-  rows = ["A", "B", "C", "AB", "AC", "BC", "ABC"][..rng.below(puzzle.yarn() + 2)]
+fn any_start(edit rng: Rng, id: RobeId) -> List<Move> {
+  if rng.below(4) == 0 { return uncovering(id) }
+  rows = ["A", "B", "C", "AB", "AC", "BC", "ABC"][..rng.below(id.robe().puzzle.yarn() + 2)]
   rows.map(letters => Move.weave_sample(Pedals.named(letters)))
 }
 
@@ -57,11 +58,9 @@ test "on any robe and in any window, choosing pedals leaves the button room, and
   var rng = random.new(width)
   for _ in 0..5 {
     id = RobeId { series, number: 1 + rng.below(20) }
-    puzzle = id.robe().puzzle
-    played = any_start(edit rng, puzzle)
-    if series == :guild { load_guild(tab, id.number, played) } else { load(tab, id.number, played) }
+    load(tab, id, any_start(edit rng, id))
     at_rest = tab.bounding_boxes(css(".treadle, .yarn, #weave"))
-    var pedals = puzzle.pedals.list()
+    var pedals = id.robe().puzzle.pedals.list()
     rng.shuffle(edit pedals)
     for at, pedal in pedals {
       type_keys(tab, pedal.name)

@@ -1,12 +1,13 @@
 // A row that's woven has to be seen. These tests weave by the keys, since a test's click scrolls.
 import test_tabs { BoundingBox, BrowserTab, css, wait }
+import ./playing { Silence, chart_the_coat, cloth_in, weave }
+import ./saves { load, right_marks, samples, uncovering }
+import ./solved { in_guild, in_town, smock }
 import ./sound { Speaker }
-import ./playing { Silence, chart_the_coat, cloth_in, load, load_guild, right_marks, weave }
 import ./windows { furthest, is_in_window, open_window, scroll_to, scrolled, slack, type_keys }
 import ./rules/guild { guild_robe }
 import ./rules/market { RobeNumber, robe_numbered }
 import ./rules/moves { Move }
-import ./rules/pedals { Pedal, Pedals }
 
 with test_tabs, Speaker = Silence {}
 
@@ -31,7 +32,7 @@ test "a row that's woven at the top of the last robe is in sight, and a laptop d
   set_time_limit(120s)
   (width, height, should_scroll) = each((360, 740, true), (1280, 800, false))
   tab = open_window(width, height)
-  load(tab, 7, [])
+  load(tab, in_town(7), [])
   type_keys(tab, "abw")
   wait(1s)
   expect cloth_in(tab, ".woven") == ["#####.......#####"]
@@ -52,26 +53,16 @@ table Weaving | keys: Str | depth: Int | on_paper: Str {
 }
 
 fn moves_before(weaving: Weaving) -> List<Move> {
-  accepted = right_marks(7) + [Move.check_chart]
+  accepted = uncovering(in_town(7))
   strip = robe_numbered(7).puzzle.treadling.map(pressed => Move.weave_strip(pressed))
   match weaving {
     :first_row => []
     :repeated => samples(3)
     :long_ago => samples(28)
-    :spent => right_marks(7) + [Move.set_frame(0, 1)]
+    :spent => right_marks(in_town(7)) + [Move.set_frame(0, 1)]
     :matched | :flawed => accepted + strip[..1]
     :last_row => accepted + strip[..strip.size - 1]
   }
-}
-
-// Counts through the pedals in binary: A, B, AB, C and so on.
-fn samples(count: Int) -> List<Move> {
-  List.filled_by(
-    count,
-    at => Move.weave_sample(
-      Pedals.of(Pedal.all.filter(pedal => ((at + 1) >> Int(pedal)) % 2 == 1))
-    ),
-  )
 }
 
 test "however a row is woven, the page moves just if it has to, and shows it with the pedals" {
@@ -81,7 +72,7 @@ test "however a row is woven, the page moves just if it has to, and shows it wit
   tab = open_window(width, height)
   tab.set_reduced_motion(true)
   for quarter in 0..=4 {
-    load(tab, 7, moves_before(weaving))
+    load(tab, in_town(7), moves_before(weaving))
     start = (furthest(tab, height) * F64(quarter) / 4.0).floor()
     scroll_to(tab, start)
     if weaving == :spent { tab.fire_event("Check my chart", "click") }
@@ -132,7 +123,7 @@ test "on a phone, a guild robe's notes and all of its rows can be in sight toget
   set_time_limit(120s)
   (number, notes, rows) = each((RobeNumber(2), 2, 7), (tallest_guild_robe(), 3, 8))
   tab = open_window(360, 740)
-  load_guild(tab, number, samples(each(0, 5)))
+  load(tab, in_guild(number), samples(each(0, 5)))
   type_keys(tab, "abcde")
   top = tab.bounding_box(css(".robe-rows")).y - tab.bounding_box(css(".advice")).height
   scroll_to(tab, (scrolled(tab) + top).floor())
@@ -147,7 +138,7 @@ test "a guild robe's notes show once, and its rows line up with the chart's thre
   set_time_limit(120s)
   (width, height) = each((360, 740), (800, 1100), (1280, 720))
   tab = open_window(width, height)
-  load_guild(tab, 3, [])
+  load(tab, in_guild(3), [])
   expect tab.is_visible(css(".paper .notes")) != tab.is_visible(css(".commission .notes"))
   first = tab.bounding_box("Thread 1 in frame 1")
   last = tab.bounding_box("Thread 17 in frame 1")
@@ -166,7 +157,7 @@ test "on a guild robe, the guild's answer is in sight, and so is a row wherever 
   tab = open_window(width, height)
   tab.set_reduced_motion(true)
   for quarter in 0..=4 {
-    load_guild(tab, 2, [])
+    load(tab, in_guild(2), [])
     scroll_to(tab, (furthest(tab, height) * F64(quarter) / 4.0).floor())
     type_keys(tab, "aw")
     expect is_row_in_sight(tab, height, 0, ".sampler li")
@@ -180,7 +171,7 @@ test "on a guild robe, the guild's answer is in sight, and so is a row wherever 
 test "a row that's repeated from under the guild's advice is brought out, in a wide window too" {
   set_time_limit(120s)
   tab = open_window(1280, 500)
-  load_guild(tab, 2, samples(28))
+  load(tab, in_guild(2), samples(28))
   scroll_to(tab, (scrolled(tab) + tab.bounding_box(css(".sampler")).y - 10.0).floor())
   expect not is_row_in_sight(tab, 500, 27, ".sampler li:first-child")
   type_keys(tab, "aw")
@@ -191,7 +182,7 @@ test "on a phone, the three buttons under the chart can be in sight together, in
   set_time_limit(120s)
   (width, height) = each((360, 740), (320, 568))
   tab = open_window(width, height)
-  load_guild(tab, 1, [])
+  load(tab, smock.id, [])
   scroll_to(tab, furthest(tab, height).floor())
   [undo, rub_out, check] = ["Undo", "Rub out", "Check my chart"].map(it => tab.bounding_box(it))
     else panic("three buttons")
@@ -221,9 +212,11 @@ test "the wardrobe opens with the bench's robe whole and in sight, and so is Clo
   set_time_limit(300s)
   (width, height) = each((360, 740), (1280, 800), (320, 568), (568, 320))
   tab = open_window(width, height)
-  for label in ["G1", "G40", "1", "5", "300"] {
-    number = RobeNumber((label.strip_prefix("G") else label).to_int() else panic("no number"))
-    if label.starts_with("G") { load_guild(tab, number, []) } else { load(tab, number, []) }
+  for (id, label) in [
+    (in_guild(1), "G1"), (in_guild(40), "G40"), (in_town(1), "1"), (in_town(5), "5"),
+    (in_town(300), "300"),
+  ] {
+    load(tab, id, [])
     for _ in 0..2 {
       tab.click("Robes")
       wait(1s)

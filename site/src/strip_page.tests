@@ -1,6 +1,6 @@
 import test_tabs { css, open_tab, wait }
-import ./sound { Speaker }
 import ./playing { Silence, advice, chart_the_coat, cloth_in, weave }
+import ./sound { Speaker }
 
 with test_tabs, Speaker = Silence {}
 

@@ -1,9 +1,10 @@
 import test_tabs { BrowserTab, css, open_tab }
-import ./sound { Speaker }
 import ./playing {
   Silence, advice, chart_the_coat, fill_in, finish, marks, open_guild_robe, open_robe, ticked,
   weave,
 }
+import ./saves { reload_with }
+import ./sound { Speaker }
 
 with test_tabs, Speaker = Silence {}
 
@@ -121,8 +122,7 @@ const before_undo: Str = embed "golden/before_undo.json"
 
 test "the steps in a save from before Undo count, and an undo lasts through a reload" {
   tab = open_tab("/")
-  tab.store(:local, "covered-loom", before_undo)
-  tab.reload()
+  reload_with(tab, before_undo)
   expect tab.is_visible("The Baker’s Wrap") and has_marks(tab, ["Thread 1 in frame 4"])
   tab.click("Undo")
   tab.reload()

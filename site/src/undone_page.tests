@@ -1,10 +1,13 @@
 // What an undo changes may be off the screen, so a line by the button says what it was.
 import random { Rng }
 import test_tabs { BrowserTab, css, open_tab }
+import ./playing { Silence, advice, fill_in, marks, open_robe, weave }
+import ./saves { load, right_marks }
+import ./solved { in_guild, smock }
 import ./sound { Speaker }
-import ./playing { Silence, advice, fill_in, load, load_guild, marks, marks_for, open_robe, weave }
 import ./windows { furthest, is_in_window, large_font_phone, open_window, scroll_to }
 import ./rules/moves { Move, replay }
+import ./rules/pedals { Pedal }
 import ./rules/puzzle { Puzzle }
 import ./rules/series { RobeId, Series }
 
@@ -23,7 +26,7 @@ fn is_line_in_sight(tab: BrowserTab, height: Int) -> Bool {
 test "on a phone, four taps on one spot each say what they undid" {
   set_time_limit(120s)
   tab = open_window(360, 740)
-  load_guild(tab, 3, [])
+  load(tab, in_guild(3), [])
   fill_in(tab, ".1", "")
   fill_in(tab, ".3", "AA")
   scroll_to(tab, furthest(tab, 740).floor())
@@ -97,9 +100,9 @@ test "whatever is undone, in any window, it's named in sight and the button stay
   tab = open_window(width, height)
   var rng = random.new(width + Int(id.series))
   for _ in 0..3 {
-    var played = marks_for(puzzle.loom) + [Move.weave_sample(puzzle.treadling[0])]
+    var played = right_marks(id) + [Move.weave_sample(puzzle.treadling[0])]
     words = any_steps(edit rng, puzzle, edit played)
-    if id.series == :guild { load_guild(tab, 7, played) } else { load(tab, 7, played) }
+    load(tab, id, played)
     scroll_to(tab, max(0.0, furthest(tab, height).floor()))
     spot = tab.bounding_box("Undo")
     for said in reverse words {
@@ -135,7 +138,7 @@ test "the line goes at the next move or change of robe, here or in another tab, 
 
 test "an undo takes the guild's answer off the paper, and asking again takes the line off" {
   tab = open_tab("/")
-  load_guild(tab, 1, [])
+  load(tab, smock.id, [])
   fill_in(tab, "2", "")
   tab.click("Ask the guild")
   tab.click("Yes, ask")

@@ -1,8 +1,8 @@
 import test_tabs { BrowserTab, css, open_tab }
-import ./sound { Speaker }
 import ./playing {
   Silence, chart_the_coat, cloth_in, fill_in, finish, marks, open_guild_robe, open_robe, weave,
 }
+import ./sound { Speaker }
 import ./rules/market { RobeNumber }
 
 with test_tabs, Speaker = Silence {}
