@@ -1,17 +1,13 @@
 // Asking the guild loses the seal for insight, so it takes a yes.
 import test_tabs { BrowserTab, css, open_blank_tab, open_tab, wait }
-import ./playing { Silence, advice, fill_in, finish, open_guild_robe, weave }
+import ./playing {
+  Silence, advice, earned_seals, fill_in, mend, open_guild_robe, open_smock, start_over, weave,
+}
 import ./saves { load }
 import ./solved { in_guild, smock }
 import ./sound { Speaker }
 
 with test_tabs, Speaker = Silence {}
-
-fn open_smock() -> BrowserTab {
-  tab = open_tab("/")
-  open_guild_robe(tab, 1)
-  tab
-}
 
 fn is_asking(tab: BrowserTab) -> Bool { tab.is_visible("Ask the guild for the next row?") }
 
@@ -31,10 +27,8 @@ test "a no or Escape shows no answer, and leaves the robe untouched with every s
   tab.click("Close")
 
   weave(tab, "AC")
-  fill_in(tab, "21234543212", "AC A AD BD BC")
-  tab.click("Check my chart")
-  finish(tab, "D A C BC B BD")
-  expect tab.texts(css(".earned b")) == ["Thrift", "Insight", "Care"]
+  mend(tab, smock)
+  expect earned_seals(tab) == ["Thrift", "Insight", "Care"]
 }
 
 test "the guild answers after a yes, and at once when the seal has been lost either way" {
@@ -48,9 +42,8 @@ test "the guild answers after a yes, and at once when the seal has been lost eit
   tab.click("Ask the guild")
   expect not is_asking(tab) and advice(tab) == "Weave C."
 
-  tab.click("Start over")
-  tab.click("Yes, start over")
-  fill_in(tab, "21234543212", "AD A AC BC BD")
+  start_over(tab)
+  fill_in(tab, smock.threading, "AD A AC BC BD")
   tab.click("Check my chart")
   expect advice(tab).contains("spent a row on pedal C")
   tab.click("Ask the guild")
@@ -109,8 +102,6 @@ test "a yes costs nothing if another tab has left one loom since" {
   weave(second, "BC")
   first.click("Yes, ask")
   expect first.is_visible("Possible looms: 1") and not advice(first).starts_with("Weave")
-  fill_in(first, "21234543212", "AC A AD BD BC")
-  first.click("Check my chart")
-  finish(first, "D A C BC B BD")
-  expect first.texts(css(".earned b")) == ["Thrift", "Insight", "Care"]
+  mend(first, smock)
+  expect earned_seals(first) == ["Thrift", "Insight", "Care"]
 }

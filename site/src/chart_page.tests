@@ -1,6 +1,10 @@
 import test_tabs { css, open_tab }
-import ./playing { Silence, advice, cloth_in, fill_in, finish, marks, open_robe, weave }
+import ./playing {
+  Silence, advice, cloth_in, earned_seals, fill_in, finish, has_marks, is_marked, marks, open_robe,
+  rub_out, uncover, weave, weave_rows,
+}
 import ./saves { reload_with }
+import ./solved { coat, renumbered_coat, wrap }
 import ./sound { Speaker }
 
 with test_tabs, Speaker = Silence {}
@@ -39,7 +43,7 @@ test "each note has its own hint" {
 
 test "each row is copied to the chart, beside its pedals" {
   tab = open_tab("/")
-  for letters in ["C", "AB"] { weave(tab, letters) }
+  weave_rows(tab, "C AB")
   expect cloth_in(tab, ".sampler li:first-child") == ["...###..."]
   expect cloth_in(tab, ".sampler li:last-child") == ["####.####"]
   expect tab.texts(css(".sampler li:last-child b")) == ["A", "B"]
@@ -49,7 +53,7 @@ test "a thread has one frame at a time, and a second click rubs its mark out" {
   tab = open_tab("/")
   tab.click("Thread 2 in frame 1")
   tab.click("Thread 2 in frame 3")
-  expect marks(tab) == 1 and tab.attribute("Thread 2 in frame 3", "aria-pressed") == "true"
+  expect has_marks(tab, ["Thread 2 in frame 3"])
   tab.click("Thread 2 in frame 3")
   expect marks(tab) == 0
 }
@@ -67,8 +71,8 @@ test "a row has crosses where the chart gets it wrong, and a tick once it's righ
 
 test "each row is ticked or crossed by itself" {
   tab = open_tab("/")
-  for letters in ["A", "B", "C"] { weave(tab, letters) }
-  fill_in(tab, "212343212", "A AB C C")
+  weave_rows(tab, "A B C")
+  fill_in(tab, coat.threading, "A AB C C")
   expect tab.texts(css(".sampler .tick")) == ["✓", "", "✓"]
   expect tab.count(css(".cross")) == 2 and tab.count(css(".sampler li:nth-child(2) .cross")) == 2
 }
@@ -97,8 +101,8 @@ test "checking a blank chart costs nothing and is no step, but begins the robe" 
 
 test "a pedal that's been forgotten, or marked only once, costs nothing to check" {
   tab = open_tab("/")
-  for letters in ["A", "B"] { weave(tab, letters) }
-  fill_in(tab, "212343212", "A AB B -")
+  weave_rows(tab, "A B")
+  fill_in(tab, coat.threading, "A AB B -")
   tab.click("Check my chart")
   expect advice(tab) == "Pedal C lifts no frame in your chart, but each pedal lifts several."
   expect tab.count(css(".sampler li")) == 2 and tab.is_visible("Yarn for 1 row")
@@ -110,15 +114,15 @@ test "a pedal that's been forgotten, or marked only once, costs nothing to check
 
   tab.click("Pedal C lifts frame 4")
   tab.click("Check my chart")
-  finish(tab, "AB A B C BC")
-  expect tab.texts(css(".earned b")) == ["Thrift", "Insight", "Care"]
+  finish(tab, coat)
+  expect earned_seals(tab) == ["Thrift", "Insight", "Care"]
   tab.reload()
-  expect tab.texts(css(".earned b")) == ["Thrift", "Insight", "Care"]
+  expect earned_seals(tab) == ["Thrift", "Insight", "Care"]
 }
 
 test "a wrong guess costs one row, however often it's checked" {
   tab = open_tab("/")
-  fill_in(tab, "212343212", "AC AB B C")
+  fill_in(tab, coat.threading, "AC AB B C")
   tab.click("Check my chart")
   expect advice(tab).contains("a row on pedal C") and tab.texts(css(".treadle.down")) == ["C"]
   expect tab.name_of(css(".sampler svg")) == "threads up: 4, 5, 6; wrong at 2, 4, 6, 8"
@@ -143,7 +147,7 @@ test "a pedal with too few marks is looked for after an unfinished chart and a w
 test "a pedal with too few marks is looked for after the notes" {
   tab = open_tab("/")
   open_robe(tab, 3)
-  for letters in ["A", "B"] { weave(tab, letters) }
+  weave_rows(tab, "A B")
   fill_in(tab, "2123456543212", "A A ABC ABC B B")
   tab.click("Check my chart")
   expect advice(tab).starts_with("Pedal D lifts no frame") and tab.is_visible("Yarn for 1 row")
@@ -160,8 +164,8 @@ test "a mark on a frame with no threads counts toward a pedal's two" {
   expect advice(tab).contains("a row on pedal B") and tab.is_visible("Yarn for 1 row")
   tab.click("Thread 5 in frame 4")
   tab.click("Check my chart")
-  finish(tab, "AB A B C BC")
-  expect tab.texts(css(".earned b")) == ["Thrift", "Care"]
+  finish(tab, coat)
+  expect earned_seals(tab) == ["Thrift", "Care"]
 }
 
 test "the help lists the checks that are free" {
@@ -176,7 +180,7 @@ test "the help lists the checks that are free" {
 // Only the first version charged for such a chart, so this is from one of its saves.
 test "a row that the loom spent has its crosses, even if no pedal is charted" {
   tab = open_tab("/")
-  fill_in(tab, "212343212", "")
+  fill_in(tab, coat.threading, "")
   tab.click("Check my chart")
   saved = tab.stored(:local, "covered-loom") else ""
   reload_with(tab, saved.replace("check_chart", "present_chart"))
@@ -188,8 +192,7 @@ test "a row that the loom spent has its crosses, even if no pedal is charted" {
 
 test "a chart with its frames in another order is accepted, and then stays as it is" {
   tab = open_tab("/")
-  fill_in(tab, "141232141", "AB BC C A")
-  tab.click("Check my chart")
+  uncover(tab, renumbered_coat)
   expect advice(tab).starts_with("Your chart is right")
   expect tab.is_disabled("Thread 1 in frame 2") and tab.is_disabled("Pedal A lifts frame 2")
 }
@@ -201,8 +204,7 @@ test "rubbing out asks first, and keeps the rows" {
   tab.click("Rub out")
   tab.press("escape")
   expect marks(tab) == 3
-  tab.click("Rub out")
-  tab.click("Rub it out")
+  rub_out(tab)
   expect marks(tab) == 0 and tab.count(css(".sampler li")) == 1
 }
 
@@ -211,8 +213,7 @@ test "rubbing out is off while the chart is blank, and the keys still work once 
   expect tab.is_disabled("Rub out")
   (threading, ties) = each(("", "A"), ("1", ""))
   fill_in(tab, threading, ties)
-  tab.click("Rub out")
-  tab.click("Rub it out")
+  rub_out(tab)
   expect tab.is_disabled("Rub out") and tab.is_enabled("Undo")
 
   // Only a real browser has a layout, or drops the keys.
@@ -225,7 +226,7 @@ test "the arrow keys move about the chart, and stop at its edges" {
   tab = open_tab("/")
   tab.focus("Thread 1 in frame 1")
   for key in ["left", "up", "right", "right", "down", "space"] { tab.press(key) }
-  expect tab.attribute("Thread 3 in frame 2", "aria-pressed") == "true"
+  expect is_marked(tab, "Thread 3 in frame 2")
   tab.press("tab")
   expect tab.is_focused("Pedal A lifts frame 1")
 }
@@ -246,7 +247,7 @@ test "the advice leads through a loom with notes, and names a frame that goes ag
   expect advice(tab).contains("Weave another row")
   weave(tab, "B")
   expect advice(tab).starts_with("Read down each thread’s column.")
-  fill_in(tab, "3212341432123", "")
+  fill_in(tab, wrap.threading, "")
   expect advice(tab).starts_with("Now mark which pedals")
   fill_in(tab, "", "AD AB B CD")
   expect advice(tab).contains("use the notes")

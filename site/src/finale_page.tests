@@ -1,28 +1,28 @@
 import test_tabs { css, open_tab, wait }
-import ./playing { Silence, chart_the_coat, cloth_in, fill_in, finish, open_robe, weave }
-import ./solved { coat }
+import ./playing {
+  Silence, cloth_in, earned_seals, fill_in, finish, mend, open_robe, uncover, weave, weave_rows,
+}
+import ./solved { coat, in_town, renumbered_coat, solution_of }
 import ./sound { Speaker }
 
 with test_tabs, Speaker = Silence {}
 
 test "the new strip is sewn in, and matches its neighbors" {
   tab = open_tab("/")
-  for letters in ["A", "B", "C"] { weave(tab, letters) }
-  chart_the_coat(tab)
-  finish(tab, coat.treadling)
+  weave_rows(tab, "A B C")
+  mend(tab, renumbered_coat)
   expected = "####.#### ###...### #.##.##.# ...###... #.#####.# ...###... #.##.##.# ###...###"
   for drawing in [".new-strip", ".left-neighbor", ".right-neighbor", ".mend", "#old-0"] {
     expect cloth_in(tab, drawing).join(" ") == expected
   }
 
   expect tab.is_focused(css("h2", text: "The Ferryman’s Coat, mended"))
-  expect tab.texts(css(".earned b")) == ["Thrift", "Insight", "Care"]
+  expect earned_seals(tab) == ["Thrift", "Insight", "Care"]
 }
 
 test "the new strip fills the gap, with the colors of its neighbors" {
   tab = open_tab("/")
-  chart_the_coat(tab)
-  finish(tab, coat.treadling)
+  mend(tab, renumbered_coat)
   expect tab.attribute(css(".mend > rect"), "fill") == "url(#new-0)"
   for name in ["x", "width", "height"] {
     expect tab.attribute(css(".mend > rect"), name) == tab.attribute(css(".gap"), name)
@@ -39,35 +39,36 @@ test "the new strip fills the gap, with the colors of its neighbors" {
 
 test "the owner gives thanks, and each seal says whether it was earned" {
   tab = open_tab("/")
-  chart_the_coat(tab)
-  finish(tab, "C {coat.treadling}")
+  uncover(tab, renumbered_coat)
+  weave(tab, "C")
+  finish(tab, coat)
   expect tab.has_text(css("blockquote"), "Thirty years I’ve worn it")
   expect tab.texts(css(".seals .sr-only")) == [", earned:", ", earned:", ", missed:"]
 }
 
 test "borrowing yarn loses only the seal for thrift" {
   tab = open_tab("/")
-  for letters in ["A", "B", "C", "AB"] { weave(tab, letters) }
-  chart_the_coat(tab)
-  finish(tab, coat.treadling)
-  expect tab.texts(css(".earned b")) == ["Insight", "Care"]
+  weave_rows(tab, "A B C AB")
+  mend(tab, renumbered_coat)
+  expect earned_seals(tab) == ["Insight", "Care"]
 }
 
 test "a chart that the loom proves wrong loses only the seal for insight" {
   tab = open_tab("/")
-  fill_in(tab, "212343212", "AC AB BC C")
+  fill_in(tab, coat.threading, "AC AB BC C")
   tab.click("Check my chart")
   tab.click("Pedal C lifts frame 1")
   tab.click("Check my chart")
-  finish(tab, coat.treadling)
-  expect tab.texts(css(".earned b")) == ["Thrift", "Care"]
+  finish(tab, coat)
+  expect earned_seals(tab) == ["Thrift", "Care"]
 }
 
 test "a flawed row loses only the seal for care, and isn't in the robe" {
   tab = open_tab("/")
-  chart_the_coat(tab)
-  finish(tab, "C {coat.treadling}")
-  expect tab.texts(css(".earned b")) == ["Thrift", "Insight"]
+  uncover(tab, renumbered_coat)
+  weave(tab, "C")
+  finish(tab, coat)
+  expect earned_seals(tab) == ["Thrift", "Insight"]
   expect cloth_in(tab, ".mend") == cloth_in(tab, "#old-0")
 }
 
@@ -77,9 +78,9 @@ test "a double click on Sew doesn't skip the mended robe" {
   tab = open_tab("/")
   tab.resize(360, 740)
   open_robe(tab, 3)
-  fill_in(tab, "2123456543212", "AD A ABC ABCD BD B")
-  tab.click("Check my chart")
-  for letters in "D A C B CD BD".words() { weave(tab, letters) }
+  mantle = solution_of(in_town(3))
+  uncover(tab, mantle)
+  weave_rows(tab, mantle.treadling)
   sew = tab.bounding_box("Sew it into the robe")
   tab.double_click("Sew it into the robe")
   expect tab.texts(css("h2")) == ["The Goatherd’s Mantle, mended"]
@@ -97,8 +98,7 @@ test "a double click on Sew doesn't skip the mended robe" {
 // person can set their double click to be slower, and a click's `detail` then still counts it.
 test "a slow double click on Sew doesn't skip it either" {
   tab = open_tab("/")
-  chart_the_coat(tab)
-  finish(tab, coat.treadling)
+  mend(tab, renumbered_coat)
   wait(900ms)
   tab.fire_event("Next robe", "click", detail: "2")
   expect tab.texts(css("h2")) == ["The Ferryman’s Coat, mended"]

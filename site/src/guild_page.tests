@@ -1,21 +1,13 @@
 import test_tabs { BrowserTab, css, open_tab }
 import ./playing {
-  Silence, advice, cloth_in, fill_in, finish, open_guild_robe, open_robe, ticked, weave,
+  Silence, advice, cloth_in, earned_seals, fill_in, finish, mend, open_guild_robe, open_robe,
+  open_smock, start_over, ticked, weave,
 }
+import ./solved { cloak, coat, smock }
 import ./sound { Speaker }
 import ./rules/pedals { Pedal }
 
 with test_tabs, Speaker = Silence {}
-
-const smock_threads = "21234543212"
-const smock_ties = "AC A AD BD BC"
-const smock_strip = "D A C BC B BD"
-
-fn open_smock() -> BrowserTab {
-  tab = open_tab("/")
-  open_guild_robe(tab, 1)
-  tab
-}
 
 fn looms_and_yarn(tab: BrowserTab) -> Text { tab.texts(css(".looms, .yarn p")).join(". ") }
 
@@ -30,18 +22,6 @@ fn check(tab: BrowserTab) -> Text {
   advice(tab)
 }
 
-fn mend(tab: BrowserTab, threading: Str, ties: Str, treadling: Str) -> List<Text> {
-  fill_in(tab, threading, ties)
-  tab.click("Check my chart")
-  finish(tab, treadling)
-  tab.texts(css(".earned b"))
-}
-
-fn start_over(tab: BrowserTab) {
-  tab.click("Start over")
-  tab.click("Yes, start over")
-}
-
 test "the robe's rows are on the paper, numbered and without pedals, until the study ends" {
   tab = open_smock()
   rows = List.filled_by(6, at => cloth_in(tab, ".robe-rows li:nth-child({at + 1})").join(""))
@@ -49,7 +29,7 @@ test "the robe's rows are on the paper, numbered and without pedals, until the s
   expect tab.texts(css(".row-number")).join("") == "123456"
   tab.click("Pedal A")
   expect tab.count(css(".robe-rows b")) == 0
-  fill_in(tab, smock_threads, smock_ties)
+  fill_in(tab, smock.threading, smock.ties)
   expect tab.count(css(".robe-rows li")) == 6 and tab.count(css(".robe-rows b")) == 0
   tab.click("Check my chart")
   expect tab.count(css(".robe-rows, .looms, .ask")) == 0 and tab.count(css(".wanted")) == 6
@@ -66,8 +46,8 @@ test "one well-chosen row mends G1 with every seal" {
   expect tab.is_visible("Possible looms: 1") and tab.is_disabled("Ask the guild")
   fill_in(tab, "45432123454", "BC BD AD A AC")
   expect ticked(tab) == "123456" and check(tab).starts_with("Your chart is right")
-  finish(tab, smock_strip)
-  expect tab.texts(css(".earned b")) == ["Thrift", "Insight", "Care"]
+  finish(tab, smock)
+  expect earned_seals(tab) == ["Thrift", "Insight", "Care"]
   tab.click("Next robe")
   expect looms_and_yarn(tab) == "Possible looms: 12. Yarn for 2 rows"
   open_robe(tab, 1)
@@ -87,18 +67,20 @@ test "a wasted row and the guild's help cost two seals, until the robe is starte
   tab.reload()
   expect advice(tab) == "Weave C."
   weave(tab, "C")
-  expect mend(tab, smock_threads, smock_ties, smock_strip) == ["Care"]
+  mend(tab, smock)
+  expect earned_seals(tab) == ["Care"]
 
   start_over(tab)
   expect looms_and_yarn(tab) == "Possible looms: 4. Yarn for 1 row"
   weave(tab, "AC")
-  expect mend(tab, smock_threads, smock_ties, smock_strip) == ["Thrift", "Insight", "Care"]
+  mend(tab, smock)
+  expect earned_seals(tab) == ["Thrift", "Insight", "Care"]
 }
 
 test "a chart that goes against the robe costs nothing to check" {
   set_time_limit(120s)
   tab = open_smock()
-  fill_in(tab, smock_threads, "AC AC AD BD BC")
+  fill_in(tab, smock.threading, "AC AC AD BD BC")
   expect ticked(tab) == "1256"
   expect check(tab) == "In your chart, pedal C alone weaves none of the robe's rows."
 
@@ -108,20 +90,26 @@ test "a chart that goes against the robe costs nothing to check" {
   fill_in(tab, "", "- - D D D")
   expect check(tab).starts_with("Pedal D lifts no frame")
   expect looms_and_yarn(tab) == "Possible looms: 4. Yarn for 1 row"
-  expect mend(tab, "", "- - D D -", smock_strip) == ["Thrift", "Insight", "Care"]
+  fill_in(tab, "", "- - D D -")
+  tab.click("Check my chart")
+  finish(tab, smock)
+  expect earned_seals(tab) == ["Thrift", "Insight", "Care"]
 }
 
 test "a chart of the wrong possible loom costs a row and the seal for insight, once" {
   set_time_limit(120s)
   tab = open_smock()
-  fill_in(tab, smock_threads, "AD A AC BC BD")
+  fill_in(tab, smock.threading, "AD A AC BC BD")
   expect ticked(tab) == "123456"
   expect check(tab).contains("spent a row on pedal C")
   expect tab.name_of(css(".sampler svg")).starts_with("threads up: 2, 6, 10;")
   expect looms_and_yarn(tab) == "Possible looms: 2. No yarn left, but you can borrow"
   expect check(tab).starts_with("Your chart wouldn’t weave the row that C wove.")
   expect looms_and_yarn(tab) == "Possible looms: 2. No yarn left, but you can borrow"
-  expect mend(tab, "", "CD - CD CD CD", smock_strip) == ["Thrift", "Care"]
+  fill_in(tab, "", "CD - CD CD CD")
+  tab.click("Check my chart")
+  finish(tab, smock)
+  expect earned_seals(tab) == ["Thrift", "Care"]
 }
 
 test "the guild leads through G2, and answers even when the yarn may not be enough" {
@@ -133,8 +121,8 @@ test "the guild leads through G2, and answers even when the yarn may not be enou
   expect ask(tab) == "Weave B + D." and looms_and_yarn(tab) == "Possible looms: 4. Yarn for 1 row"
   weave(tab, "BD")
   expect tab.is_visible("Possible looms: 1")
-  expect mend(tab, "1234345656712", "AC BCE E DE D ABD ABDE", "C A AC B D BD E")
-    == ["Thrift", "Care"]
+  mend(tab, cloak)
+  expect earned_seals(tab) == ["Thrift", "Care"]
 
   start_over(tab)
   weave(tab, "D")
@@ -145,7 +133,7 @@ test "the button and the seal's caption say what asking costs, on the guild's ro
   set_time_limit(120s)
   tab = open_smock()
   expect tab.has_text("Ask the guild", "loses the seal for insight")
-  _ = mend(tab, smock_threads, smock_ties, smock_strip)
+  mend(tab, smock)
   expect tab.texts(css(".seals small")) == [
     "Borrow no yarn",
     "Have no chart proved wrong by the loom, and don’t ask the guild",
@@ -153,7 +141,7 @@ test "the button and the seal's caption say what asking costs, on the guild's ro
   ]
 
   open_robe(tab, 1)
-  _ = mend(tab, "212343212", "A AB BC C", "AB A B C BC")
+  mend(tab, coat)
   expect tab.texts(css(".seals small"))[1] == "Have no chart proved wrong by the loom"
 }
 

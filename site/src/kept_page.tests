@@ -2,7 +2,9 @@
 import json { Json }
 import random { Rng }
 import test_tabs { BrowserTab, css, open_blank_tab, open_tab, role }
-import ./playing { Silence, advice, marks, open_guild_robe, open_robe, weave }
+import ./playing {
+  Silence, advice, has_marks, marks, open_guild_robe, open_robe, start_over, weave,
+}
 import ./saves { mending, reload_with, save_of }
 import ./solved { coat, in_town, smock, wrap }
 import ./sound { Speaker }
@@ -34,10 +36,6 @@ fn bring_back(tab: BrowserTab) {
 
 fn has_notice(tab: BrowserTab) -> Bool { tab.count(css(".alert")) > 0 }
 
-fn has_only_mark(tab: BrowserTab, square: Str) -> Bool {
-  marks(tab) == 1 and tab.attribute(square, "aria-pressed") == "true"
-}
-
 fn state_of_coat(tab: BrowserTab) -> Text {
   tab.click("Robes")
   state = copy tab.texts(css(".series-town small"))[0]
@@ -60,16 +58,15 @@ test "a kept save is offered until it's brought back, which takes a yes" {
   tab.reload()
   bring_back(tab)
   expect not has_notice(tab) and tab.is_visible("The Baker’s Wrap")
-  expect has_only_mark(tab, "Thread 1 in frame 3")
+  expect has_marks(tab, ["Thread 1 in frame 3"])
   expect state_of_coat(tab) == "Mended, with 3 of 3 seals"
   open_guild_robe(tab, 1)
-  expect has_only_mark(tab, "Thread 1 in frame 2")
+  expect has_marks(tab, ["Thread 1 in frame 2"])
   tab.click("Undo")
   expect marks(tab) == 0
 
   open_robe(tab, 1)
-  tab.click("Start over")
-  tab.click("Yes, start over")
+  start_over(tab)
   tab.reload()
   expect tab.count(css(".gap")) == 1 and not has_notice(tab)
 }
@@ -82,7 +79,7 @@ test "a robe that's mended now stays, and so does a kept save that still can't b
   tab = open_with(present, ["moths", save_of([(coat.id, [row_a]), (wrap.id, [:set_frame(0, 0)])])])
   bring_back(tab)
   expect state_of_coat(tab) == "Mended, with 2 of 3 seals"
-  expect has_only_mark(tab, "Thread 1 in frame 1")
+  expect has_marks(tab, ["Thread 1 in frame 1"])
   tab.reload()
   expect not has_notice(tab) and tab.stored(:local, "covered-loom.unread") == "moths"
 }
@@ -92,7 +89,7 @@ test "a robe that comes back has its seal for insight again, and one from the ma
   tab = open_with(save_of([(smock.id, [:ask_guild])], open: smock.id), [kept])
   expect advice(tab) == "Weave A + C."
   bring_back(tab)
-  expect has_only_mark(tab, "Thread 1 in frame 2") and not advice(tab).starts_with("Weave")
+  expect has_marks(tab, ["Thread 1 in frame 2"]) and not advice(tab).starts_with("Weave")
   tab.click("Robes")
   titles = tab.texts(css(".hanger b"))
   expect titles.map(title => copy title.cut('.').0).join(" ") == "1 2 3 4 5 6 7 8 20 G1 G2"
@@ -126,7 +123,7 @@ test "a save that's kept after another has been brought back is still the newest
   tab.reload()
   for frame in [2, 3] {
     bring_back(tab)
-    expect has_only_mark(tab, "Thread 1 in frame {frame}")
+    expect has_marks(tab, ["Thread 1 in frame {frame}"])
   }
 }
 
@@ -141,7 +138,7 @@ test "a kept save can be brought back over one that can't be read, which is kept
   tab = open_with("moths", [mark_in(0)])
   expect tab.count(css(".alert")) == 2
   bring_back(tab)
-  expect has_only_mark(tab, "Thread 1 in frame 1") and tab.stored(:local, kept_key(1)) == "moths"
+  expect has_marks(tab, ["Thread 1 in frame 1"]) and tab.stored(:local, kept_key(1)) == "moths"
 }
 
 test "while nothing can be saved, a kept save stays kept" {
@@ -153,7 +150,7 @@ test "while nothing can be saved, a kept save stays kept" {
   if each(false, true) { tab.reload() }
   bring_back(tab)
   tab.reload()
-  expect has_only_mark(tab, "Thread 1 in frame 2") and not has_notice(tab)
+  expect has_marks(tab, ["Thread 1 in frame 2"]) and not has_notice(tab)
 }
 
 test "a save that one tab brings back is no longer offered in another, even by an open question" {
@@ -162,16 +159,16 @@ test "a save that one tab brings back is no longer offered in another, even by a
   bring_back(first)
   first.click("Thread 1 in frame 4")
   if second.is_visible("Yes, bring it back") { second.click("Yes, bring it back") }
-  expect has_only_mark(second, "Thread 1 in frame 4")
+  expect has_marks(second, ["Thread 1 in frame 4"])
   bring_back(first)
-  expect has_only_mark(second, "Thread 1 in frame 2") and not has_notice(second)
+  expect has_marks(second, ["Thread 1 in frame 2"]) and not has_notice(second)
 }
 
 test "a tab that has missed that brings nothing back twice" {
   tab = open_with(mark_in(0), [mark_in(1)])
   tab.store(:local, kept_key(0), "brought back", is_heard: false)
   bring_back(tab)
-  expect has_only_mark(tab, "Thread 1 in frame 1") and not has_notice(tab)
+  expect has_marks(tab, ["Thread 1 in frame 1"]) and not has_notice(tab)
 }
 
 test "the chosen pedals and the line by Undo go just if the open robe is replaced" {

@@ -1,8 +1,10 @@
 import test_tabs { css, open_blank_tab, open_tab, role, wait }
 import ./playing {
-  Silence, advice, chart_the_coat, cloth_in, fill_in, finish, marks, open_robe, weave,
+  Silence, advice, cloth_in, earned_seals, fill_in, finish, has_marks, is_marked, marks, mend,
+  open_robe, uncover, weave, weave_rows,
 }
 import ./saves { reload_with }
+import ./solved { coat, renumbered_coat }
 import ./sound { Speaker }
 import ./windows { is_in_window, open_window }
 
@@ -15,14 +17,11 @@ test "a game that the first version saved comes back as it was left" {
   tab = open_tab("/")
   reload_with(tab, first_save)
   expect tab.texts(css("h2")) == ["The Glassblower’s Gown, mended"]
-  expect tab.texts(css(".earned b")) == ["Thrift", "Care"]
+  expect earned_seals(tab) == ["Thrift", "Care"]
 
   open_robe(tab, 2)
   expect cloth_in(tab, ".woven") == [".###.###.###."] and tab.is_visible("Yarn for 1 row")
-  expect tab.count(css(".square[aria-pressed=true]")) == 3
-  for square in ["Thread 1 in frame 3", "Thread 3 in frame 1", "Pedal B lifts frame 2"] {
-    expect tab.attribute(square, "aria-pressed") == "true"
-  }
+  expect has_marks(tab, ["Thread 1 in frame 3", "Thread 3 in frame 1", "Pedal B lifts frame 2"])
 }
 
 // The first version saved this too, just after it charged for a chart that left pedal C unmarked.
@@ -37,8 +36,8 @@ test "a check that the first version charged for stays paid for" {
   expect advice(tab).starts_with("Your chart wouldn’t weave the row that C wove.")
   fill_in(tab, "", "- - C C")
   tab.click("Check my chart")
-  finish(tab, "AB A B C BC")
-  expect tab.texts(css(".earned b")) == ["Thrift", "Care"]
+  finish(tab, coat)
+  expect earned_seals(tab) == ["Thrift", "Care"]
 }
 
 test "a reload keeps the rows, the chart and the yarn that was spent" {
@@ -47,17 +46,18 @@ test "a reload keeps the rows, the chart and the yarn that was spent" {
   fill_in(tab, "..2", "- B")
   tab.reload()
   expect cloth_in(tab, ".woven") == ["...###..."] and tab.is_visible("Yarn for 2 rows")
-  expect tab.attribute("Thread 3 in frame 2", "aria-pressed") == "true"
-  expect tab.attribute("Pedal B lifts frame 2", "aria-pressed") == "true"
+  expect is_marked(tab, "Thread 3 in frame 2")
+  expect is_marked(tab, "Pedal B lifts frame 2")
 }
 
 test "a reload doesn't forgive a flawed row" {
   tab = open_tab("/")
-  chart_the_coat(tab)
-  for letters in ["C", "AB"] { weave(tab, letters) }
+  uncover(tab, renumbered_coat)
+  weave_rows(tab, "C AB")
   tab.reload()
-  finish(tab, "A B C BC")
-  expect tab.texts(css(".earned b")) == ["Thrift", "Insight"]
+  weave_rows(tab, "A B C BC")
+  tab.click("Sew it into the robe")
+  expect earned_seals(tab) == ["Thrift", "Insight"]
 }
 
 test "two tabs work on the same game" {
@@ -68,7 +68,7 @@ test "two tabs work on the same game" {
   fill_in(second, ".2", "")
   for tab in [first, second] {
     expect cloth_in(tab, ".woven") == ["...###...", "###...###"]
-    expect tab.count(css(".square[aria-pressed=true]")) == 2
+    expect marks(tab) == 2
   }
 }
 
@@ -133,7 +133,7 @@ test "a tab that's open keeps its game when the save turns unreadable, so it has
 test "the game can be played when nothing can be saved" {
   tab = open_tab("/")
   tab.set_storage_full(true)
-  for letters in ["A", "B"] { weave(tab, letters) }
+  weave_rows(tab, "A B")
   expect tab.is_visible("Yarn for 1 row")
 }
 
@@ -146,7 +146,7 @@ test "a question that's left open can't wipe a robe that another tab has opened 
   open_robe(second, 2)
   fill_in(second, "1", "")
   first.click(agree)
-  expect second.count(css(".square[aria-pressed=true]")) == 1
+  expect marks(second) == 1
 }
 
 test "going from robe to robe leaves every robe's moves in the save" {
@@ -154,8 +154,7 @@ test "going from robe to robe leaves every robe's moves in the save" {
   tab = open_tab("/")
   reload_with(tab, "\{\"open\":300,{moves}]}")
   for place in [2, 9, 1] { open_robe(tab, place) }
-  chart_the_coat(tab)
-  finish(tab, "AB A B C BC")
+  mend(tab, renumbered_coat)
   tab.click("Next robe")
   expect (tab.stored(:local, "covered-loom") else "").starts_with("\{\"open\":2,{moves},[1,[")
 }
@@ -198,8 +197,7 @@ test "after another tab opens robe 2, a yes starts robe 1 over, but rubs out nei
   fill_in(second, ".2", "")
   first.click(agree)
   for tab in [first, second] {
-    expect tab.texts(css("h2")) == ["The Baker’s Wrap"] and marks(tab) == 1
-    expect tab.attribute("Thread 2 in frame 2", "aria-pressed") == "true"
+    expect tab.texts(css("h2")) == ["The Baker’s Wrap"] and has_marks(tab, ["Thread 2 in frame 2"])
   }
 
   open_robe(first, 1)
@@ -209,7 +207,7 @@ test "after another tab opens robe 2, a yes starts robe 1 over, but rubs out nei
 
 test "a yes doesn't rub out a chart that's been accepted in another tab since" {
   (first, second) = (open_tab("/"), open_tab("/"))
-  fill_in(first, "212343212", "A AB BC C")
+  fill_in(first, coat.threading, coat.ties)
   first.click("Rub out")
   second.click("Check my chart")
   first.click("Rub it out")

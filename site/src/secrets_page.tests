@@ -1,7 +1,8 @@
 // The puzzle is spoiled if the page shows a row that hasn't been paid for, or which pedals to
 // press.
 import test_tabs { css, open_tab }
-import ./playing { Silence, chart_the_coat, fill_in, finish, open_robe, weave }
+import ./playing { Silence, fill_in, mend, open_robe, uncover, weave }
+import ./solved { coat, renumbered_coat }
 import ./sound { Speaker }
 
 with test_tabs, Speaker = Silence {}
@@ -29,22 +30,21 @@ test "pedals that are down don't stay down on a loom that another tab opens" {
 
 test "the strip's last pedals don't stay down on the next robe's loom" {
   tab = open_tab("/")
-  chart_the_coat(tab)
-  finish(tab, "AB A B C BC")
+  mend(tab, renumbered_coat)
   tab.click("Next robe")
   expect tab.name_of(css("svg.loom")) == "The loom, at rest" and tab.count(css(".lift.up")) == 0
 }
 
 test "a chart that's turned down leaves the cloth on" {
   tab = open_tab("/")
-  fill_in(tab, "212343212", each("A AB B C", "AC AB B C"))
+  fill_in(tab, coat.threading, each("A AB B C", "AC AB B C"))
   tab.click("Check my chart")
   expect tab.count(css(".frame")) == 0 and tab.count(css(".cover:not(.lifted)")) == 1
 }
 
 test "the strip's rows show no pedals but those that the player chose" {
   tab = open_tab("/")
-  chart_the_coat(tab)
+  uncover(tab, renumbered_coat)
   expect tab.count(css(".wanted b")) == 0
   tab.click("Pedal C")
   expect tab.texts(css(".wanted b")) == ["C"] and tab.texts(css(".wanted[aria-current] b")) == ["C"]
@@ -53,7 +53,7 @@ test "the strip's rows show no pedals but those that the player chose" {
 
 test "a flawed row shows the pedals that wove it, and not those that would have matched" {
   tab = open_tab("/")
-  chart_the_coat(tab)
+  uncover(tab, renumbered_coat)
   weave(tab, "C")
   expect tab.texts(css(".strip b")) == ["C"] and tab.texts(css(".flawed b")) == ["C"]
 }

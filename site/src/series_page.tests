@@ -1,7 +1,11 @@
 // The guild's robes and the town's share a wardrobe and a save, and nothing else.
 import test_tabs { BrowserTab, css, open_tab }
-import ./playing { Silence, cloth_in, fill_in, finish, open_guild_robe, open_robe, weave }
+import ./playing {
+  Silence, cloth_in, earned_seals, fill_in, finish, marks, mend, open_guild_robe, open_robe,
+  start_over, weave,
+}
 import ./saves { reload_with }
+import ./solved { cloak, in_town, smock, solution_of }
 import ./sound { Speaker }
 
 with test_tabs, Speaker = Silence {}
@@ -33,9 +37,7 @@ test "the guild's section is open from the start, with the robes in hand and one
 test "the next robe is in the same series, and the other series is untouched" {
   tab = open_tab("/")
   open_guild_robe(tab, 1)
-  fill_in(tab, "21234543212", "AC A AD BD BC")
-  tab.click("Check my chart")
-  finish(tab, "D A C BC B BD")
+  mend(tab, smock)
   tab.click("Next robe")
   expect tab.texts(css("h2")) == ["The Journeyman’s Cloak"]
   expect guild_hangers(tab)[1] == "Mended, with 3 of 3 seals"
@@ -50,8 +52,7 @@ test "starting over leaves the robe with the same number in the other series" {
   weave(tab, "C")
   is_guild_wiped = each(true, false)
   if not is_guild_wiped { open_robe(tab, 1) }
-  tab.click("Start over")
-  tab.click("Yes, start over")
+  start_over(tab)
   open_guild_robe(tab, 1)
   expect tab.texts(css(".sampler b")).join("") == if is_guild_wiped { "" } else { "C" }
   open_robe(tab, 1)
@@ -67,7 +68,7 @@ test "a question that's left open on robe 1 can't wipe G1, which another tab has
   open_guild_robe(second, 1)
   fill_in(second, "1", "")
   first.click(agree)
-  expect second.count(css(".square[aria-pressed=true]")) == 1
+  expect marks(second) == 1
   expect first.texts(css("h2")) == ["The Apprentice’s Smock"] and first.count(css(".lift.up")) == 0
 }
 
@@ -84,10 +85,10 @@ test "a save from before the guild comes back as it was, and then holds both ser
   open_robe(tab, 7)
   tab.reload()
   expect cloth_in(tab, ".woven") == ["#####.......#####"] and tab.is_visible("Yarn for 2 rows")
-  expect tab.count(css(".square[aria-pressed=true]")) == 6
+  expect marks(tab) == 6
   expect tab.count(css(".robe-rows, .looms, .ask")) == 0
   open_robe(tab, 8)
-  expect tab.texts(css(".earned b")) == ["Thrift", "Insight"]
+  expect earned_seals(tab) == ["Thrift", "Insight"]
   open_guild_robe(tab, 1)
   tab.reload()
   expect cloth_in(tab, ".woven") == ["####...####"] and tab.is_visible("Possible looms: 2")
@@ -96,7 +97,7 @@ test "a save from before the guild comes back as it was, and then holds both ser
   open_robe(tab, 7)
   fill_in(tab, "....1567876514321", "- AF BF BE CE CF DF DE")
   tab.click("Check my chart")
-  finish(tab, "A AB BC CD D F AC DE")
+  finish(tab, solution_of(in_town(7)))
   tab.click("Next robe")
   tab.click("Robes")
   expect tab.texts(css(".hanger[aria-current=true] b")) == ["9. The Storyteller’s Mantle"]
@@ -106,13 +107,9 @@ test "the next robe after G1 is G3, if G2 is mended" {
   set_time_limit(120s)
   tab = open_tab("/")
   for place in [1, 2] { open_guild_robe(tab, place) }
-  fill_in(tab, "1234345656712", "AC BCE E DE D ABD ABDE")
-  tab.click("Check my chart")
-  finish(tab, "C A AC B D BD E")
+  mend(tab, cloak)
   open_guild_robe(tab, 1)
-  fill_in(tab, "21234543212", "AC A AD BD BC")
-  tab.click("Check my chart")
-  finish(tab, "D A C BC B BD")
+  mend(tab, smock)
   tab.click("Next robe")
   expect tab.is_visible("Possible looms: 12") and tab.is_visible("Yarn for 2 rows")
   tab.click("Robes")

@@ -1,8 +1,8 @@
 // A row that's woven has to be seen. These tests weave by the keys, since a test's click scrolls.
 import test_tabs { BoundingBox, BrowserTab, css, wait }
-import ./playing { Silence, chart_the_coat, cloth_in, weave }
+import ./playing { Silence, cloth_in, uncover, weave_rows }
 import ./saves { load, right_marks, samples, uncovering }
-import ./solved { in_guild, in_town, smock }
+import ./solved { in_guild, in_town, renumbered_coat, smock }
 import ./sound { Speaker }
 import ./windows { furthest, is_in_window, open_window, scroll_to, scrolled, slack, type_keys }
 import ./rules/guild { guild_robe }
@@ -92,8 +92,8 @@ test "however a row is woven, the page moves just if it has to, and shows it wit
 test "a double click on the last row leaves it in sight on a phone, unsewn, with the button to sew" {
   set_time_limit(120s)
   tab = open_window(360, 740)
-  chart_the_coat(tab)
-  for letters in ["AB", "A", "B", "C"] { weave(tab, letters) }
+  uncover(tab, renumbered_coat)
+  weave_rows(tab, "AB A B C")
   scroll_to(tab, (furthest(tab, 740) * each(0.0, 0.5, 1.0)).floor())
   type_keys(tab, "bc")
   tab.double_click("Weave with B + C")
@@ -184,16 +184,14 @@ test "on a phone, the three buttons under the chart can be in sight together, in
   tab = open_window(width, height)
   load(tab, smock.id, [])
   scroll_to(tab, furthest(tab, height).floor())
-  [undo, rub_out, check] = ["Undo", "Rub out", "Check my chart"].map(it => tab.bounding_box(it))
+  [undo, clear, check] = ["Undo", "Rub out", "Check my chart"].map(it => tab.bounding_box(it))
     else panic("three buttons")
   covers = tab.bounding_boxes(css(".controls, .advice"))
-  for box in [undo, rub_out, check] {
+  for box in [undo, clear, check] {
     expect is_in_window(box, height) and not covers.any(cover => cover.overlaps(box))
   }
 
-  expect undo.y == rub_out.y
-    and undo.x + undo.width <= rub_out.x
-    and rub_out.x + rub_out.width <= check.x
+  expect undo.y == clear.y and undo.x + undo.width <= clear.x and clear.x + clear.width <= check.x
   expect not tab.overflows_horizontally(css("html, .paper"))
 }
 

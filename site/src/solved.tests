@@ -39,3 +39,14 @@ pub const cloak = Solved {
   ties: "AC BCE E DE D ABD ABDE",
   treadling: "C A AC B D BD E",
 }
+
+// Any other robe's, read from its puzzle.
+pub fn solution_of(id: RobeId) -> Solved {
+  puzzle = id.robe().puzzle
+  Solved {
+    id,
+    threading: puzzle.loom.threading.map(frame => "{frame + 1}").join(""),
+    ties: puzzle.loom.ties.map(tied => tied.letters()).join(" "),
+    treadling: puzzle.treadling.map(pressed => pressed.letters()).join(" "),
+  }
+}

@@ -1,5 +1,6 @@
-import test_tabs { css, open_tab }
-import ./playing { Silence, chart_the_coat, finish, weave }
+import test_tabs { open_tab }
+import ./playing { Silence, earned_seals, mend, weave }
+import ./solved { renumbered_coat }
 import ./sound { Speaker }
 import ./tunes
 
@@ -19,8 +20,7 @@ test "a refusal, an acceptance and the sewing each have their tune, and no pedal
   tab = open_tab("/")
   weave(tab, "")
   tab.click("Check my chart")
-  chart_the_coat(tab)
-  finish(tab, "AB A B C BC")
+  mend(tab, renumbered_coat)
   heard = Speaker.sound.calls.map(call => call.args.tune.map(pluck => pluck.pitch))
   expect heard.size == 8
   for (at, tune) in [(0, tunes.refusal), (1, tunes.acceptance), (7, tunes.sewing)] {
@@ -31,7 +31,6 @@ test "a refusal, an acceptance and the sewing each have their tune, and no pedal
 test "a robe can be mended with the browser's own sound" with test_tabs {
   set_time_limit(120s)
   tab = open_tab("/")
-  chart_the_coat(tab)
-  finish(tab, "AB A B C BC")
-  expect tab.count(css(".earned")) == 3
+  mend(tab, renumbered_coat)
+  expect earned_seals(tab) == ["Thrift", "Insight", "Care"]
 }

@@ -1,26 +1,13 @@
-import test_tabs { BrowserTab, css, open_tab }
+import test_tabs { css, open_tab }
 import ./playing {
-  Silence, advice, chart_the_coat, fill_in, finish, marks, open_guild_robe, open_robe, ticked,
-  weave,
+  Silence, advice, earned_seals, fill_in, finish, has_marks, is_marked, marks, open_guild_robe,
+  open_robe, rub_out, start_over, ticked, uncover, weave,
 }
 import ./saves { reload_with }
+import ./solved { coat, renumbered_coat, smock }
 import ./sound { Speaker }
 
 with test_tabs, Speaker = Silence {}
-
-// Whether the chart has these marks and no others.
-fn has_marks(tab: BrowserTab, squares: [Str]) -> Bool {
-  marks(tab) == squares.size and squares.all(square => is_marked(tab, square))
-}
-
-fn is_marked(tab: BrowserTab, square: Str) -> Bool {
-  tab.attribute(square, "aria-pressed") == "true"
-}
-
-fn rub_out(tab: BrowserTab) {
-  tab.click("Rub out")
-  tab.click("Rub it out")
-}
 
 test "each press takes back one more step, until the chart is blank" {
   tab = open_tab("/")
@@ -38,7 +25,7 @@ test "each press takes back one more step, until the chart is blank" {
 test "the ticks, the crosses and the advice follow, and the pedals and the seals are left alone" {
   tab = open_tab("/")
   weave(tab, "A")
-  fill_in(tab, "212343212", "A AB BC C")
+  fill_in(tab, coat.threading, coat.ties)
   expect tab.is_visible("✓")
   tab.click("Pedal A lifts frame 4")
   expect not tab.is_visible("✓") and tab.name_of(css(".sampler svg")).ends_with("wrong at 5")
@@ -48,13 +35,13 @@ test "the ticks, the crosses and the advice follow, and the pedals and the seals
   expect tab.count(css(".cross")) == 0 and tab.is_visible("✓") and tab.is_visible("Weave with B")
   expect advice(tab).starts_with("Your chart explains every row so far.")
   tab.click("Check my chart")
-  finish(tab, "AB A B C BC")
-  expect tab.texts(css(".earned b")) == ["Thrift", "Insight", "Care"]
+  finish(tab, coat)
+  expect earned_seals(tab) == ["Thrift", "Insight", "Care"]
 }
 
 test "a chart that was rubbed out comes back in one step, after a reload" {
   tab = open_tab("/")
-  fill_in(tab, "212343212", "A AB BC C")
+  fill_in(tab, coat.threading, coat.ties)
   rub_out(tab)
   tab.reload()
   expect marks(tab) == 0
@@ -68,7 +55,7 @@ test "a guild robe's ticks follow, and the keys do nothing from behind the help"
   set_time_limit(120s)
   tab = open_tab("/")
   open_guild_robe(tab, 1)
-  fill_in(tab, "21234543212", "AC A AD BD BC")
+  fill_in(tab, smock.threading, smock.ties)
   tab.click("Pedal C lifts frame 2")
   expect ticked(tab) == "1256"
   tab.click("How to play")
@@ -111,8 +98,7 @@ test "each robe has its own steps, and starting over wipes them" {
   expect marks(tab) == 0 and tab.is_disabled("Undo")
   open_guild_robe(tab, 1)
   expect has_marks(tab, ["Thread 2 in frame 2"]) and not tab.is_disabled("Undo")
-  tab.click("Start over")
-  tab.click("Yes, start over")
+  start_over(tab)
   tab.press("ctrl+z")
   expect marks(tab) == 0 and tab.is_disabled("Undo") and tab.is_disabled("Start over")
 }
@@ -133,20 +119,20 @@ test "a row that was woven since the step stays, and so does what it cost" {
   tab = open_tab("/")
   weave(tab, "A")
   expect tab.is_disabled("Undo")
-  fill_in(tab, "212343212", "AC AB B C")
+  fill_in(tab, coat.threading, "AC AB B C")
   tab.click("Check my chart")
   tab.click("Undo")
   expect marks(tab) == 14 and not is_marked(tab, "Pedal C lifts frame 4")
   expect tab.texts(css(".sampler b")) == ["A", "C"] and tab.is_visible("Yarn for 1 row")
   fill_in(tab, "", "C - C C")
   tab.click("Check my chart")
-  finish(tab, "AB A B C BC")
-  expect tab.texts(css(".earned b")) == ["Thrift", "Care"]
+  finish(tab, coat)
+  expect earned_seals(tab) == ["Thrift", "Care"]
 }
 
 test "an accepted chart and its strip can't be undone" {
   tab = open_tab("/")
-  chart_the_coat(tab)
+  uncover(tab, renumbered_coat)
   weave(tab, "AB")
   tab.press("ctrl+z")
   expect marks(tab) == 15 and tab.is_visible("1 of 5 rows woven") and not tab.is_visible("Undo")

@@ -1,7 +1,7 @@
 // What an undo changes may be off the screen, so a line by the button says what it was.
 import random { Rng }
 import test_tabs { BrowserTab, css, open_tab }
-import ./playing { Silence, advice, fill_in, marks, open_robe, weave }
+import ./playing { Silence, advice, fill_in, marks, open_robe, rub_out, start_over, weave }
 import ./saves { load, right_marks }
 import ./solved { in_guild, smock }
 import ./sound { Speaker }
@@ -48,8 +48,7 @@ test "on a phone, four taps on one spot each say what they undid" {
 test "the keys bring back a rubbed-out chart and say so, even of one mark, until a reload" {
   tab = open_tab("/")
   fill_in(tab, "", "A")
-  tab.click("Rub out")
-  tab.click("Rub it out")
+  rub_out(tab)
   if each(false, true) { tab.reload() }
   tab.press("ctrl+z")
   expect marks(tab) == 1 and line(tab) == "The rubbed-out chart is back."
@@ -129,7 +128,7 @@ test "the line goes at the next move or change of robe, here or in another tab, 
     "mark" => fill_in(mover, "", "B")
     "weave" => weave(mover, "B")
     "check" => mover.click("Check my chart")
-    "start over" => for label in ["Start over", "Yes, start over"] { mover.click(label) }
+    "start over" => start_over(mover)
     else => for number in [2, 1] { open_robe(mover, number) }
   }
 

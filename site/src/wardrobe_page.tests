@@ -1,7 +1,9 @@
 import test_tabs { BrowserTab, css, open_tab }
 import ./playing {
-  Silence, chart_the_coat, cloth_in, fill_in, finish, marks, open_guild_robe, open_robe, weave,
+  Silence, cloth_in, earned_seals, fill_in, finish, marks, mend, open_guild_robe, open_robe,
+  start_over, uncover, weave, weave_rows,
 }
+import ./solved { Solved, coat, in_town, renumbered_coat, solution_of, wrap }
 import ./sound { Speaker }
 import ./rules/market { RobeNumber }
 
@@ -9,18 +11,17 @@ with test_tabs, Speaker = Silence {}
 
 // Opens a robe and weaves its whole strip, which is then ready to sew.
 fn weave_strip_of(tab: BrowserTab, number: RobeNumber) {
-  puzzle = market.robe_numbered(number).puzzle
+  robe = solution_of(in_town(number))
   open_robe(tab, number)
-  threading = puzzle.loom.threading.map(frame => "{frame + 1}").join("")
-  fill_in(tab, threading, puzzle.loom.ties.map(tied => tied.letters()).join(" "))
-  tab.click("Check my chart")
-  for pressed in puzzle.treadling { weave(tab, pressed.letters()) }
+  uncover(tab, robe)
+  weave_rows(tab, robe.treadling)
 }
 
 test "each robe keeps its own work, and the wardrobe says how each stands" {
   tab = open_tab("/")
-  chart_the_coat(tab)
-  finish(tab, "C AB A B C BC")
+  uncover(tab, renumbered_coat)
+  weave(tab, "C")
+  finish(tab, coat)
   tab.click("Next robe")
   expect tab.is_focused(css("h2", text: "The Baker’s Wrap"))
   expect tab.texts(css(".note p")) == [
@@ -58,8 +59,7 @@ test "starting over asks first, and touches only the robe that's open" {
   tab.click("Start over")
   tab.press("escape")
   expect tab.is_visible("Yarn for 1 row")
-  tab.click("Start over")
-  tab.click("Yes, start over")
+  start_over(tab)
   expect tab.is_visible("Yarn for 2 rows") and tab.count(css(".lift.up")) == 0
   open_robe(tab, 1)
   expect tab.count(css(".sampler li")) == 1
@@ -68,12 +68,9 @@ test "starting over asks first, and touches only the robe that's open" {
 test "the next robe is never one that's already mended" {
   tab = open_tab("/")
   open_robe(tab, 2)
-  fill_in(tab, "3212341432123", "AD AB BC CD")
-  tab.click("Check my chart")
-  finish(tab, "A B C D AD B")
+  mend(tab, wrap)
   open_robe(tab, 1)
-  chart_the_coat(tab)
-  finish(tab, "AB A B C BC")
+  mend(tab, renumbered_coat)
   tab.click("Next robe")
   expect tab.is_visible("The Goatherd’s Mantle")
 }
@@ -114,20 +111,18 @@ test "the wardrobe keeps a market robe that's open or begun, and offers one more
 
 test "the village's robes and the first from the market can be mended with every seal" {
   set_time_limit(120s)
-  number = each(1..=8)
-  puzzle = market.robe_numbered(number).puzzle
+  id = in_town(each(1..=8))
+  puzzle = id.robe().puzzle
   tab = open_tab("/")
-  open_robe(tab, number)
+  open_robe(tab, id.number)
   for pressed in puzzle.thrifty_rows() { weave(tab, pressed.letters()) }
   expect tab.is_visible("No yarn left, but you can borrow")
 
   // The chart numbers the frames from the other end.
   threading = puzzle.loom.threading.map(frame => "{puzzle.loom.ties.size - frame}").join("")
   ties = puzzle.loom.ties.reversed().map(tied => tied.letters()).join(" ")
-  fill_in(tab, threading, ties)
-  tab.click("Check my chart")
-  finish(tab, puzzle.treadling.map(pressed => pressed.letters()).join(" "))
-  expect tab.count(css(".earned")) == 3
+  mend(tab, Solved { ..solution_of(id), threading, ties })
+  expect earned_seals(tab) == ["Thrift", "Insight", "Care"]
   expect cloth_in(tab, ".mend") == cloth_in(tab, "#old-0")
 }
 
@@ -178,8 +173,7 @@ test "whatever is pressed on an untouched robe, it's begun just if its paper has
   press_any(tab)
   if is_wiped_meanwhile {
     if tab.count(css("dialog")) == 0 { return }
-    other.click("Start over")
-    other.click("Yes, start over")
+    start_over(other)
   }
 
   if tab.count(css("dialog")) == 1 { tab.click(css(".confirm-buttons :is(.primary, .danger)")) }
