@@ -1,5 +1,7 @@
+// The loom, its yarn and its keys, and the page as a whole.
 import test_tabs { BrowserTab, css, open_tab }
-import ./playing { Silence, cloth_in, weave }
+import ./playing { Silence, cloth_in, earned_seals, mend, open_robe, weave }
+import ./solved { Solved, in_town, solution_of }
 
 with test_tabs, Speaker = Silence {}
 
@@ -80,4 +82,27 @@ test "the keys don't reach the loom from behind the help" {
   tab.press("w")
   tab.press("escape")
   expect tab.is_visible("Yarn for 3 rows") and tab.is_visible("Weave with A")
+}
+
+test "the village's robes and the first from the market can be mended with every seal" {
+  set_time_limit(120s)
+  id = in_town(each(1..=8))
+  puzzle = id.robe().puzzle
+  tab = open_tab("/")
+  open_robe(tab, id.number)
+  for pressed in puzzle.thrifty_rows() { weave(tab, pressed.letters()) }
+  expect tab.is_visible("No yarn left, but you can borrow")
+
+  // The chart numbers the frames from the other end.
+  threading = puzzle.loom.threading.map(frame => "{puzzle.loom.ties.size - frame}").join("")
+  ties = puzzle.loom.ties.reversed().map(tied => tied.letters()).join(" ")
+  mend(tab, Solved { ..solution_of(id), threading, ties })
+  expect earned_seals(tab) == ["Thrift", "Insight", "Care"]
+  expect cloth_in(tab, ".mend") == cloth_in(tab, "#old-0")
+}
+
+test "nothing that's done at random breaks the page" {
+  set_time_limit(120s)
+  tab = open_tab("/")
+  tab.run_random_steps(150)
 }

@@ -1,3 +1,4 @@
+// Marking the chart and checking it, with the rows, the notes and the advice that go with it.
 import test_tabs { css, open_tab }
 import ./playing {
   Silence, advice, cloth_in, earned_seals, fill_in, finish, has_marks, is_marked, marks, open_robe,
@@ -195,17 +196,6 @@ test "a chart with its frames in another order is accepted, and then stays as it
   uncover(tab, renumbered_coat)
   expect advice(tab).starts_with("Your chart is right")
   expect tab.is_disabled("Thread 1 in frame 2") and tab.is_disabled("Pedal A lifts frame 2")
-}
-
-test "rubbing out asks first, and keeps the rows" {
-  tab = open_tab("/")
-  weave(tab, "A")
-  fill_in(tab, "12", "A")
-  tab.click("Rub out")
-  tab.press("escape")
-  expect marks(tab) == 3
-  rub_out(tab)
-  expect marks(tab) == 0 and tab.count(css(".sampler li")) == 1
 }
 
 test "rubbing out is off while the chart is blank, and the keys still work once it's gone off" {

@@ -1,3 +1,4 @@
+// The mended robe and its seals.
 import test_tabs { css, open_tab, wait }
 import ./playing {
   Silence, cloth_in, earned_seals, fill_in, finish, mend, open_robe, uncover, weave, weave_rows,

@@ -1,3 +1,4 @@
+// What's different about playing a guild robe.
 import test_tabs { BrowserTab, css, open_tab }
 import ./playing {
   Silence, advice, cloth_in, earned_seals, fill_in, finish, mend, open_guild_robe, open_robe,
@@ -5,7 +6,6 @@ import ./playing {
 }
 import ./solved { cloak, coat, smock }
 import ./sound { Speaker }
-import ./rules/pedals { Pedal }
 
 with test_tabs, Speaker = Silence {}
 

@@ -55,3 +55,15 @@ pub fn samples(count: Int) -> List<Move> {
     ),
   )
 }
+
+// The first version of the page saved this. It has every kind of move.
+pub const first_save: Str = embed "golden/first_save.json"
+
+// The first version saved this too, just after it charged for a chart that left pedal C unmarked.
+pub const paid_check: Str = embed "golden/paid_check.json"
+
+// The last version without the guild saved this, with robe 7 begun and robe 8 mended.
+pub const before_the_guild: Str = embed "golden/before_the_guild.json"
+
+// The last version without "Undo" saved this.
+pub const before_undo: Str = embed "golden/before_undo.json"

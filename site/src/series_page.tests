@@ -4,7 +4,7 @@ import ./playing {
   Silence, cloth_in, earned_seals, fill_in, finish, marks, mend, open_guild_robe, open_robe,
   start_over, weave,
 }
-import ./saves { reload_with }
+import ./saves { before_the_guild, reload_with }
 import ./solved { cloak, in_town, smock, solution_of }
 import ./sound { Speaker }
 
@@ -58,22 +58,6 @@ test "starting over leaves the robe with the same number in the other series" {
   open_robe(tab, 1)
   expect tab.texts(css(".sampler b")).join("") == if is_guild_wiped { "A" } else { "" }
 }
-
-test "a question that's left open on robe 1 can't wipe G1, which another tab has opened since" {
-  (ask, agree) = each(("Rub out", "Rub it out"), ("Start over", "Yes, start over"))
-  (first, second) = (open_tab("/"), open_tab("/"))
-  weave(first, "A")
-  fill_in(first, "1", "")
-  first.click(ask)
-  open_guild_robe(second, 1)
-  fill_in(second, "1", "")
-  first.click(agree)
-  expect marks(second) == 1
-  expect first.texts(css("h2")) == ["The Apprentice’s Smock"] and first.count(css(".lift.up")) == 0
-}
-
-// The last version without the guild saved this, with robe 7 begun and robe 8 mended.
-const before_the_guild: Str = embed "golden/before_the_guild.json"
 
 test "a save from before the guild comes back as it was, and then holds both series" {
   set_time_limit(120s)

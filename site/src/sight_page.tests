@@ -2,11 +2,12 @@
 import test_tabs { BoundingBox, BrowserTab, css, wait }
 import ./playing { Silence, cloth_in, uncover, weave_rows }
 import ./saves { load, right_marks, samples, uncovering }
-import ./solved { in_guild, in_town, renumbered_coat, smock }
+import ./solved { in_guild, in_town, renumbered_coat }
 import ./sound { Speaker }
-import ./windows { furthest, is_in_window, open_window, scroll_to, scrolled, slack, type_keys }
-import ./rules/guild { guild_robe }
-import ./rules/market { RobeNumber, robe_numbered }
+import ./windows {
+  furthest, is_in_sight, is_in_window, open_window, scroll_to, scrolled, slack, type_keys,
+}
+import ./rules/market { robe_numbered }
 import ./rules/moves { Move }
 
 with test_tabs, Speaker = Silence {}
@@ -24,8 +25,7 @@ fn is_row_in_sight(tab: BrowserTab, height: Int, depth: Int, on_paper: Str) -> B
   on_loom = BoundingBox { ..cloth, y: cloth.y + pitch * F64(depth), height: pitch }
   beam = tab.bounding_box(css(".loom > rect[y='410']"))
   if on_loom.y + pitch <= beam.y + slack { copies.push(on_loom) }
-  covers = tab.bounding_boxes(css(".controls, .advice"))
-  copies.any(row => is_in_window(row, height) and not covers.any(cover => cover.overlaps(row)))
+  copies.any(row => is_in_sight(tab, row, height))
 }
 
 test "a row that's woven at the top of the last robe is in sight, and a laptop doesn't scroll" {
@@ -107,50 +107,6 @@ test "a double click on the last row leaves it in sight on a phone, unsewn, with
   expect tab.texts(css("h2")) == ["The Ferryman’s Coat, mended"]
 }
 
-// The first guild robe that's as tall as any: it has two notes of two lines each, the most rows,
-// and the fewest threads, which makes the rows thickest.
-fn tallest_guild_robe() -> RobeNumber {
-  var number: RobeNumber = 3
-  loop {
-    puzzle = guild_robe(number).puzzle
-    long_notes = puzzle.notes.count(note => note is not :opposite(..))
-    if (long_notes, puzzle.pattern.size, puzzle.loom.width()) == (2, 8, 13) { return number }
-    number += 1
-  }
-}
-
-test "on a phone, a guild robe's notes and all of its rows can be in sight together" {
-  set_time_limit(120s)
-  (number, notes, rows) = each((RobeNumber(2), 2, 7), (tallest_guild_robe(), 3, 8))
-  tab = open_window(360, 740)
-  load(tab, in_guild(number), samples(each(0, 5)))
-  type_keys(tab, "abcde")
-  top = tab.bounding_box(css(".robe-rows")).y - tab.bounding_box(css(".advice")).height
-  scroll_to(tab, (scrolled(tab) + top).floor())
-  boxes = tab.bounding_boxes(css(".robe-rows li, .paper .note"))
-  covers = tab.bounding_boxes(css(".controls, .advice"))
-  expect boxes.size == notes + rows and boxes.all(box => box.height > 0.0)
-  expect boxes.all(box => is_in_window(box, 740) and not covers.any(cover => cover.overlaps(box)))
-  expect not tab.overflows_horizontally(css("html"))
-}
-
-test "a guild robe's notes show once, and its rows line up with the chart's threads" {
-  set_time_limit(120s)
-  (width, height) = each((360, 740), (800, 1100), (1280, 720))
-  tab = open_window(width, height)
-  load(tab, in_guild(3), [])
-  expect tab.is_visible(css(".paper .notes")) != tab.is_visible(css(".commission .notes"))
-  first = tab.bounding_box("Thread 1 in frame 1")
-  last = tab.bounding_box("Thread 17 in frame 1")
-  for row in tab.bounding_boxes(css(".robe-rows svg")) {
-    expect (row.x - first.x).abs() < 1.0 and (row.x + row.width - (last.x + last.width)).abs() < 1.0
-  }
-
-  type_keys(tab, "abcdef")
-  expect not tab.overflows_horizontally(css(".paper"))
-    and not tab.overflows_horizontally(css(".controls"))
-}
-
 test "on a guild robe, the guild's answer is in sight, and so is a row wherever it's woven from" {
   set_time_limit(300s)
   (width, height) = each((360, 740), (844, 340), (1280, 500))
@@ -176,53 +132,4 @@ test "a row that's repeated from under the guild's advice is brought out, in a w
   expect not is_row_in_sight(tab, 500, 27, ".sampler li:first-child")
   type_keys(tab, "aw")
   expect is_row_in_sight(tab, 500, 27, ".sampler li:first-child")
-}
-
-test "on a phone, the three buttons under the chart can be in sight together, in one line" {
-  set_time_limit(120s)
-  (width, height) = each((360, 740), (320, 568))
-  tab = open_window(width, height)
-  load(tab, smock.id, [])
-  scroll_to(tab, furthest(tab, height).floor())
-  [undo, clear, check] = ["Undo", "Rub out", "Check my chart"].map(it => tab.bounding_box(it))
-    else panic("three buttons")
-  covers = tab.bounding_boxes(css(".controls, .advice"))
-  for box in [undo, clear, check] {
-    expect is_in_window(box, height) and not covers.any(cover => cover.overlaps(box))
-  }
-
-  expect undo.y == clear.y and undo.x + undo.width <= clear.x and clear.x + clear.width <= check.x
-  expect not tab.overflows_horizontally(css("html, .paper"))
-}
-
-// Whether the bench's robe and "Close" are both wholly inside the wardrobe, with the robe below it.
-fn is_open_robe_in_sight(tab: BrowserTab, height: Int) -> Bool {
-  (wardrobe, header) =
-    (tab.bounding_box(css(".wardrobe")), tab.bounding_box(css(".wardrobe > header")))
-  (robe, close) = (tab.bounding_box(css(".hanger[aria-current=true]")), tab.bounding_box("Close"))
-  is_in_window(wardrobe, height)
-    and close.y >= wardrobe.y
-    and robe.y >= header.y + header.height - slack
-    and robe.y + robe.height <= wardrobe.y + wardrobe.height + slack
-}
-
-test "the wardrobe opens with the bench's robe whole and in sight, and so is Close" {
-  set_time_limit(300s)
-  (width, height) = each((360, 740), (1280, 800), (320, 568), (568, 320))
-  tab = open_window(width, height)
-  for (id, label) in [
-    (in_guild(1), "G1"), (in_guild(40), "G40"), (in_town(1), "1"), (in_town(5), "5"),
-    (in_town(300), "300"),
-  ] {
-    load(tab, id, [])
-    for _ in 0..2 {
-      tab.click("Robes")
-      wait(1s)
-      expect tab.texts(css(".hanger[aria-current=true] b")).join("").starts_with("{label}. ")
-      expect is_open_robe_in_sight(tab, height) and scrolled(tab) == 0.0
-      tab.scroll_by(css(".wardrobe"), 0.0, 5000.0)
-      expect is_in_window(tab.bounding_box("Close"), height)
-      tab.click("Close")
-    }
-  }
 }

@@ -1,3 +1,4 @@
+// Which tune is played, and when.
 import test_tabs { open_tab }
 import ./playing { Silence, earned_seals, mend, weave }
 import ./solved { renumbered_coat }

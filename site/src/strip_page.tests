@@ -1,3 +1,4 @@
+// Weaving the missing strip, up to the button for sewing.
 import test_tabs { css, open_tab, wait }
 import ./playing { Silence, advice, cloth_in, uncover, weave, weave_rows }
 import ./solved { coat, renumbered_coat }

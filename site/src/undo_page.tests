@@ -1,9 +1,10 @@
+// Undoing a step, by the button or the keys.
 import test_tabs { css, open_tab }
 import ./playing {
   Silence, advice, earned_seals, fill_in, finish, has_marks, is_marked, marks, open_guild_robe,
   open_robe, rub_out, start_over, ticked, uncover, weave,
 }
-import ./saves { reload_with }
+import ./saves { before_undo, reload_with }
 import ./solved { coat, renumbered_coat, smock }
 import ./sound { Speaker }
 
@@ -102,9 +103,6 @@ test "each robe has its own steps, and starting over wipes them" {
   tab.press("ctrl+z")
   expect marks(tab) == 0 and tab.is_disabled("Undo") and tab.is_disabled("Start over")
 }
-
-// The last version without "Undo" saved this.
-const before_undo: Str = embed "golden/before_undo.json"
 
 test "the steps in a save from before Undo count, and an undo lasts through a reload" {
   tab = open_tab("/")

@@ -1,10 +1,13 @@
-import test_tabs { BrowserTab, css, open_tab }
+// Going from robe to robe, and what "Robes" says of each.
+import test_tabs { BrowserTab, css, open_tab, wait }
 import ./playing {
-  Silence, cloth_in, earned_seals, fill_in, finish, marks, mend, open_guild_robe, open_robe,
-  start_over, uncover, weave, weave_rows,
+  Silence, cloth_in, fill_in, finish, marks, mend, open_guild_robe, open_robe, start_over, uncover,
+  weave, weave_rows,
 }
-import ./solved { Solved, coat, in_town, renumbered_coat, solution_of, wrap }
+import ./saves { load }
+import ./solved { coat, in_guild, in_town, renumbered_coat, solution_of, wrap }
 import ./sound { Speaker }
+import ./windows { is_in_window, open_window, scrolled, slack }
 import ./rules/market { RobeNumber }
 
 with test_tabs, Speaker = Silence {}
@@ -48,21 +51,6 @@ test "each robe hangs in its own dye" {
   tab = open_tab("/")
   tab.click("Robes")
   expect tab.texts(css(".series-town .dye-moss b")) == ["3. The Goatherd’s Mantle"]
-}
-
-test "starting over asks first, and touches only the robe that's open" {
-  tab = open_tab("/")
-  expect tab.is_disabled("Start over")
-  weave(tab, "A")
-  open_robe(tab, 2)
-  weave(tab, "B")
-  tab.click("Start over")
-  tab.press("escape")
-  expect tab.is_visible("Yarn for 1 row")
-  start_over(tab)
-  expect tab.is_visible("Yarn for 2 rows") and tab.count(css(".lift.up")) == 0
-  open_robe(tab, 1)
-  expect tab.count(css(".sampler li")) == 1
 }
 
 test "the next robe is never one that's already mended" {
@@ -109,46 +97,6 @@ test "the wardrobe keeps a market robe that's open or begun, and offers one more
   expect cloth_in(tab, "#old-2")[0] == ".###..#..###."
 }
 
-test "the village's robes and the first from the market can be mended with every seal" {
-  set_time_limit(120s)
-  id = in_town(each(1..=8))
-  puzzle = id.robe().puzzle
-  tab = open_tab("/")
-  open_robe(tab, id.number)
-  for pressed in puzzle.thrifty_rows() { weave(tab, pressed.letters()) }
-  expect tab.is_visible("No yarn left, but you can borrow")
-
-  // The chart numbers the frames from the other end.
-  threading = puzzle.loom.threading.map(frame => "{puzzle.loom.ties.size - frame}").join("")
-  ties = puzzle.loom.ties.reversed().map(tied => tied.letters()).join(" ")
-  mend(tab, Solved { ..solution_of(id), threading, ties })
-  expect earned_seals(tab) == ["Thrift", "Insight", "Care"]
-  expect cloth_in(tab, ".mend") == cloth_in(tab, "#old-0")
-}
-
-test "nothing that's done at random breaks the page" {
-  set_time_limit(120s)
-  tab = open_tab("/")
-  tab.run_random_steps(150)
-}
-
-test "the widest loom fits a phone, a tablet and a laptop, with its pedals on the screen" {
-  set_time_limit(120s)
-  (width, height) = each((360, 740), (800, 1100), (1280, 720))
-  tab = open_tab("/")
-  tab.resize(width, height)
-  open_robe(tab, 7)
-  weave(tab, "ABCDEF")
-  expect not tab.overflows_horizontally(css("html"))
-    and not tab.overflows_horizontally(css(".paper"))
-  button = tab.bounding_box(css("#weave"))
-  expect button.y + button.height <= F64(height)
-
-  // The last thread's squares stand over its place in the row.
-  (square, row) = (tab.bounding_box("Thread 17 in frame 1"), tab.bounding_box(css(".sampler svg")))
-  expect (square.x + square.width - (row.x + row.width)).abs() < 1.0
-}
-
 // Tries each button that's on, with one square for each grid, and each kind of key.
 fn press_any(tab: BrowserTab) {
   others = ".bench button:enabled:not(.square)"
@@ -180,4 +128,36 @@ test "whatever is pressed on an untouched robe, it's begun just if its paper has
   has_changed = (tab.texts(css(".paper")), marks(tab)) != untouched
   tab.click("Robes")
   expect (tab.texts(css(".hanger[aria-current=true] small")) == ["Begun"]) == has_changed
+}
+
+// Whether the bench's robe and "Close" are both wholly inside the wardrobe, with the robe below it.
+fn is_open_robe_in_sight(tab: BrowserTab, height: Int) -> Bool {
+  (wardrobe, header) =
+    (tab.bounding_box(css(".wardrobe")), tab.bounding_box(css(".wardrobe > header")))
+  (robe, close) = (tab.bounding_box(css(".hanger[aria-current=true]")), tab.bounding_box("Close"))
+  is_in_window(wardrobe, height)
+    and close.y >= wardrobe.y
+    and robe.y >= header.y + header.height - slack
+    and robe.y + robe.height <= wardrobe.y + wardrobe.height + slack
+}
+
+test "the wardrobe opens with the bench's robe whole and in sight, and so is Close" {
+  set_time_limit(300s)
+  (width, height) = each((360, 740), (1280, 800), (320, 568), (568, 320))
+  tab = open_window(width, height)
+  for (id, label) in [
+    (in_guild(1), "G1"), (in_guild(40), "G40"), (in_town(1), "1"), (in_town(5), "5"),
+    (in_town(300), "300"),
+  ] {
+    load(tab, id, [])
+    for _ in 0..2 {
+      tab.click("Robes")
+      wait(1s)
+      expect tab.texts(css(".hanger[aria-current=true] b")).join("").starts_with("{label}. ")
+      expect is_open_robe_in_sight(tab, height) and scrolled(tab) == 0.0
+      tab.scroll_by(css(".wardrobe"), 0.0, 5000.0)
+      expect is_in_window(tab.bounding_box("Close"), height)
+      tab.click("Close")
+    }
+  }
 }

@@ -21,6 +21,12 @@ pub fn is_in_window(box: BoundingBox, height: Int) -> Bool {
   box.y >= -slack and box.y + box.height <= F64(height) + slack
 }
 
+// Whether the box is wholly in the window, and under neither the pedals nor the advice.
+pub fn is_in_sight(tab: BrowserTab, box: BoundingBox, height: Int) -> Bool {
+  covers = tab.bounding_boxes(css(".controls, .advice"))
+  is_in_window(box, height) and not covers.any(cover => cover.overlaps(box))
+}
+
 pub fn scroll_to(tab: BrowserTab, top: F64) {
   tab.scroll_by(css("html"), 0.0, top - scrolled(tab))
   expect scrolled(tab) == top

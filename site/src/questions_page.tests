@@ -1,13 +1,113 @@
-// Asking the guild loses the seal for insight, so it takes a yes.
+// Starting over, rubbing out and asking the guild each take a yes. So does bringing back a save,
+// which is in kept_page.tests.
 import test_tabs { BrowserTab, css, open_blank_tab, open_tab, wait }
 import ./playing {
-  Silence, advice, earned_seals, fill_in, mend, open_guild_robe, open_smock, start_over, weave,
+  Silence, advice, earned_seals, fill_in, has_marks, marks, mend, open_guild_robe, open_robe,
+  open_smock, rub_out, start_over, weave,
 }
 import ./saves { load }
-import ./solved { in_guild, smock }
+import ./solved { coat, in_guild, smock }
 import ./sound { Speaker }
 
 with test_tabs, Speaker = Silence {}
+
+test "starting over asks first, and touches only the robe that's open" {
+  tab = open_tab("/")
+  expect tab.is_disabled("Start over")
+  weave(tab, "A")
+  open_robe(tab, 2)
+  weave(tab, "B")
+  tab.click("Start over")
+  tab.press("escape")
+  expect tab.is_visible("Yarn for 1 row")
+  start_over(tab)
+  expect tab.is_visible("Yarn for 2 rows") and tab.count(css(".lift.up")) == 0
+  open_robe(tab, 1)
+  expect tab.count(css(".sampler li")) == 1
+}
+
+test "rubbing out asks first, and keeps the rows" {
+  tab = open_tab("/")
+  weave(tab, "A")
+  fill_in(tab, "12", "A")
+  tab.click("Rub out")
+  tab.press("escape")
+  expect marks(tab) == 3
+  rub_out(tab)
+  expect marks(tab) == 0 and tab.count(css(".sampler li")) == 1
+}
+
+test "a question says what a yes will throw away" {
+  (ask, question, detail) = each(
+    ("Rub out", "Rub out the whole chart?", "The rows that you’ve woven will stay."),
+    (
+      "Start over",
+      "Start The Baker’s Wrap over?",
+      "Its rows, its chart and its seals will be lost.",
+    ),
+  )
+  tab = open_tab("/")
+  open_robe(tab, 2)
+  weave(tab, "A")
+  fill_in(tab, "1", "")
+  tab.click(ask)
+  expect tab.is_visible(question) and tab.is_visible(detail)
+}
+
+test "a question that's left open can't wipe a robe that another tab has opened since" {
+  (ask, agree) = each(("Rub out", "Rub it out"), ("Start over", "Yes, start over"))
+  (first, second) = (open_tab("/"), open_tab("/"))
+  weave(first, "A")
+  fill_in(first, "1", "")
+  first.click(ask)
+  open_robe(second, 2)
+  fill_in(second, "1", "")
+  first.click(agree)
+  expect marks(second) == 1
+}
+
+test "after another tab opens robe 2, a yes starts robe 1 over, but rubs out neither" {
+  (ask, agree, marks_left, yarn) = each(
+    ("Start over", "Yes, start over", 0, "Yarn for 3 rows"),
+    ("Rub out", "Rub it out", 1, "Yarn for 2 rows"),
+  )
+  (first, second) = (open_tab("/"), open_tab("/"))
+  weave(first, "A")
+  fill_in(first, "1", "")
+  first.click(ask)
+  open_robe(second, 2)
+  fill_in(second, ".2", "")
+  first.click(agree)
+  for tab in [first, second] {
+    expect tab.texts(css("h2")) == ["The Baker’s Wrap"] and has_marks(tab, ["Thread 2 in frame 2"])
+  }
+
+  open_robe(first, 1)
+  expect marks(first) == marks_left and first.is_visible(yarn)
+  expect first.is_disabled("Start over") == (marks_left == 0)
+}
+
+test "a yes doesn't rub out a chart that's been accepted in another tab since" {
+  (first, second) = (open_tab("/"), open_tab("/"))
+  fill_in(first, coat.threading, coat.ties)
+  first.click("Rub out")
+  second.click("Check my chart")
+  first.click("Rub it out")
+  expect marks(first) == 15 and first.is_visible("0 of 5 rows woven")
+}
+
+test "a question that's left open on robe 1 can't wipe G1, which another tab has opened since" {
+  (ask, agree) = each(("Rub out", "Rub it out"), ("Start over", "Yes, start over"))
+  (first, second) = (open_tab("/"), open_tab("/"))
+  weave(first, "A")
+  fill_in(first, "1", "")
+  first.click(ask)
+  open_guild_robe(second, 1)
+  fill_in(second, "1", "")
+  first.click(agree)
+  expect marks(second) == 1
+  expect first.texts(css("h2")) == ["The Apprentice’s Smock"] and first.count(css(".lift.up")) == 0
+}
 
 fn is_asking(tab: BrowserTab) -> Bool { tab.is_visible("Ask the guild for the next row?") }
 

@@ -7,7 +7,6 @@ import ./solved { in_guild, smock }
 import ./sound { Speaker }
 import ./windows { furthest, is_in_window, large_font_phone, open_window, scroll_to }
 import ./rules/moves { Move, replay }
-import ./rules/pedals { Pedal }
 import ./rules/puzzle { Puzzle }
 import ./rules/series { RobeId, Series }
 
