@@ -24,6 +24,9 @@ claim before bench.play(move) {
   }
 }
 
+// The seal is looked for in the latest save, and not in what this tab last heard of it.
+claim before bench.has_insight() { bench.read_save_again() called }
+
 view Page() {
   <div class="workshop dark dye-{bench.robe.dye.name}" on.keydown={keys.press(event)}>
     <Masthead/>

@@ -40,6 +40,8 @@ pub live pressed = if @feet is :pressing(pedals) { pedals } else { Pedals {} }
 
 pub fn dismiss_unread_notice() { @shows_unread_notice = false }
 
+pub fn read_save_again() { @workbook.read_again() }
+
 pub fn moves_on(robe_id: RobeId) -> List<Move> { @workbook.value.moves_on(robe_id) }
 
 pub fn open(robe_id: RobeId) {
@@ -131,11 +133,7 @@ pub fn undo() {
   sight.hold_undo_still()
 }
 
-// This tab may have missed another's "Start over", which gives the seal back.
-pub fn has_insight() -> Bool {
-  @workbook.read_again()
-  @game.has_insight()
-}
+pub fn has_insight() -> Bool { @game.has_insight() }
 
 pub fn ask_guild() { play(:ask_guild) }
 

@@ -1,7 +1,7 @@
 // The page's title, and the buttons that aren't part of the loom.
 import icons { Icon }
-import widgets/dialog
 import ../bench
+import ../questions
 import ../sound
 import ./help { Help }
 import ./wardrobe { Wardrobe }
@@ -18,7 +18,7 @@ pub view Masthead() {
     <button
       class="ghost"
       disabled={not bench.begun.has(bench.id)}
-      on.click={await ask_to_start_over()}
+      on.click={await questions.ask(:start_over)}
     >
       <Icon name={icons.rotate_ccw}/><span>"Start over"</span>
     </button>
@@ -37,16 +37,4 @@ pub view Masthead() {
   </header>
   if @shows_help { <Help on.close={@shows_help = false}/> }
   if @shows_robes { <Wardrobe on.close={@shows_robes = false}/> }
-}
-
-fn ask_to_start_over() {
-  // Another tab may open another robe while the question is showing.
-  id = bench.id
-  is_sure = await dialog.confirm(
-    "Start {bench.robe.title} over?",
-    detail: "Its rows, its chart and its seals will be lost.",
-    accept: "Yes, start over",
-    is_destructive: true,
-  )
-  if is_sure { bench.start_over(id) }
 }

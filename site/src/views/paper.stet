@@ -1,8 +1,8 @@
 // The sheet of paper beside the loom, which has the chart and says what to do next.
-import widgets/dialog
 import ./strip { Strip }
 import ../bench
 import ../coach
+import ../questions
 import ./draft { Draft, Sampler }
 import ./study { AskButton, RobeRows }
 
@@ -32,7 +32,7 @@ pub view Paper() {
         <button
           class="ghost"
           disabled={not bench.game.can_clear_chart()}
-          on.click={await ask_to_clear()}
+          on.click={await questions.ask(:rub_out)}
         >
           "Rub out"
         </button>
@@ -40,13 +40,4 @@ pub view Paper() {
       </footer>
     }
   </section>
-}
-
-fn ask_to_clear() {
-  id = bench.id
-  detail = "The rows that you’ve woven will stay."
-  is_sure = await dialog.confirm("Rub out the whole chart?", detail: detail, accept: "Rub it out")
-
-  // Another tab may have opened another robe while the question was showing.
-  if is_sure and bench.id == id { bench.clear_chart() }
 }

@@ -1,7 +1,7 @@
 // The notices about a save that can't be read, and about one that's been kept and can be.
-import widgets/dialog
 import ../bench
 import ../kept
+import ../questions
 import ../sight
 
 pub view SaveNotices() {
@@ -12,7 +12,7 @@ pub view SaveNotices() {
   }
   if kept.offers.first() is some(oldest) {
     <Notice key={oldest} words={offer(kept.offers.size)}>
-      <button on.click={await ask_to_bring_back(oldest)}>"Bring it back"</button>
+      <button on.click={await questions.ask(:bring_back(oldest))}>"Bring it back"</button>
       <button class="ghost" on.click={kept.dismiss()}>"Dismiss"</button>
     </Notice>
   }
@@ -31,14 +31,4 @@ fn offer(saves: Int) -> Text {
   } else {
     "{saves} old saves were kept, and can be read now. The oldest comes first."
   }
-}
-
-fn ask_to_bring_back(key: Text) {
-  is_sure = await dialog.confirm(
-    "Bring back the kept save?",
-    detail: "Each robe that’s begun there comes back in place of your work on it, unless it’s mended now.",
-    accept: "Yes, bring it back",
-    is_destructive: true,
-  )
-  if is_sure { kept.bring_back(key) }
 }

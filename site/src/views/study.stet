@@ -1,6 +1,6 @@
 // What the study of a guild robe adds to the paper.
-import widgets/dialog
 import ../bench
+import ../questions
 import ../rules/pedals { Pedals }
 import ./cloth
 import ./draft { ClothRow }
@@ -30,23 +30,9 @@ pub view AskButton() {
     aria-label="Ask the guild"
     aria-describedby="price-of-asking"
     disabled={not bench.game.can_ask_guild()}
-    on.click={await ask_guild()}
+    on.click={await questions.ask(:ask_guild)}
   >
     <b>"Ask the guild"</b>
     <small id="price-of-asking">"Costs no yarn, but loses the seal for insight"</small>
   </button>
-}
-
-fn ask_guild() {
-  id = bench.id
-  is_sure = not bench.has_insight()
-    or await dialog.confirm(
-      "Ask the guild for the next row?",
-      detail: "You’ll lose this robe’s seal for insight. It costs no yarn.",
-      accept: "Yes, ask",
-      is_destructive: true,
-    )
-
-  // Another tab may have opened another robe while the question was showing.
-  if is_sure and bench.id == id { bench.ask_guild() }
 }
