@@ -19,8 +19,7 @@ var feet = Feet.choosing(Pedals {})
 // A game's news comes back with its save, but an undo is only told of where it was made.
 var has_undone = false
 
-// The next move replaces a save that can't be read, and the notice has to outlast that.
-pub var shows_unread_notice = @workbook.is_unreadable
+pub live is_save_unreadable = @workbook.is_unreadable
 
 pub live id = RobeId { series: @workbook.value.series, number: @workbook.value.open }
 pub live robe = @id.robe()
@@ -37,8 +36,6 @@ pub live begun = Series.all.flat_map(series => {
 
 pub live chosen = if @feet is :choosing(pedals) { pedals } else { Pedals {} }
 pub live pressed = if @feet is :pressing(pedals) { pedals } else { Pedals {} }
-
-pub fn dismiss_unread_notice() { @shows_unread_notice = false }
 
 pub fn read_save_again() { @workbook.read_again() }
 

@@ -1,19 +1,18 @@
 // The notices about a save that can't be read, and about one that's been kept and can be.
-import ../bench
 import ../kept
 import ../questions
 import ../sight
 
 pub view SaveNotices() {
-  if bench.shows_unread_notice {
+  if kept.shows_unread_notice {
     <Notice words="Your saved work couldn't be read, so this is a new game. The old save has been kept.">
-      <button class="ghost" on.click={bench.dismiss_unread_notice()}>"Dismiss"</button>
+      <button class="ghost" on.click={kept.dismiss_unread_notice()}>"Dismiss"</button>
     </Notice>
   }
   if kept.offers.first() is some(oldest) {
     <Notice key={oldest} words={offer(kept.offers.size)}>
       <button on.click={await questions.ask(:bring_back(oldest))}>"Bring it back"</button>
-      <button class="ghost" on.click={kept.dismiss()}>"Dismiss"</button>
+      <button class="ghost" on.click={kept.dismiss_offers()}>"Dismiss"</button>
     </Notice>
   }
 }
