@@ -1,6 +1,7 @@
 // What the player works the loom with: its pedals, the shuttle and the yarn.
 import browser
 import ../bench
+import ./clicks { is_second_click }
 
 pub view Treadles() {
   <div class="treadles" role="group" aria-label="Pedals">
@@ -43,23 +44,17 @@ view WeaveButton() {
   </button>
 }
 
-// The focus comes here after the last row too, but it mustn't scroll away from that row.
+// This takes the place of the button for weaving after the last row. The focus comes here then too,
+// but it mustn't scroll away from that row.
 view SewButton() {
   <button
     class="primary large"
     autofocus={bench.pressed.is_empty()}
     on.mount={if not bench.pressed.is_empty() { element.focus(prevent_scroll: true) }}
-    on.click={sew(event)}
+    on.click={if not is_second_click(event) { bench.sew() }}
   >
     "Sew it into the robe"
   </button>
-}
-
-fn sew(event: PointerEvent) {
-  // This button takes the place of the one for weaving, so a double click on the last row ends
-  // here. Stet drops a second click only for half a second, and some people's come later than that.
-  if event.click_count > 1 { return }
-  bench.sew()
 }
 
 view Bobbins() {

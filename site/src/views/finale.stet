@@ -3,6 +3,7 @@ import icons { Icon }
 import ../bench
 import ../rules/loom { Row }
 import ../rules/seals { Seal }
+import ./clicks { is_second_click }
 import ./cloth { Cloth }
 import ./robe_view { RobePicture }
 
@@ -39,15 +40,15 @@ pub view Finale() {
           </li>
         }
       </ul>
-      <button class="primary large" on.click={go_on(event)}>"Next robe"</button>
+      // This appears about where the button for sewing was.
+      <button class="primary large" on.click={if not is_second_click(event) { go_on() }}>
+        "Next robe"
+      </button>
     </div>
   </main>
 }
 
-fn go_on(event: PointerEvent) {
-  // This button appears about where the one for sewing was, so a double click would skip the robe.
-  // Stet drops a second click only for half a second, and some people's come later than that.
-  if event.click_count > 1 { return }
+fn go_on() {
   bench.open_next()
   Window.focus("robe-title")
 }
