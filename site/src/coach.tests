@@ -1,6 +1,6 @@
 import ./rules/helpers { charted_game, guild_game, mark_chart, new_game }
 import ./rules/pedals { Pedals }
-import ./rules/robes
+import ./rules/village
 
 fn after_weaving(rows: Str) -> Game {
   var game = new_game()
@@ -9,7 +9,7 @@ fn after_weaving(rows: Str) -> Game {
 }
 
 test "the first robe has yarn for each pedal, so its player isn't sent to the notes" {
-  expect advise(Game(robes.village[0].puzzle)).text.starts_with("Choose one pedal or several")
+  expect advise(Game(village.village[0].puzzle)).text.starts_with("Choose one pedal or several")
 }
 
 test "a row that's repeated is said to be free" {

@@ -2,8 +2,9 @@
 import test_tabs { BrowserTab, css, open_tab }
 import ./saves { load, uncovering }
 import ./solved { in_town }
-import ./rules/market { RobeNumber, robe_numbered }
 import ./rules/pedals { Pedal }
+import ./rules/robe { RobeNumber }
+import ./rules/town { town_robe }
 
 with test_tabs
 
@@ -25,7 +26,7 @@ test "a frame that all six pedals lift has room for the last letter" {
 // The first of the widest looms in which this many pedals lift some frame.
 fn widest_with_label_of(letters: Int) -> RobeNumber {
   for number in 1..=1000 {
-    loom = robe_numbered(number).puzzle.loom
+    loom = town_robe(number).puzzle.loom
     if loom.width() == 17 and loom.ties.any(tied => tied.list().size == letters) { return number }
   }
 

@@ -6,7 +6,7 @@ import ./solved { in_guild, smock }
 import ./sound { Speaker }
 import ./windows { furthest, is_in_sight, open_window, scroll_to, scrolled, type_keys }
 import ./rules/guild { guild_robe }
-import ./rules/market { RobeNumber }
+import ./rules/robe { RobeNumber }
 
 with test_tabs, Speaker = Silence {}
 

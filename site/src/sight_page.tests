@@ -7,7 +7,7 @@ import ./sound { Speaker }
 import ./windows {
   furthest, is_in_sight, is_in_window, open_window, scroll_to, scrolled, slack, type_keys,
 }
-import ./rules/market { robe_numbered }
+import ./rules/town { town_robe }
 import ./rules/moves { Move }
 
 with test_tabs, Speaker = Silence {}
@@ -54,7 +54,7 @@ table Weaving | keys: Str | depth: Int | on_paper: Str {
 
 fn moves_before(weaving: Weaving) -> List<Move> {
   accepted = uncovering(in_town(7))
-  strip = robe_numbered(7).puzzle.treadling.map(pressed => Move.weave_strip(pressed))
+  strip = town_robe(7).puzzle.treadling.map(pressed => Move.weave_strip(pressed))
   match weaving {
     :first_row => []
     :repeated => samples(3)

@@ -1,5 +1,5 @@
 // The robes that the page's tests play, and their solutions.
-import ./rules/market { RobeNumber }
+import ./rules/robe { RobeNumber }
 import ./rules/series { RobeId }
 
 pub fn in_town(number: RobeNumber) -> RobeId { RobeId { series: :town, number } }

@@ -8,7 +8,7 @@ import ./saves { load }
 import ./solved { coat, in_guild, in_town, renumbered_coat, solution_of, wrap }
 import ./sound { Speaker }
 import ./windows { is_in_window, open_window, scrolled, slack }
-import ./rules/market { RobeNumber }
+import ./rules/robe { RobeNumber }
 
 with test_tabs, Speaker = Silence {}
 

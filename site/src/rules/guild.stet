@@ -2,10 +2,8 @@
 // same ones.
 import random
 import ./invent_guild { invent_for_guild }
-import ./market { RobeNumber, robe_around }
-import ./notes { Note }
 import ./puzzle { Puzzle }
-import ./robes { Robe }
+import ./robe { Robe, RobeNumber, robe_around, surely_fair }
 
 const members: List<Text> = [
   "Dyer", "Fuller", "Carder", "Spinner", "Warden", "Shearer", "Draper", "Reed Maker", "Wool Comber",
@@ -20,26 +18,29 @@ pub fn guild_robe(number: RobeNumber) -> Robe {
   robe_around(invent_for_guild(edit rng), members, number)
 }
 
-fn drafted(threading: Str, ties: Str, treadling: Str, notes: [Note]) -> Puzzle {
-  Puzzle.drafted(threading, ties, notes, treadling)?.for_guild()
-    else panic("a guild puzzle isn't fair")
-}
-
 const first_robes: List<Robe> = [
   Robe {
     title: "The Apprentice’s Smock",
     story: "The guild cut this strip out on purpose. They say that the cloth will tell you the rest.",
     thanks: "You looked before you wove. It took me two years to learn that.",
     dye: :teal,
-    puzzle: drafted("21234543212", "AC A AD BD BC", "D A C BC B BD", [:opposite(:a, :b)]),
+    puzzle: surely_fair(
+      Puzzle.drafted("21234543212", "AC A AD BD BC", [:opposite(:a, :b)], "D A C BC B BD")
+        ?.for_guild()
+    ),
   },
   Robe {
     title: "The Journeyman’s Cloak",
     story: "It’s been three years on the road, and one strip stayed on a thorn.",
     thanks: "I’ve seen forty workshops, and none that wasted less.",
     dye: :madder,
-    puzzle: drafted("1234345656712", "AC BCE E DE D ABD ABDE", "C A AC B D BD E", [
-      :difference(:a, :b, :c),
-    ]),
+    puzzle: surely_fair(
+      Puzzle.drafted(
+        "1234345656712",
+        "AC BCE E DE D ABD ABDE",
+        [:difference(:a, :b, :c)],
+        "C A AC B D BD E",
+      )?.for_guild()
+    ),
   },
 ]

@@ -2,10 +2,10 @@ import ./chart { Chart }
 import ./game { Game }
 import ./guild { guild_robe }
 import ./loom { Loom, Row }
-import ./market { RobeNumber }
 import ./notes { Note }
 import ./pedals { Pedals }
 import ./puzzle { Puzzle }
+import ./robe { RobeNumber }
 
 pub fn strung(threading: Str, ties: Str) -> Loom {
   Loom.drafted(threading, ties) else panic("a thread has no frame")

@@ -1,7 +1,7 @@
 // Makes up puzzles. Nothing here has to be trusted, since `Puzzle.of` turns down an unfair one.
 //
 // Saved games are replayed on these puzzles, so a seed has to go on giving the same one. Even an
-// extra draw from `rng` would change it, which market.tests would notice.
+// extra draw from `rng` would change it, which town.tests would notice.
 import random { Rng }
 import ./loom { Loom }
 import ./notes { Note, all_allow }

@@ -1,17 +1,17 @@
 import crc
 import random { Rng }
-import ./market
-import ./robes
+import ./town
+import ./village
 
 test "no saved moves can crash a game, or tie a pedal that isn't there" (moves: List<Move>) {
-  puzzle = robes.village[0].puzzle
+  puzzle = village.village[0].puzzle
   game = replay(puzzle, moves)
   expect game.chart.ties.all(tied => puzzle.pedals.includes(tied))
   expect game.sampler.all(pressed => puzzle.pedals.includes(pressed))
 }
 
 test "a move that's out of turn or off the chart is ignored" {
-  puzzle = robes.village[0].puzzle
+  puzzle = village.village[0].puzzle
   move = each(
     Move.sew,
     :ask_guild,
@@ -50,7 +50,7 @@ test "the first version's moves cost what they did when they were saved" {
   set_time_limit(120s)
   var rng = random.new(1), outcomes = ""
   for number in 1..=20 {
-    puzzle = market.robe_numbered(number).puzzle
+    puzzle = town.town_robe(number).puzzle
     for _ in 0..25 {
       game = replay(puzzle, careless_moves(edit rng, puzzle))
       rows = game.sampler.map(pressed => pressed.letters()).join(" ")

@@ -1,7 +1,7 @@
 // All of a player's work, as it's saved.
 import json { Json }
-import ./market { RobeNumber }
 import ./moves { Move, replay }
+import ./robe { RobeNumber }
 import ./series { RobeId, Series }
 
 // `open` is a number in `series`. `moves` has the moves that have been made on each of the town's

@@ -1,5 +1,5 @@
 import ../helpers { guild_game, mark_chart }
-import ../market { RobeNumber }
+import ../robe { RobeNumber }
 
 fn looms_and_answer(number: RobeNumber, rows: Str) -> (Size, Text) {
   game = guild_game(number, rows)

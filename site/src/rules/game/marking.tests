@@ -1,7 +1,7 @@
 import random { Rng }
 import ../guild { guild_robe }
 import ../helpers { charted, charted_game, guild_game, mark_chart, new_game }
-import ../market { robe_numbered }
+import ../town { town_robe }
 import ../moves { Move, replay }
 
 test "rubbing out is one step, and is none if the chart is blank" {
@@ -56,7 +56,7 @@ fn any_move(edit rng: Rng, puzzle: Puzzle) -> Move {
 test "the chart is as if the undone steps had never been made, and the rest as if none were undone" (
   seed: Int,
 ) {
-  puzzle = each(robe_numbered(1), guild_robe(1)).puzzle
+  puzzle = each(town_robe(1), guild_robe(1)).puzzle
   var rng = random.new(seed), played = List<Move>(), steps = List<Move>()
   for _ in 0..30 {
     move = any_move(edit rng, puzzle)

@@ -3,7 +3,7 @@ import ./helpers { shorthand }
 
 test "every robe from the market fits the page, and has less yarn than pedals" {
   set_time_limit(120s)
-  puzzle = robe_numbered(each(8..300)).puzzle
+  puzzle = town_robe(each(8..300)).puzzle
   pedals = puzzle.pedals.list().size
   expect 15 <= puzzle.loom.width() <= 17 and 6 <= puzzle.loom.ties.size <= 8
   expect 5 <= pedals <= 6
@@ -14,20 +14,17 @@ test "every robe from the market fits the page, and has less yarn than pedals" {
 
 test "any number has a robe, and always the same one" (number: RobeNumber) {
   set_time_limit(120s)
-  expect robe_numbered(number) == robe_numbered(number)
+  expect town_robe(number) == town_robe(number)
 }
 
-expect robe_numbered(7).title == "The Old Weaver’s Own"
-expect robe_numbered(8).title == "The Glassblower’s Gown"
-
-expect on_offer([]) == [1, 2, 3, 4, 5, 6, 7, 8]
-expect on_offer([11, 2, 8, 8]) == [1, 2, 3, 4, 5, 6, 7, 8, 9, 11]
+expect town_robe(7).title == "The Old Weaver’s Own"
+expect town_robe(8).title == "The Glassblower’s Gown"
 
 // A save holds only a robe's number and the moves that were made on it. So if a number gets another
 // puzzle, a robe that was mended comes back torn. Don't update the answers below to suit a change:
 // give new puzzles numbers of their own.
 
-fn puzzle_numbered(number: RobeNumber) -> Text { shorthand(robe_numbered(number).puzzle) }
+fn puzzle_numbered(number: RobeNumber) -> Text { shorthand(town_robe(number).puzzle) }
 
 test puzzle_numbered {
   1       => "212343212 | A AB BC C |  | AB A B C BC"

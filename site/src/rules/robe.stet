@@ -1,16 +1,16 @@
-// The robes that come in from the market once the village's are done. There's no end to them, and
-// a robe's number is its seed, so everyone gets the same ones.
-import random
-import ./invent { invent }
+// What the robes of both series share.
 import ./puzzle { Puzzle }
-import ./robes { Dye, Robe, village }
+
+pub type Dye = indigo | madder | moss | plum | teal | walnut | midnight
+
+pub data Robe { title: Text, story: Text, thanks: Text, dye: Dye, puzzle: Puzzle }
 
 pub type RobeNumber = Int where it >= 1
 
-const owners: List<Text> = [
-  "Beekeeper", "Cartographer", "Juggler", "Salt Trader", "Bell Ringer", "Astronomer", "Falconer",
-  "Tea Seller", "Glassblower", "Storyteller", "Lamplighter", "Well Digger", "Piper",
-]
+// A puzzle that's written by hand is checked like any other, when the page is built.
+pub fn surely_fair(take draft: Puzzle?) -> Puzzle {
+  draft else panic("a puzzle that's written by hand isn't fair")
+}
 
 const garments: List<Text> = ["Robe", "Coat", "Kaftan", "Gown", "Mantle"]
 
@@ -30,12 +30,6 @@ const thanks: List<Text> = [
   "I’d forgotten that it was so handsome.",
 ]
 
-pub fn robe_numbered(number: RobeNumber) -> Robe {
-  if village.get(number - 1) is some(robe) { return robe }
-  var rng = random.new(number)
-  robe_around(invent(edit rng), owners, number)
-}
-
 // Gives an invented puzzle one of these owners, a story and a dye.
 pub fn robe_around(take puzzle: Puzzle, people: [Text], number: RobeNumber) -> Robe {
   Robe {
@@ -45,19 +39,6 @@ pub fn robe_around(take puzzle: Puzzle, people: [Text], number: RobeNumber) -> R
     dye: in_turn(Dye.all, number),
     puzzle,
   }
-}
-
-// The robes to offer: the first `standing` ones, any others that are in hand, and one new one.
-pub fn on_offer(in_hand: [RobeNumber], standing: Size = village.size) -> List<RobeNumber> {
-  var numbers = List<RobeNumber>.filled_by(standing, at => at + 1)
-  for number in in_hand {
-    if not numbers.has(number) { numbers.push(number) }
-  }
-
-  var fresh = standing + 1
-  while numbers.has(fresh) { fresh += 1 }
-  numbers.push(fresh)
-  numbers.sorted()
 }
 
 // The lists have different lengths, so it's long before a combination comes round again.
