@@ -1,7 +1,6 @@
-// Makes up the guild's puzzles. As in invent.stet, a seed has to go on giving the same one, which
-// guild.tests would notice.
+// Makes up the guild's puzzles. A seed has to go on giving the same one, as inventing.stet says.
 import random { Rng }
-import ./invent { alike_together, between, invent_note, middle_of_raised, subsets }
+import ./inventing { alike_together, between, invent_note, middle_of_raised, subsets }
 import ./loom { Loom }
 import ./notes { Note, all_allow }
 import ./pedals { Pedal, Pedals }

@@ -1,8 +1,6 @@
-// Makes up puzzles. Nothing here has to be trusted, since `Puzzle.of` turns down an unfair one.
-//
-// Saved games are replayed on these puzzles, so a seed has to go on giving the same one. Even an
-// extra draw from `rng` would change it, which town.tests would notice.
+// Makes up the market's puzzles. A seed has to go on giving the same one, as inventing.stet says.
 import random { Rng }
+import ./inventing { alike_together, between, invent_note, middle_of_raised, subsets }
 import ./loom { Loom }
 import ./notes { Note, all_allow }
 import ./pedals { Pedal, Pedals }
@@ -10,7 +8,7 @@ import ./puzzle { Puzzle }
 
 const pattern_rows = 7
 
-pub fn invent(edit rng: Rng) -> Puzzle {
+pub fn invent_for_market(edit rng: Rng) -> Puzzle {
   var pedals = List<Pedal>.filled_by(between(edit rng, 5, 6), at => Pedal.all[at])
   rng.shuffle(edit pedals)
   notes = invent_notes(edit rng, pedals)
@@ -19,27 +17,11 @@ pub fn invent(edit rng: Rng) -> Puzzle {
   }
 }
 
-// Stet promises that `Rng.below` draws the same numbers in every release, but not `Rng.between`.
-pub fn between(edit rng: Rng, low: Int, high: Int) -> Int { low + rng.below(high - low + 1) }
-
 // Splits five or six pedals into two groups, with a note about each.
 fn invent_notes(edit rng: Rng, pedals: [Pedal]) -> List<Note> {
   sizes = if pedals.size == 5 { (3, 2) } else { [(3, 3), (3, 3), (4, 2), (3, 2)][rng.below(4)] }
   (first, second) = sizes
   [invent_note(edit rng, pedals[..first]), invent_note(edit rng, pedals[first..first + second])]
-}
-
-pub fn invent_note(edit rng: Rng, group: [Pedal]) -> Note {
-  match group.sorted_by(pedal => Int(pedal))[..] {
-    [p, q] => :opposite(p, q)
-    [p, q, r] => match rng.below(4) {
-      0 => :overlap(p, q, r)
-      1 => :difference(p, q, r)
-      else => :apart(p, q, r)
-    }
-    [p, q, r, s] => :shared_out(p, q, r, s)
-    else => panic("no note is about {group.size} pedals")
-  }
 }
 
 fn attempt(edit rng: Rng, pedals: Pedals, notes: [Note]) -> Puzzle? {
@@ -49,26 +31,6 @@ fn attempt(edit rng: Rng, pedals: Pedals, notes: [Note]) -> Puzzle? {
   loom = try Loom.of(mirrored_threading(edit rng, ties.size), ties)
   puzzle = try Puzzle.of(loom, notes, try invent_treadling(edit rng, loom, pedals))
   if puzzle.pedals == pedals { puzzle } else { none }
-}
-
-// Every way to choose one or more of these pedals.
-pub fn subsets(pedals: Pedals) -> List<Pedals> {
-  var found: List<Pedals> = [Pedals {}]
-  for pedal in pedals.list() {
-    found.append(found.map(subset => Pedals.of(subset.list() + [pedal])))
-  }
-
-  found.filter(subset => not subset.is_empty())
-}
-
-// Orders the frames so that neighbors tend to rise together, which makes shapes and not speckles.
-pub fn alike_together(take ties: List<Pedals>) -> List<Pedals> {
-  for at in 1..ties.size {
-    before = ties[at - 1]
-    ties[at..].sort_by(tied => Pedal.all.count(pedal => tied.has(pedal) != before.has(pedal)))
-  }
-
-  ties
 }
 
 // Runs through the frames to the middle thread, bouncing off the first and the last, and then back.
@@ -97,10 +59,4 @@ fn invent_treadling(edit rng: Rng, loom: Loom, pedals: Pedals) -> List<Pedals>? 
 
   if treadling.size < pattern_rows { return none }
   treadling[..pattern_rows].sorted_by(pressed => middle_of_raised(loom, pressed))
-}
-
-// The average of the raised frames' numbers, in hundredths.
-pub fn middle_of_raised(loom: Loom, pressed: Pedals) -> Int {
-  raised = loom.threading.filter(frame => loom.ties[frame].overlaps(pressed))
-  100 * raised.sum(frame => Int(frame)) / raised.size
 }
