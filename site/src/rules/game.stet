@@ -4,9 +4,9 @@ import ./chart { Chart }
 import ./fault { Fault, FaultKind, Terms }
 import ./loom { Row }
 import ./notes { Note, all_allow }
-import ./pedals { Pedal, Pedals }
+import ./pedals { Pedal, Pedals, can_press }
 import ./plan { enough_for_fewer, is_enough, more_rows_are_enough, opens_plan, shortest_plan }
-import ./puzzle { Puzzle, can_press }
+import ./puzzle { Puzzle }
 import ./step { Change, Step }
 import ./stringing { Stringing }
 

@@ -89,6 +89,15 @@ pub fn Pedals.includes(self, other: Pedals) -> Bool {
   Pedal.all.all(pedal => @has(pedal) or not other.has(pedal))
 }
 
+// Whether a loom that has these `pedals` can weave a row with those that are `pressed`.
+pub fn can_press(pedals: Pedals, pressed: Pedals) -> Bool {
+  claim result
+    == ((any pedal: Pedal { pressed.has(pedal) })
+      and every pedal: Pedal { pedals.has(pedal) or not pressed.has(pedal) })
+
+  not pressed.is_empty() and pedals.includes(pressed)
+}
+
 pub fn Pedals.list(self) -> List<Pedal> {
   claim every pedal: Pedal { result.has(pedal) == @has(pedal) }
 

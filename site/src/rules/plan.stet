@@ -1,7 +1,6 @@
 // The shortest plans for telling possible looms apart. A plan chooses each row after seeing the
 // last, and has to work whichever of the looms is under the cloth.
-import ./pedals { Pedal, Pedals }
-import ./puzzle { can_press }
+import ./pedals { Pedal, Pedals, can_press }
 import ./stringing { Stringing }
 
 // The looms that are left once these pedals have been pressed, if `truth` is under the cloth.

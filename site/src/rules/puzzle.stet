@@ -4,7 +4,7 @@ import ./clues { Clues }
 import ./evidence { Evidence }
 import ./loom { Loom, Row }
 import ./notes { Note, all_allow, thrifty_rows, thrifty_rows_are_enough }
-import ./pedals { Pedal, Pedals }
+import ./pedals { Pedal, Pedals, can_press }
 
 // `treadling` has one way to weave each row of the `pattern`. There may be others. Only a guild
 // robe has `evidence`.
@@ -40,14 +40,6 @@ pub type Puzzle {
     evidence.clues == Clues { pedals: @pedals, notes: @notes, width: @loom.width(), rows: @pattern }
       and evidence.looms.has(@loom.stringing())
   }
-
-pub fn can_press(pedals: Pedals, pressed: Pedals) -> Bool {
-  claim result
-    == ((any pedal: Pedal { pressed.has(pedal) })
-      and every pedal: Pedal { pedals.has(pedal) or not pressed.has(pedal) })
-
-  not pressed.is_empty() and pedals.includes(pressed)
-}
 
 // The notes are true and only name pedals that are there, each of those pedals lifts several
 // frames, and each frame has a thread.

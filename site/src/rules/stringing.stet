@@ -1,7 +1,6 @@
 // A loom with its frames left out, which is all of it that shows in the cloth.
 import ./loom { Row }
-import ./pedals { Pedal, Pedals }
-import ./puzzle { can_press }
+import ./pedals { Pedal, Pedals, can_press }
 
 // `raisers` has the pedals that raise each thread.
 pub data Stringing { raisers: List<Pedals> }
