@@ -27,9 +27,25 @@ dialog > header { display: flex; justify-content: space-between; align-items: ce
 
 button.large { min-height: 2.9rem; padding-inline: 1.3rem; font-size: 1rem; }
 
-/* Whatever takes the focus is scrolled clear of the advice and the pedals, where they stick. */
+/* All that sticks to an edge of the window is here, each with the padding that scrolls the focus
+   clear of it. `sight.show_row` keeps a new row clear too. It asks the browser whether .advice
+   sticks to the top and .controls to the foot, so it has to be told of any other that does. */
+
+/* With a guild robe's rows on it, the paper may be taller than any window. */
+.guild-study .advice { position: sticky; top: 0; z-index: 1; }
 html:has(.guild-study) { scroll-padding-top: 5rem; }
-@media (width < 48rem) { html { scroll-padding-block: 5rem 9rem; } }
+
+/* Beside a long paper, the pedals stay at the top once the loom has gone by. They cover nothing. */
+@media (width >= 48rem) { .controls { position: sticky; top: 0; } }
+
+/* In one column the advice stays in sight, and the pedals in reach, from anywhere on the paper. */
+@media (width < 48rem) {
+  .advice { position: sticky; top: 0; z-index: 1; }
+  .controls { position: sticky; bottom: 0; z-index: 2; }
+  html { scroll-padding-block: 5rem 9rem; }
+}
+
+/* At about this width the button for weaving goes below the yarn, which makes .controls taller. */
 @media (width < 20rem) { html { scroll-padding-bottom: 12rem; } }
 
 @media (prefers-reduced-motion: reduce) {

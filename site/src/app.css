@@ -10,17 +10,14 @@
   .bench > :global(.commission) { grid-column: 1 / -1; }
 }
 
-/* Beside a long paper, the pedals stay at the top of the screen once the loom has gone by. */
-@media (width >= 48rem) {
-  .loom-side { align-self: stretch; }
-  .controls { position: sticky; top: 0; }
-}
+/* The pedals stick, as style.css says, and this lets them follow a long paper to its end. */
+@media (width >= 48rem) { .loom-side { align-self: stretch; } }
 
-/* In one column, the pedals stay at the foot of the screen, so they're in reach from the chart. */
+/* In one column the pedals come last, so that they can stick to the foot of the window. */
 @media (width < 48rem) {
   .workshop { padding: 0 0.5rem; }
   .bench { display: flex; flex-direction: column; align-items: stretch; gap: 1rem; }
   .loom-side { display: contents; }
   .loom-side > :global(.loom) { max-width: 22rem; margin-inline: auto; }
-  .controls { position: sticky; bottom: 0; z-index: 2; order: 1; margin-inline: -0.5rem; padding: 0 0.75rem 0.5rem; border-top: 0.4rem solid var(--wood); background: #1b1722; }
+  .controls { order: 1; margin-inline: -0.5rem; padding: 0 0.75rem 0.5rem; border-top: 0.4rem solid var(--wood); background: #1b1722; }
 }

@@ -1,6 +1,8 @@
+import browser
 import widgets/dialog
 import ./bench
 import ./keys
+import ./sight
 import ./sound { Speaker, WebAudio }
 import ./views/commission { Commission }
 import ./views/controls { ShuttleBar, Treadles }
@@ -41,7 +43,7 @@ view Bench() {
     <Commission/>
     <section class="loom-side" aria-label="The loom">
       <LoomPicture/>
-      <div class="controls">
+      <div class="controls" on.mount={sight.set_controls(element)}>
         <Treadles/>
         <ShuttleBar/>
       </div>

@@ -6,42 +6,68 @@ import page { Rect }
 // The gap to leave beside a row that's been scrolled to, in pixels.
 const clearance = 32.0
 
+// The style sheet decides whether these stick to an edge of the window, so they're asked.
+var advice: Element? = none
+var controls: Element? = none
+
+// `ceiling` and `floor` bound the part of the window that nothing sticks over. `controls_below` is
+// the room that's left under the pedals, if they hang below the loom and so can be out of sight.
+data Clearing { ceiling: F64, floor: F64, controls_below: F64? }
+
 // How far the page can move before a row is hidden at the top, or at the bottom. Each is negative
 // if it's hidden there already.
 data Room { above: F64, below: F64 }
+
+pub fn set_advice(element: Element) { @advice = element }
+
+pub fn set_controls(element: Element) { @controls = element }
 
 pub action show_row() {
   restart if running
 
   await next_draw()
-  loom = page.rect(".loom") else return
-  controls = page.rect(".controls") else return
-  advice = page.rect(".advice") else return
+  clearing = measure_clearing() else return
+  distance = choose_scroll(measure_rooms(clearing), clearing.controls_below) else return
+  window.scroll_by(0, distance)
+}
+
+fn measure_clearing() -> Clearing? {
+  (loom, top, foot) = (try page.rect(".loom"), try page.rect(".advice"), try page.rect(".controls"))
   height = F64(Window.size().1)
+  ceiling = if sticks(try @advice, "top") { top.height } else { 0.0 }
+  if sticks(try @controls, "bottom") {
+    Clearing { ceiling, floor: height - foot.height, controls_below: none }
+  } else {
+    Clearing { ceiling, floor: height, controls_below: height - bottom(loom) - foot.height }
+  }
+}
 
-  // In one column, the pedals stick to the foot of the window, and the paper's advice to its top.
-  // In the study of a guild robe, the advice sticks in any window.
-  is_one_column = advice.x < controls.x + controls.width
-  floor = if is_one_column { height - controls.height } else { height }
-  is_advice_stuck = is_one_column or page.rect(".guild-study .advice") is not none
-  ceiling = if is_advice_stuck { advice.height } else { 0.0 }
+fn sticks(element: Element, edge: Str) -> Bool {
+  style = window.get_computed_style(element)
+  style.position == "sticky" and style.get_property_value(edge) != "auto"
+}
+
+// Each copy of the row has a room. The advice is on the paper, so it never covers the loom's.
+fn measure_rooms(clearing: Clearing) -> List<Room> {
   var rooms = List<Room>()
-  for (selector, top) in [(".loom .just-woven", 0.0), (".paper .just-woven svg", ceiling)] {
+  for (selector, top) in [
+    (".loom .just-woven", 0.0),
+    (".paper .just-woven svg", clearing.ceiling),
+  ] {
     row = page.rect(selector) else continue
-    rooms.push(Room { above: row.y - top, below: floor - bottom(row) })
+    rooms.push(Room { above: row.y - top, below: clearing.floor - bottom(row) })
   }
 
-  if rooms.any(room => room.above >= 0.0 and room.below >= 0.0) { return }
+  rooms
+}
 
-  // Otherwise the pedals hang below the loom, and have to come into the window with the row.
-  if not is_one_column {
-    for edit room in rooms {
-      room.below = min(room.below, height - bottom(loom) - controls.height)
-    }
-  }
-
-  best = rooms.min_by(room => (room.above + room.below < 0.0, room.scroll().abs())) else return
-  window.scroll_by(0, best.scroll())
+// It's none if a copy is in sight already. Otherwise it goes to the nearest that fits in the window
+// together with the pedals.
+fn choose_scroll(rooms: [Room], controls_below: F64?) -> F64? {
+  if rooms.any(room => room.above >= 0.0 and room.below >= 0.0) { return none }
+  with_controls =
+    rooms.map(room => Room { ..room, below: min(room.below, controls_below else room.below) })
+  with_controls.min_by(room => (room.above + room.below < 0.0, room.scroll().abs()))?.scroll()
 }
 
 // In a narrow window the advice can gain or lose a line at an undo, and the button has to stay

@@ -29,11 +29,4 @@ footer { display: flex; flex-wrap: wrap; align-items: center; gap: 0.25rem; }
 footer .ghost { padding-inline: 0.65rem; touch-action: manipulation; }
 footer .primary { margin-inline-start: auto; background: var(--weft); color: white; }
 
-/* With the robe's rows on it, the paper may be taller than any window. */
-.guild-study .advice { position: sticky; top: 0; z-index: 1; }
-
-/* The paper is taller than a phone, so its advice stays in sight from the button at its foot. */
-@media (width < 48rem) {
-  .paper { padding: 0.6rem 0.6rem 0.9rem; }
-  .advice { position: sticky; top: 0; z-index: 1; }
-}
+@media (width < 48rem) { .paper { padding: 0.6rem 0.6rem 0.9rem; } }

@@ -1,8 +1,10 @@
 // The sheet of paper beside the loom, which has the chart and says what to do next.
+import browser
 import ./strip { Strip }
 import ../bench
 import ../coach
 import ../questions
+import ../sight
 import ./draft { Draft, Sampler }
 import ./study { AskButton, RobeRows }
 
@@ -10,7 +12,9 @@ pub view Paper() {
   live advice = coach.advise(bench.game)
 
   <section class="paper light" class.guild-study={bench.is_guild_study} aria-label="Your chart">
-    <p class="advice tone-{@advice.tone.name}" role="status">{@advice.text}</p>
+    <p class="advice tone-{@advice.tone.name}" role="status" on.mount={sight.set_advice(element)}>
+      {@advice.text}
+    </p>
     <Draft>
       if bench.is_guild_study { <RobeRows/> }
       if bench.game.stage == :studying { <Sampler/> } else { <Strip/> }
