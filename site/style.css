@@ -12,18 +12,20 @@
 body { min-height: 100dvh; background: #1b1722 radial-gradient(70rem 42rem at 45% 18rem, #3a2c2e, transparent) no-repeat; }
 
 /* Each robe is dyed in its own colors. The threads are always the pale ones. */
-.dye-indigo { --warp: #f4ead2; --weft: #2f4f9b; --weft-accent: #b5482f; --trim: #b5482f; }
-.dye-madder { --warp: #fbe6c4; --weft: #ab3527; --weft-accent: #5c2238; --trim: #5c2238; }
-.dye-moss { --warp: #f0e9bd; --weft: #43692f; --weft-accent: #9a5419; --trim: #9a5419; }
-.dye-plum { --warp: #f9e0d6; --weft: #74336f; --weft-accent: #23706b; --trim: #23706b; }
-.dye-teal { --warp: #eef5e9; --weft: #13707c; --weft-accent: #c2513b; --trim: #c2513b; }
-.dye-walnut { --warp: #f3d08a; --weft: #64381f; --weft-accent: #a72c2c; --trim: #a72c2c; }
-.dye-midnight { --warp: #f6cd68; --weft: #2c2f78; --weft-accent: #962c52; --trim: #962c52; }
+.dye-indigo { --warp: #f4ead2; --weft: #2f4f9b; --weft-accent: #b5482f; }
+.dye-madder { --warp: #fbe6c4; --weft: #ab3527; --weft-accent: #5c2238; }
+.dye-moss { --warp: #f0e9bd; --weft: #43692f; --weft-accent: #9a5419; }
+.dye-plum { --warp: #f9e0d6; --weft: #74336f; --weft-accent: #23706b; }
+.dye-teal { --warp: #eef5e9; --weft: #13707c; --weft-accent: #c2513b; }
+.dye-walnut { --warp: #f3d08a; --weft: #64381f; --weft-accent: #a72c2c; }
+.dye-midnight { --warp: #f6cd68; --weft: #2c2f78; --weft-accent: #962c52; }
 
 dialog { background: #27202b; }
 dialog h2 { font: 700 1.5rem var(--font-heading); }
 dialog > header h2 { margin: 0; }
 dialog > header { display: flex; justify-content: space-between; align-items: center; margin-bottom: 0.75rem; }
+
+.small-caps { font: 600 0.72rem var(--font-sans); letter-spacing: 0.04em; text-transform: uppercase; }
 
 button.large { min-height: 2.9rem; padding-inline: 1.3rem; font-size: 1rem; }
 

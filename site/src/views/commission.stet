@@ -9,7 +9,7 @@ pub view Commission() {
   <section class="commission" class.guild-study={bench.is_guild_study} aria-label="The robe">
     <div class="torn">
       <RobePicture
-        id={0}
+        place={:bench}
         pattern={@robe.puzzle.pattern}
         mend={none}
         role="img"

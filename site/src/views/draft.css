@@ -13,7 +13,7 @@
 .draft :global(.gutter) { flex: none; align-self: center; width: var(--gutter); font-size: 0.75rem; font-weight: 600; text-align: center; color: var(--faint-ink); }
 
 .cloth-rows { grid-column: 1 / -1; }
-.cloth-rows :global(h3) { margin: 0 0 0.3rem var(--gutter); font: 600 0.72rem var(--font-sans); letter-spacing: 0.04em; text-transform: uppercase; color: var(--faint-ink); }
+.cloth-rows :global(h3) { margin: 0 0 0.3rem var(--gutter); color: var(--faint-ink); }
 .cloth-rows :global(ol) { margin: 0; padding: 0; list-style: none; }
 .no-rows { margin: 0 0 0 var(--gutter); padding: 0.45rem; border: 1px dashed var(--rule); font-size: 0.85rem; text-align: center; color: var(--faint-ink); }
 

@@ -90,7 +90,7 @@ pub view ClothRow(
 pub view Sampler() {
   live game = bench.game
 
-  <h3>"Rows you’ve woven"</h3>
+  <h3 class="small-caps">"Rows you’ve woven"</h3>
   if @game.sampler.is_empty() {
     <p class="no-rows">"None yet. Each row will be copied here."</p>
   }

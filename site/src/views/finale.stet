@@ -14,7 +14,7 @@ pub view Finale() {
   <main class="finale">
     <div class="mended">
       <RobePicture
-        id={0}
+        place={:bench}
         pattern={@game.puzzle.pattern}
         mend={@mend}
         role="img"

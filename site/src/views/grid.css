@@ -1,4 +1,4 @@
-h3 { margin: 0 0 0.1rem var(--gutter); font: 600 0.72rem var(--font-sans); letter-spacing: 0.04em; text-transform: uppercase; color: var(--faint-ink); white-space: nowrap; }
+h3 { margin: 0 0 0.1rem var(--gutter); color: var(--faint-ink); white-space: nowrap; }
 
 .line { display: flex; }
 .headings span:not(.gutter) { width: var(--cell); text-align: center; font-size: 0.72rem; color: var(--faint-ink); }

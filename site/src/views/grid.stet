@@ -31,7 +31,7 @@ pub view Grid(
   }
 
   <div id={id} class="squares" role="group" aria-label={title} on.keydown={move(event)}>
-    <h3>{title}</h3>
+    <h3 class="small-caps">{title}</h3>
     <div class="line headings" aria-hidden="true">
       <span class="gutter"></span>
       for heading in headings {

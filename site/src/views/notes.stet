@@ -7,7 +7,7 @@ pub view Notes() {
   live puzzle = bench.robe.puzzle
 
   <div class="notes">
-    <h3>"The old weaver’s notes"</h3>
+    <h3 class="small-caps">"The old weaver’s notes"</h3>
     if @puzzle.is_guilds() {
       <Slip wording={note_words.standing_note} hint={note_words.standing_hint}/>
     } else if @puzzle.notes.is_empty() {

@@ -6,7 +6,7 @@ import ../coach
 import ../questions
 import ../sight
 import ./draft { Draft, Sampler }
-import ./study { AskButton, RobeRows }
+import ./guild_study { AskButton, RobeRows }
 
 pub view Paper() {
   live advice = coach.advise(bench.game)

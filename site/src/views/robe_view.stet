@@ -1,30 +1,43 @@
 // A robe, seen from the back on its pole. It's seven strips wide, and the middle one is missing.
 import ../rules/loom { Row }
+import ../rules/series { RobeId }
 import ./cloth { Cloth, Pick }
 
 const strip_width = 56
 const outline = "M24 30H416V186Q416 204 398 204H330L326 214L346 436Q220 446 94 436L114 214L110 204H42Q24 204 24 186Z"
 
-// `mend` has the rows of the new strip, once it's sewn in. Each picture needs an `id` of its own.
-pub view RobePicture(id: Int, pattern: [Row], mend: List<Row>?, ...svg) {
+// Where a picture is. The page has at most one in each place.
+pub type Place = bench | hanger(id: RobeId)
+
+// A picture's patterns need ids of their own, and Stet lets only a number vary in a `url(#…)`.
+fn Place.number(self) -> Int {
+  match self {
+    :bench => 0
+    :hanger(id) => if id.series == :guild { -id.number } else { id.number }
+  }
+}
+
+// `mend` has the rows of the new strip, once it's sewn in.
+pub view RobePicture(place: Place, pattern: [Row], mend: List<Row>?, ...svg) {
+  live id = place.number()
   live picks = cloth.there_and_back(pattern)
 
   <svg class="robe" viewBox="0 0 440 450" ...>
-    <Repeat id="old-{id}" picks={@picks}/>
-    <Repeat id="other-{id}" picks={@picks.map(in_other_color)}/>
-    <clipPath id="outline-{id}"><path d={outline}/></clipPath>
+    <Repeat id="old-{@id}" picks={@picks}/>
+    <Repeat id="other-{@id}" picks={@picks.map(in_other_color)}/>
+    <clipPath id="outline-{@id}"><path d={outline}/></clipPath>
     <rect class="pole" x="0" y="27" width="440" height="12" rx="6"/>
-    <g clip-path="url(#outline-{id})">
-      <rect width="440" height="450" fill="url(#other-{id})"/>
+    <g clip-path="url(#outline-{@id})">
+      <rect width="440" height="450" fill="url(#other-{@id})"/>
       <rect class="overdye" width="440" height="450"/>
-      <rect x="136" width="168" height="450" fill="url(#old-{id})"/>
-      <rect x="24" width={strip_width} height="450" fill="url(#old-{id})"/>
-      <rect x="360" width={strip_width} height="450" fill="url(#old-{id})"/>
+      <rect x="136" width="168" height="450" fill="url(#old-{@id})"/>
+      <rect x="24" width={strip_width} height="450" fill="url(#old-{@id})"/>
+      <rect x="360" width={strip_width} height="450" fill="url(#old-{@id})"/>
       <Gap/>
       if mend is some(rows) {
         <g class="mend">
-          <Repeat id="new-{id}" picks={cloth.there_and_back(rows)}/>
-          <rect x="192" width={strip_width} height="450" fill="url(#new-{id})"/>
+          <Repeat id="new-{@id}" picks={cloth.there_and_back(rows)}/>
+          <rect x="192" width={strip_width} height="450" fill="url(#new-{@id})"/>
         </g>
         <path class="stitches" d="M192 40V440M248 40V440"/>
       }

@@ -11,7 +11,7 @@ pub view Strip() {
   live pattern = @game.puzzle.pattern
   live woven = cloth.strip_picks(@game)
 
-  <h3>"The missing strip"</h3>
+  <h3 class="small-caps">"The missing strip"</h3>
   <ol class="strip">
     for at, row in @pattern key at {
       if at < @game.strip.size {

@@ -4,7 +4,7 @@
 .wardrobe > header { position: sticky; top: 0; z-index: 1; margin: 0; padding-block: 1.5rem 0.75rem; background: inherit; }
 
 section + section { margin-top: 1.25rem; }
-h3 { margin: 0 0 0.4rem; font: 600 0.8rem var(--font-sans); letter-spacing: 0.04em; text-transform: uppercase; color: var(--gold); }
+h3.small-caps { margin: 0 0 0.4rem; font-size: 0.8rem; color: var(--gold); }
 
 ul { display: grid; grid-template-columns: repeat(auto-fill, minmax(min(11rem, 45%), 1fr)); gap: 0.5rem; margin: 0; padding: 0; list-style: none; }
 li { margin: 0; }

@@ -15,7 +15,7 @@ pub view Wardrobe(on.close) {
     </header>
     for series in Series.all {
       <section class="series-{series.name}" aria-label={series.title}>
-        <h3>{series.title}</h3>
+        <h3 class="small-caps">{series.title}</h3>
         <ul>
           for id in series.on_offer(bench.begun + [bench.id]) key id.number {
             <li>
@@ -37,9 +37,6 @@ pub view Wardrobe(on.close) {
 view Hanger(id: RobeId, on.choose) {
   live robe = id.robe()
   live game = replay(@robe.puzzle, bench.moves_on(id))
-
-  // A picture's id has to be a number, and G1's can't be robe 1's.
-  live picture_id = if id.series == :guild { -id.number } else { Int(id.number) }
   live is_mended = @game.stage == :sewn
   live earned = Seal.all.count(seal => seals.is_earned(seal, @game))
 
@@ -50,7 +47,7 @@ view Hanger(id: RobeId, on.choose) {
     on.click={on.choose()}
   >
     <RobePicture
-      id={@picture_id}
+      place={:hanger(id)}
       pattern={@robe.puzzle.pattern}
       mend={if @is_mended { @game.strip_rows() } else { none }}
       aria-hidden="true"

@@ -9,7 +9,7 @@ import ./notes { Notes }
 pub view RobeRows() {
   live pattern = bench.game.puzzle.pattern
 
-  <h3>"The robe’s rows"</h3>
+  <h3 class="small-caps">"The robe’s rows"</h3>
   <ol class="robe-rows">
     for at, row in @pattern key at {
       <ClothRow
